@@ -14,3 +14,14 @@ pub type Height = u32
 
 // One of the versions that a camera sends.
 pub data Layer { id: LayerId, height: Height, bitrate: Bitrate }
+
+// A place on a viewer's screen that shows a sender. One with a height of 0 is hidden.
+pub data Tile { sender: ParticipantId, height: Height, is_pinned: Bool }
+
+// Why a call was refused. A call that's refused changes nothing.
+pub type Problem =
+  | unknown_participant
+  | already_joined
+  // Each layer has to cost more than the one before it, and be at least as tall. None may be free.
+  | layers_out_of_order
+  | duplicate_layer

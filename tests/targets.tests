@@ -1,0 +1,92 @@
+// Which layers are chosen.
+
+import ../chooser { Conference }
+import ../video { Layer }
+import ./helpers { ann, bob, call_where_ann_has, cat, dan, high, low, medium, pin, tile }
+
+// Returns Ann's targets from Bob, Cat and Dan.
+fn targets(call: Conference) -> List<Layer?> { [bob, cat, dan].map(id => call.target(ann, id)) }
+
+test "targets follow the bandwidth at once" {
+  var call = call_where_ann_has(3000, [tile(bob), tile(cat)])
+  expect targets(call) == [high, high, none]
+  call.report_bandwidth(ann, 650)
+  expect targets(call) == [medium, low, none]
+  call.report_bandwidth(ann, 0)
+  expect targets(call) == [none, none, none]
+}
+
+test "a tile gets no taller a layer than it takes to fill it" {
+  expect targets(call_where_ann_has(9000, [tile(bob, 180), tile(cat, 181), tile(dan, 4000)]))
+    == [low, medium, high]
+}
+
+test "a tile can use a dearer layer of the same height" {
+  smooth = Layer { id: 21, height: 360, bitrate: 800 }
+  var call = call_where_ann_has(9000, [tile(bob, 300)])
+  call.report_layers(bob, [low, medium, smooth, high])
+  expect call.target(ann, bob) == smooth
+}
+
+test "a pinned tile is served first, but only up to its size" {
+  expect targets(call_where_ann_has(1500, [tile(bob), pin(cat)])) == [none, high, none]
+  expect targets(call_where_ann_has(1500, [tile(bob), pin(cat, 360)])) == [medium, medium, none]
+}
+
+test "hidden tiles and a viewer's own tile cost nothing" {
+  call = call_where_ann_has(150, [pin(ann), pin(bob, 0), tile(cat)])
+  expect call.target(ann, ann) is none and targets(call) == [none, low, none]
+}
+
+test "a sender in two tiles is sent once, for the taller one, and pinned if either is" {
+  call =
+    call_where_ann_has(1650, [tile(cat), tile(bob, 90), pin(bob, 90), tile(bob), tile(bob, 90)])
+  expect targets(call) == [high, low, none]
+}
+
+test "bandwidth goes to others when a camera turns off or its owner leaves" {
+  var call = call_where_ann_has(1500, [tile(bob), tile(cat), tile(dan)])
+  call.report_layers(bob, [])
+  expect targets(call) == [none, medium, medium]
+  call.leave(cat)
+  expect targets(call) == [none, none, high]
+}
+
+test "a layer that gets dearer is given up if it no longer fits" {
+  var call = call_where_ann_has(1500, [tile(bob)])
+  call.report_layers(bob, [low, medium, Layer { ..high, bitrate: 1501 }])
+  expect call.target(ann, bob) == medium
+}
+
+test "a tile can wait for its sender to join" {
+  var call = call_where_ann_has(150, [tile(99)])
+  call.join(99)
+  call.report_layers(99, [low])
+  expect call.target(ann, 99) == low
+}
+
+test "a bad list of layers is refused, and the old one stays" {
+  var call = call_where_ann_has(9000, [tile(bob)])
+  for layers in [
+    [medium, low],
+    [low, Layer { ..medium, bitrate: 150 }],
+    [low, Layer { ..medium, height: 179 }],
+    [Layer { ..low, bitrate: 0 }, medium],
+  ] {
+    expect call.report_layers(bob, layers) fails :layers_out_of_order
+  }
+
+  expect call.report_layers(bob, [low, Layer { ..medium, id: low.id }]) fails :duplicate_layer
+  call.report_bandwidth(ann, 9000)
+  expect call.target(ann, bob) == high
+}
+
+test "only someone who is in the call can be reported on" {
+  var call = call_where_ann_has(9000, [tile(bob)])
+  expect call.join(ann) fails :already_joined
+  expect call.leave(99) fails :unknown_participant
+  expect call.report_layers(99, [low]) fails :unknown_participant
+  expect call.report_bandwidth(99, 1) fails :unknown_participant
+  expect call.report_tiles(99, []) fails :unknown_participant
+  expect call.target(99, bob) is none and call.target(ann, bob) == high
+}

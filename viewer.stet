@@ -1,0 +1,55 @@
+// What one participant is watching, and the layer that's been chosen for each of their tiles.
+
+import ./allocation { Share }
+import ./sender { Sender }
+import ./video { Bitrate, Layer, ParticipantId, Tile }
+
+pub type Senders = Map<ParticipantId, Sender>
+
+pub type Viewer {
+  id: ParticipantId,
+  pub readonly budget: Bitrate = 0,
+  // One visible tile for each sender, in the order that the viewer listed them.
+  tiles: Map<ParticipantId, Tile> = Map(),
+  // The layer that the viewer should get from each sender. It leaves out those who get no share.
+  pub readonly targets: Map<ParticipantId, Layer> = Map(),
+}
+
+pub fn Viewer.new(id: ParticipantId) -> Viewer { Viewer { id } }
+
+pub fn Viewer.has_tile(self, sender: ParticipantId) -> Bool { @tiles.has(sender) }
+
+pub fn Viewer.set_budget(edit self, budget: Bitrate, senders: Senders) {
+  @budget = budget
+  @choose(senders)
+}
+
+// A sender who is in several tiles is only forwarded once, so those tiles are merged.
+pub fn Viewer.set_tiles(edit self, tiles: [Tile], senders: Senders) {
+  @tiles.clear()
+  for tile in tiles {
+    if tile.height == 0 or tile.sender == @id { continue }
+
+    edit merged = @tiles.get_or_insert(tile.sender, tile)
+    merged.height = max(merged.height, tile.height)
+    merged.is_pinned = merged.is_pinned or tile.is_pinned
+  }
+
+  @choose(senders)
+}
+
+// Chooses the targets afresh. Call it whenever a sender in one of the tiles changes.
+pub fn Viewer.choose(edit self, senders: Senders) {
+  var shares = List<Share>()
+  for id, tile in @tiles {
+    sender = senders.get(id) else continue
+    layers = sender.layers_for(tile.height)
+    shares.push(Share { sender: id, is_pinned: tile.is_pinned, layers })
+  }
+
+  allocation.divide(@budget, edit shares)
+  @targets.clear()
+  for share in shares {
+    if share.chosen() is some(layer) { @targets[share.sender] = layer }
+  }
+}
