@@ -1,7 +1,7 @@
 // Chooses which quality of each participant's video a conference server forwards to each viewer.
 
 import ./sender { Sender }
-import ./video { Bitrate, Layer, ParticipantId, Problem, Tile }
+import ./video { Bitrate, Instruction, Layer, LayerId, ParticipantId, Problem, Switch, Tile }
 import ./viewer { Senders, Viewer }
 
 // One call. Each participant is both a sender and a viewer.
@@ -17,32 +17,62 @@ export fn Conference.join(edit self, id: ParticipantId) fails Problem {
 }
 
 // Removes a participant, and gives the bandwidth that their video used to others.
-export fn Conference.leave(edit self, id: ParticipantId) fails Problem {
-  _ = @viewers.swap_remove(id) else fail :unknown_participant
+export fn Conference.leave(edit self, id: ParticipantId) -> List<Instruction> fails Problem {
+  var leaver = @viewers.swap_remove(id) else fail :unknown_participant
   @senders.swap_remove(id)
-  @choose_for_viewers_of(id)
+  leaver.set_tiles([], @senders) + @choose_for_viewers_of(id)
 }
 
 // Says which layers a camera can send, cheapest first, including any that are paused. An empty list
 // means that the camera is off.
-export fn Conference.report_layers(edit self, sender: ParticipantId, layers: [Layer])
-    fails Problem {
+export fn Conference.report_layers(
+  edit self,
+  sender: ParticipantId,
+  layers: [Layer],
+) -> List<Instruction> fails Problem {
   edit found = @senders.get(sender) else fail :unknown_participant
   found.set_layers(layers)
   @choose_for_viewers_of(sender)
 }
 
 // Sets a viewer's budget, which is the bandwidth that's available for video.
-export fn Conference.report_bandwidth(edit self, viewer: ParticipantId, budget: Bitrate)
-    fails Problem {
+export fn Conference.report_bandwidth(
+  edit self,
+  viewer: ParticipantId,
+  budget: Bitrate,
+) -> List<Instruction> fails Problem {
   edit found = @viewers.get(viewer) else fail :unknown_participant
   found.set_budget(budget, @senders)
 }
 
 // Replaces a viewer's tiles. A tile may show someone who hasn't joined yet.
-export fn Conference.report_tiles(edit self, viewer: ParticipantId, tiles: [Tile]) fails Problem {
+export fn Conference.report_tiles(
+  edit self,
+  viewer: ParticipantId,
+  tiles: [Tile],
+) -> List<Instruction> fails Problem {
   edit found = @viewers.get(viewer) else fail :unknown_participant
   found.set_tiles(tiles, @senders)
+}
+
+// Reports a keyframe, and switches the viewers who were waiting for it. Call it before forwarding
+// the keyframe's first packet.
+export fn Conference.report_keyframe(
+  edit self,
+  sender: ParticipantId,
+  layer: LayerId,
+) -> List<Instruction> fails Problem {
+  found = @senders.get(sender) else fail :unknown_participant
+  if not found.has_layer(layer) { fail :unknown_layer }
+
+  var switches = List<Instruction>()
+  for id, edit viewer in @viewers {
+    if viewer.receive_keyframe(sender, layer) {
+      switches.push(:switch_to(Switch { viewer: id, sender, layer }))
+    }
+  }
+
+  switches
 }
 
 // Returns the layer that's been chosen for a viewer from a sender, if there is one.
@@ -50,8 +80,16 @@ export fn Conference.target(self, viewer: ParticipantId, sender: ParticipantId) 
   (try @viewers.get(viewer)).targets.get(sender)
 }
 
-fn Conference.choose_for_viewers_of(edit self, sender: ParticipantId) {
+// Returns the layer that the server should be forwarding to a viewer from a sender, if any.
+export fn Conference.forwarded(self, viewer: ParticipantId, sender: ParticipantId) -> LayerId? {
+  (try @viewers.get(viewer)).forwarded.get(sender)
+}
+
+fn Conference.choose_for_viewers_of(edit self, sender: ParticipantId) -> List<Instruction> {
+  var stops = List<Instruction>()
   for _, edit viewer in @viewers {
-    if viewer.has_tile(sender) { viewer.choose(@senders) }
+    if viewer.has_tile(sender) { stops.append(viewer.choose(@senders)) }
   }
+
+  stops
 }

@@ -1,6 +1,6 @@
 // What's known about one participant's camera.
 
-import ./video { Height, Layer, Problem }
+import ./video { Height, Layer, LayerId, Problem }
 
 pub type Sender {
   // Cheapest first. It's empty while the camera is off.
@@ -8,6 +8,8 @@ pub type Sender {
 }
 
 pub fn Sender.new() -> Sender { Sender {} }
+
+pub fn Sender.has_layer(self, id: LayerId) -> Bool { @layers.any(layer => layer.id == id) }
 
 pub fn Sender.set_layers(edit self, layers: [Layer]) fails Problem {
   if not is_rising(layers) { fail :layers_out_of_order }

@@ -18,6 +18,17 @@ pub data Layer { id: LayerId, height: Height, bitrate: Bitrate }
 // A place on a viewer's screen that shows a sender. One with a height of 0 is hidden.
 pub data Tile { sender: ParticipantId, height: Height, is_pinned: Bool }
 
+// Something for the server to do. It has to carry out each one, in order.
+pub type Instruction =
+  // Forward this layer to the viewer in place of any other from its sender, beginning with the
+  // keyframe that was just reported.
+  | switch_to(Switch)
+  // Forward nothing from the sender to the viewer.
+  | stop(Stop)
+
+pub data Switch { viewer: ParticipantId, sender: ParticipantId, layer: LayerId }
+pub data Stop { viewer: ParticipantId, sender: ParticipantId }
+
 // Why a call was refused. A call that's refused changes nothing.
 pub type Problem =
   | unknown_participant
@@ -25,3 +36,4 @@ pub type Problem =
   // Each layer has to cost more than the one before it, and be at least as tall. None may be free.
   | layers_out_of_order
   | duplicate_layer
+  | unknown_layer

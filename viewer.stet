@@ -1,8 +1,8 @@
-// What one participant is watching, and the layer that's been chosen for each of their tiles.
+// What one participant is watching, the layers chosen for them, and the layers that they get now.
 
 import ./allocation { Share }
 import ./sender { Sender }
-import ./video { Bitrate, Layer, ParticipantId, Tile }
+import ./video { Bitrate, Instruction, Layer, LayerId, ParticipantId, Stop, Tile }
 
 pub type Senders = Map<ParticipantId, Sender>
 
@@ -13,19 +13,21 @@ pub type Viewer {
   tiles: Map<ParticipantId, Tile> = Map(),
   // The layer that the viewer should get from each sender. It leaves out those who get no share.
   pub readonly targets: Map<ParticipantId, Layer> = Map(),
+  // The layer that the server is forwarding from each sender. It follows the target on a keyframe.
+  pub readonly forwarded: Map<ParticipantId, LayerId> = Map(),
 }
 
 pub fn Viewer.new(id: ParticipantId) -> Viewer { Viewer { id } }
 
 pub fn Viewer.has_tile(self, sender: ParticipantId) -> Bool { @tiles.has(sender) }
 
-pub fn Viewer.set_budget(edit self, budget: Bitrate, senders: Senders) {
+pub fn Viewer.set_budget(edit self, budget: Bitrate, senders: Senders) -> List<Instruction> {
   @budget = budget
   @choose(senders)
 }
 
 // A sender who is in several tiles is only forwarded once, so those tiles are merged.
-pub fn Viewer.set_tiles(edit self, tiles: [Tile], senders: Senders) {
+pub fn Viewer.set_tiles(edit self, tiles: [Tile], senders: Senders) -> List<Instruction> {
   @tiles.clear()
   for tile in tiles {
     if tile.height == 0 or tile.sender == @id { continue }
@@ -38,8 +40,9 @@ pub fn Viewer.set_tiles(edit self, tiles: [Tile], senders: Senders) {
   @choose(senders)
 }
 
-// Chooses the targets afresh. Call it whenever a sender in one of the tiles changes.
-pub fn Viewer.choose(edit self, senders: Senders) {
+// Chooses the targets afresh, and stops the video that can't go on. Call it whenever a sender in
+// one of the tiles changes.
+pub fn Viewer.choose(edit self, senders: Senders) -> List<Instruction> {
   var shares = List<Share>()
   for id, tile in @tiles {
     sender = senders.get(id) else continue
@@ -52,4 +55,21 @@ pub fn Viewer.choose(edit self, senders: Senders) {
   for share in shares {
     if share.chosen() is some(layer) { @targets[share.sender] = layer }
   }
+
+  // Stopping needs no keyframe. Nor can a withdrawn layer be kept until its replacement's keyframe,
+  // since a new stream might take its id.
+  var stops = List<Instruction>()
+  for id in @forwarded.keys() {
+    if @targets.has(id) and senders[id].has_layer(@forwarded[id]) { continue }
+    @forwarded.swap_remove(id)
+    stops.push(:stop(Stop { viewer: @id, sender: id }))
+  }
+
+  stops
+}
+
+// Returns whether the viewer switches to this layer.
+pub fn Viewer.receive_keyframe(edit self, sender: ParticipantId, layer: LayerId) -> Bool {
+  if @targets.get(sender)?.id != layer { return false }
+  @forwarded.put(sender, layer) != layer
 }

@@ -1,7 +1,7 @@
 // A small call for the tests to start from.
 
 import ../chooser { Conference }
-import ../video { Bitrate, Height, Layer, ParticipantId, Tile }
+import ../video { Bitrate, Height, Instruction, Layer, ParticipantId, Stop, Switch, Tile }
 
 pub const ann: ParticipantId = 1
 pub const bob: ParticipantId = 2
@@ -20,15 +20,23 @@ pub fn pin(sender: ParticipantId, height: Height = 720) -> Tile {
   Tile { sender, height, is_pinned: true }
 }
 
+pub fn switch_to(viewer: ParticipantId, sender: ParticipantId, layer: Layer) -> Instruction {
+  :switch_to(Switch { viewer, sender, layer: layer.id })
+}
+
+pub fn stop(viewer: ParticipantId, sender: ParticipantId) -> Instruction {
+  :stop(Stop { viewer, sender })
+}
+
 // Everyone has a camera with three layers, and only Ann is watching.
 pub fn call_where_ann_has(budget: Bitrate, tiles: [Tile]) -> Conference {
   var call = Conference.new()
   for id in [ann, bob, cat, dan] {
     call.join(id)
-    call.report_layers(id, [low, medium, high])
+    _ = call.report_layers(id, [low, medium, high])
   }
 
-  call.report_bandwidth(ann, budget)
-  call.report_tiles(ann, tiles)
+  _ = call.report_bandwidth(ann, budget)
+  _ = call.report_tiles(ann, tiles)
   call
 }

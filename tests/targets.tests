@@ -10,9 +10,9 @@ fn targets(call: Conference) -> List<Layer?> { [bob, cat, dan].map(id => call.ta
 test "targets follow the bandwidth at once" {
   var call = call_where_ann_has(3000, [tile(bob), tile(cat)])
   expect targets(call) == [high, high, none]
-  call.report_bandwidth(ann, 650)
+  _ = call.report_bandwidth(ann, 650)
   expect targets(call) == [medium, low, none]
-  call.report_bandwidth(ann, 0)
+  _ = call.report_bandwidth(ann, 0)
   expect targets(call) == [none, none, none]
 }
 
@@ -24,7 +24,7 @@ test "a tile gets no taller a layer than it takes to fill it" {
 test "a tile can use a dearer layer of the same height" {
   smooth = Layer { id: 21, height: 360, bitrate: 800 }
   var call = call_where_ann_has(9000, [tile(bob, 300)])
-  call.report_layers(bob, [low, medium, smooth, high])
+  _ = call.report_layers(bob, [low, medium, smooth, high])
   expect call.target(ann, bob) == smooth
 }
 
@@ -46,22 +46,22 @@ test "a sender in two tiles is sent once, for the taller one, and pinned if eith
 
 test "bandwidth goes to others when a camera turns off or its owner leaves" {
   var call = call_where_ann_has(1500, [tile(bob), tile(cat), tile(dan)])
-  call.report_layers(bob, [])
+  _ = call.report_layers(bob, [])
   expect targets(call) == [none, medium, medium]
-  call.leave(cat)
+  _ = call.leave(cat)
   expect targets(call) == [none, none, high]
 }
 
 test "a layer that gets dearer is given up if it no longer fits" {
   var call = call_where_ann_has(1500, [tile(bob)])
-  call.report_layers(bob, [low, medium, Layer { ..high, bitrate: 1501 }])
+  _ = call.report_layers(bob, [low, medium, Layer { ..high, bitrate: 1501 }])
   expect call.target(ann, bob) == medium
 }
 
 test "a tile can wait for its sender to join" {
   var call = call_where_ann_has(150, [tile(99)])
   call.join(99)
-  call.report_layers(99, [low])
+  _ = call.report_layers(99, [low])
   expect call.target(ann, 99) == low
 }
 
@@ -77,7 +77,7 @@ test "a bad list of layers is refused, and the old one stays" {
   }
 
   expect call.report_layers(bob, [low, Layer { ..medium, id: low.id }]) fails :duplicate_layer
-  call.report_bandwidth(ann, 9000)
+  _ = call.report_bandwidth(ann, 9000)
   expect call.target(ann, bob) == high
 }
 
