@@ -6,6 +6,7 @@ import ./video { Bitrate, Layer, ParticipantId }
 pub data Share {
   sender: ParticipantId,
   is_pinned: Bool,
+  priority: Int = 0,
   // The layers that the viewer can use, cheapest first.
   layers: [Layer],
   // How far up `layers` this share has got. 0 is no video, and 1 is the cheapest layer.
@@ -22,8 +23,9 @@ fn Share.cost_at(self, level: Size) -> Bitrate {
 }
 
 // Sets the level of each share, which starts at 0. The pinned shares take all that they can use,
-// and the others divide the rest. Within each group, an earlier share has priority.
+// and the others divide the rest. Each group goes by priority, and then by its order in the list.
 pub fn divide(budget: Bitrate, edit shares: [Share]) {
+  shares.sort_with((a, b) => a.priority > b.priority)
   left = raise_group(edit shares, true, budget)
   _ = raise_group(edit shares, false, left)
 }

@@ -5,7 +5,12 @@ import ./video { Bitrate, Instruction, Layer, LayerId, ParticipantId, Problem, S
 import ./viewer { Senders, Viewer }
 
 // One call. Each participant is both a sender and a viewer.
-pub type Conference { senders: Senders = Map(), viewers: Map<ParticipantId, Viewer> = Map() }
+pub type Conference {
+  senders: Senders = Map(),
+  viewers: Map<ParticipantId, Viewer> = Map(),
+  // How many times anyone has started or stopped speaking.
+  speech_changes: Size = 0,
+}
 
 export fn Conference.new() -> Conference { Conference {} }
 
@@ -53,6 +58,20 @@ export fn Conference.report_tiles(
 ) -> List<Instruction> fails Problem {
   edit found = @viewers.get(viewer) else fail :unknown_participant
   found.set_tiles(tiles, @senders)
+}
+
+// Says whether someone is speaking. Repeating the last report changes nothing.
+export fn Conference.report_speaking(
+  edit self,
+  sender: ParticipantId,
+  is_speaking: Bool,
+) -> List<Instruction> fails Problem {
+  edit found = @senders.get(sender) else fail :unknown_participant
+  if found.is_speaking == is_speaking { return [] }
+
+  @speech_changes += 1
+  found.set_speaking(is_speaking, @speech_changes)
+  @choose_for_viewers_of(sender)
 }
 
 // Reports a keyframe, and switches the viewers who were waiting for it. Call it before forwarding

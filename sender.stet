@@ -1,13 +1,27 @@
-// What's known about one participant's camera.
+// What's known about one participant's camera and microphone.
 
 import ./video { Height, Layer, LayerId, Problem }
 
 pub type Sender {
   // Cheapest first. It's empty while the camera is off.
   pub readonly layers: List<Layer> = [],
+  pub readonly is_speaking: Bool = false,
+  // When `is_speaking` last changed, as a count of such changes in the call, or 0 if it never has.
+  speech_changed_at: Size = 0,
 }
 
 pub fn Sender.new() -> Sender { Sender {} }
+
+pub fn Sender.set_speaking(edit self, is_speaking: Bool, at: Size) {
+  @is_speaking = is_speaking
+  @speech_changed_at = at
+}
+
+// Senders with a higher priority are served earlier. Those who are speaking come first, and an
+// interruption doesn't displace the one who began earlier. Then come those who spoke most recently.
+pub fn Sender.priority(self) -> Int {
+  if @is_speaking { Int.max_value() - @speech_changed_at } else { @speech_changed_at }
+}
 
 pub fn Sender.has_layer(self, id: LayerId) -> Bool { @layers.any(layer => layer.id == id) }
 

@@ -46,8 +46,12 @@ pub fn Viewer.choose(edit self, senders: Senders) -> List<Instruction> {
   var shares = List<Share>()
   for id, tile in @tiles {
     sender = senders.get(id) else continue
-    layers = sender.layers_for(tile.height)
-    shares.push(Share { sender: id, is_pinned: tile.is_pinned, layers })
+    shares.push(Share {
+      sender: id,
+      is_pinned: tile.is_pinned,
+      priority: sender.priority(),
+      layers: sender.layers_for(tile.height),
+    })
   }
 
   allocation.divide(@budget, edit shares)

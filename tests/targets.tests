@@ -33,6 +33,37 @@ test "a pinned tile is served first, but only up to its size" {
   expect targets(call_where_ann_has(1500, [tile(bob), pin(cat, 360)])) == [medium, medium, none]
 }
 
+test "a speaker is served before the other tiles, but after pinned ones" {
+  var call = call_where_ann_has(800, [tile(bob), tile(cat), tile(dan)])
+  _ = call.report_speaking(dan, true)
+  expect targets(call) == [low, low, medium]
+  _ = call.report_tiles(ann, [tile(bob), pin(cat), tile(dan)])
+  _ = call.report_bandwidth(ann, 1650)
+  expect targets(call) == [none, high, low]
+}
+
+test "an interruption doesn't displace the speaker, however often they're reported" {
+  var call = call_where_ann_has(150, [tile(bob), tile(cat), tile(dan)])
+  for id in [dan, cat, dan] { _ = call.report_speaking(id, true) }
+  expect targets(call) == [none, none, low]
+  _ = call.report_speaking(dan, false)
+  expect targets(call) == [none, low, none]
+}
+
+test "in a silence, those who spoke most recently come first" {
+  var call = call_where_ann_has(650, [tile(bob), tile(cat), tile(dan)])
+  for id in [cat, dan] {
+    _ = call.report_speaking(id, true)
+    _ = call.report_speaking(id, false)
+  }
+
+  _ = call.report_speaking(bob, false)
+  _ = call.report_bandwidth(ann, 300)
+  expect targets(call) == [none, low, low]
+  _ = call.report_bandwidth(ann, 150)
+  expect targets(call) == [none, none, low]
+}
+
 test "hidden tiles and a viewer's own tile cost nothing" {
   call = call_where_ann_has(150, [pin(ann), pin(bob, 0), tile(cat)])
   expect call.target(ann, ann) is none and targets(call) == [none, low, none]
@@ -88,5 +119,6 @@ test "only someone who is in the call can be reported on" {
   expect call.report_layers(99, [low]) fails :unknown_participant
   expect call.report_bandwidth(99, 1) fails :unknown_participant
   expect call.report_tiles(99, []) fails :unknown_participant
+  expect call.report_speaking(99, true) fails :unknown_participant
   expect call.target(99, bob) is none and call.target(ann, bob) == high
 }
