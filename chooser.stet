@@ -1,5 +1,6 @@
 // Chooses which quality of each participant's video a conference server forwards to each viewer.
 
+import ./demand { Demand }
 import ./sender { Sender }
 import ./video { Bitrate, Instruction, Layer, LayerId, ParticipantId, Problem, Switch, Tile }
 import ./viewer { Senders, Viewer }
@@ -17,7 +18,7 @@ export fn Conference.new() -> Conference { Conference {} }
 // Adds a participant, who starts with no camera, no tiles and no bandwidth.
 export fn Conference.join(edit self, id: ParticipantId) fails Problem {
   if @viewers.has(id) { fail :already_joined }
-  @senders[id] = Sender.new()
+  @senders[id] = Sender.new(id)
   @viewers[id] = Viewer.new(id)
 }
 
@@ -84,6 +85,9 @@ export fn Conference.report_keyframe(
   found = @senders.get(sender) else fail :unknown_participant
   if not found.has_layer(layer) { fail :unknown_layer }
 
+  // This one was on its way before the pause took effect, so the frames after it may never come.
+  if found.is_paused(layer) { return [] }
+
   var switches = List<Instruction>()
   for id, edit viewer in @viewers {
     if viewer.receive_keyframe(sender, layer) {
@@ -92,6 +96,17 @@ export fn Conference.report_keyframe(
   }
 
   switches
+}
+
+// Returns the instructions for senders that the reports since the last tick call for. Call it every
+// few tens of milliseconds.
+export fn Conference.tick(edit self) -> List<Instruction> {
+  var demand = Demand {}
+  for _, viewer in @viewers { viewer.add_demand(edit demand) }
+
+  var instructions = List<Instruction>()
+  for _, edit sender in @senders { instructions.append(sender.update_pauses(demand)) }
+  instructions
 }
 
 // Returns the layer that's been chosen for a viewer from a sender, if there is one.

@@ -1,16 +1,21 @@
 // What's known about one participant's camera and microphone.
 
-import ./video { Height, Layer, LayerId, Problem }
+import ./demand { Demand }
+import ./video { Height, Instruction, Layer, LayerId, ParticipantId, Problem, SenderLayer }
 
 pub type Sender {
+  id: ParticipantId,
   // Cheapest first. It's empty while the camera is off.
   pub readonly layers: List<Layer> = [],
+  // Whether each layer was last told to pause, or else to resume. A new layer is left out, so that
+  // it's told one or the other, since the camera may remember a pause from before.
+  paused: Map<LayerId, Bool> = Map(),
   pub readonly is_speaking: Bool = false,
   // When `is_speaking` last changed, as a count of such changes in the call, or 0 if it never has.
   speech_changed_at: Size = 0,
 }
 
-pub fn Sender.new() -> Sender { Sender {} }
+pub fn Sender.new(id: ParticipantId) -> Sender { Sender { id } }
 
 pub fn Sender.set_speaking(edit self, is_speaking: Bool, at: Size) {
   @is_speaking = is_speaking
@@ -25,11 +30,15 @@ pub fn Sender.priority(self) -> Int {
 
 pub fn Sender.has_layer(self, id: LayerId) -> Bool { @layers.any(layer => layer.id == id) }
 
+pub fn Sender.is_paused(self, id: LayerId) -> Bool { @paused.get(id) == true }
+
 pub fn Sender.set_layers(edit self, layers: [Layer]) fails Problem {
   if not is_rising(layers) { fail :layers_out_of_order }
-  if Set.of(layers.map(layer => layer.id)).size < layers.size { fail :duplicate_layer }
+  ids = Set.of(layers.map(layer => layer.id))
+  if ids.size < layers.size { fail :duplicate_layer }
 
   @layers = layers
+  @paused.retain((id, _) => ids.has(id))
 }
 
 fn is_rising(layers: [Layer]) -> Bool {
@@ -47,4 +56,18 @@ fn is_rising(layers: [Layer]) -> Bool {
 pub fn Sender.layers_for(self, tile_height: Height) -> [Layer] {
   filling = @layers.first_where(layer => layer.height >= tile_height) else return @layers
   @layers[..@layers.find_where(layer => layer.height > filling.height) else @layers.size]
+}
+
+// Pauses the layers that nobody needs and resumes the rest, unless they've been told already.
+pub fn Sender.update_pauses(edit self, demand: Demand) -> List<Instruction> {
+  var instructions = List<Instruction>()
+  for layer in @layers {
+    should_pause = not demand.needed.has((@id, layer.id))
+    if @paused.put(layer.id, should_pause) == should_pause { continue }
+
+    which = SenderLayer { sender: @id, layer: layer.id }
+    instructions.push(if should_pause { :pause(which) } else { :resume(which) })
+  }
+
+  instructions
 }

@@ -25,9 +25,14 @@ pub type Instruction =
   | switch_to(Switch)
   // Forward nothing from the sender to the viewer.
   | stop(Stop)
+  // Tell the sender to stop sending this layer.
+  | pause(SenderLayer)
+  // Tell the sender to send this layer.
+  | resume(SenderLayer)
 
 pub data Switch { viewer: ParticipantId, sender: ParticipantId, layer: LayerId }
 pub data Stop { viewer: ParticipantId, sender: ParticipantId }
+pub data SenderLayer { sender: ParticipantId, layer: LayerId }
 
 // Why a call was refused. A call that's refused changes nothing.
 pub type Problem =

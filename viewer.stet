@@ -1,6 +1,7 @@
 // What one participant is watching, the layers chosen for them, and the layers that they get now.
 
 import ./allocation { Share }
+import ./demand { Demand }
 import ./sender { Sender }
 import ./video { Bitrate, Instruction, Layer, LayerId, ParticipantId, Stop, Tile }
 
@@ -76,4 +77,9 @@ pub fn Viewer.choose(edit self, senders: Senders) -> List<Instruction> {
 pub fn Viewer.receive_keyframe(edit self, sender: ParticipantId, layer: LayerId) -> Bool {
   if @targets.get(sender)?.id != layer { return false }
   @forwarded.put(sender, layer) != layer
+}
+
+pub fn Viewer.add_demand(self, edit demand: Demand) {
+  for sender, target in @targets { demand.needed.add((sender, target.id)) }
+  for sender, layer in @forwarded { demand.needed.add((sender, layer)) }
 }

@@ -1,7 +1,9 @@
 // A small call for the tests to start from.
 
 import ../chooser { Conference }
-import ../video { Bitrate, Height, Instruction, Layer, ParticipantId, Stop, Switch, Tile }
+import ../video {
+  Bitrate, Height, Instruction, Layer, ParticipantId, SenderLayer, Stop, Switch, Tile,
+}
 
 pub const ann: ParticipantId = 1
 pub const bob: ParticipantId = 2
@@ -28,6 +30,14 @@ pub fn stop(viewer: ParticipantId, sender: ParticipantId) -> Instruction {
   :stop(Stop { viewer, sender })
 }
 
+pub fn pause(sender: ParticipantId, layer: Layer) -> Instruction {
+  :pause(SenderLayer { sender, layer: layer.id })
+}
+
+pub fn resume(sender: ParticipantId, layer: Layer) -> Instruction {
+  :resume(SenderLayer { sender, layer: layer.id })
+}
+
 // Everyone has a camera with three layers, and only Ann is watching.
 pub fn call_where_ann_has(budget: Bitrate, tiles: [Tile]) -> Conference {
   var call = Conference.new()
@@ -38,5 +48,13 @@ pub fn call_where_ann_has(budget: Bitrate, tiles: [Tile]) -> Conference {
 
   _ = call.report_bandwidth(ann, budget)
   _ = call.report_tiles(ann, tiles)
+  call
+}
+
+// Ann is getting Bob's high layer, and every other layer is paused.
+pub fn call_where_ann_sees_bob() -> Conference {
+  var call = call_where_ann_has(1500, [tile(bob)])
+  expect call.report_keyframe(bob, high.id) == [switch_to(ann, bob, high)]
+  _ = call.tick()
   call
 }

@@ -1,13 +1,9 @@
 // When the forwarded layer changes.
 
-import ../chooser { Conference }
 import ../video { Layer }
-import ./helpers { ann, bob, call_where_ann_has, cat, high, low, medium, stop, switch_to, tile }
-
-fn call_where_ann_sees_bob() -> Conference {
-  var call = call_where_ann_has(1500, [tile(bob)])
-  expect call.report_keyframe(bob, high.id) == [switch_to(ann, bob, high)]
-  call
+import ./helpers {
+  ann, bob, call_where_ann_has, call_where_ann_sees_bob, cat, high, low, medium, stop, switch_to,
+  tile,
 }
 
 test "video starts on a keyframe of the target, and on no other" {
@@ -23,13 +19,16 @@ test "video starts on a keyframe of the target, and on no other" {
 test "the old layer plays until the new one's keyframe" {
   var call = call_where_ann_sees_bob()
   expect call.report_bandwidth(ann, 150) == [] and call.report_keyframe(bob, high.id) == []
+  _ = call.tick()
   expect call.forwarded(ann, bob) == high.id
   expect call.report_keyframe(bob, low.id) == [switch_to(ann, bob, low)]
 }
 
 test "a switch that's no longer wanted doesn't happen" {
   var call = call_where_ann_sees_bob()
-  expect call.report_bandwidth(ann, 150) == [] and call.report_bandwidth(ann, 1500) == []
+  expect call.report_bandwidth(ann, 150) == []
+  _ = call.tick()
+  expect call.report_bandwidth(ann, 1500) == []
   expect call.report_keyframe(bob, low.id) == [] and call.report_keyframe(bob, high.id) == []
 }
 

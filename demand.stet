@@ -1,0 +1,8 @@
+// What all the viewers together want from the senders.
+
+import ./video { LayerId, ParticipantId }
+
+pub data Demand {
+  // The layers that someone is getting, or has as a target.
+  needed: Set<(ParticipantId, LayerId)> = Set(),
+}
