@@ -2,18 +2,25 @@
 
 import ./demand { Demand }
 import ./sender { Sender }
-import ./video { Bitrate, Instruction, Layer, LayerId, ParticipantId, Problem, Switch, Tile }
+import ./video {
+  Bitrate, Instruction, Layer, LayerId, Milliseconds, ParticipantId, Problem, Switch, Tile,
+}
 import ./viewer { Senders, Viewer }
 
 // One call. Each participant is both a sender and a viewer.
 pub type Conference {
+  keyframe_interval: Milliseconds,
   senders: Senders = Map(),
   viewers: Map<ParticipantId, Viewer> = Map(),
   // How many times anyone has started or stopped speaking.
   speech_changes: Size = 0,
 }
 
-export fn Conference.new() -> Conference { Conference {} }
+// A sender is asked for keyframes at most once in each `keyframe_interval`, and again after it if
+// one is still awaited. It should be longer than a round trip, and 500 suits most calls.
+export fn Conference.new(keyframe_interval: Milliseconds) -> Conference {
+  Conference { keyframe_interval }
+}
 
 // Adds a participant, who starts with no camera, no tiles and no bandwidth.
 export fn Conference.join(edit self, id: ParticipantId) fails Problem {
@@ -99,13 +106,20 @@ export fn Conference.report_keyframe(
 }
 
 // Returns the instructions for senders that the reports since the last tick call for. Call it every
-// few tens of milliseconds.
-export fn Conference.tick(edit self) -> List<Instruction> {
+// few tens of milliseconds, with the time on a steady clock.
+export fn Conference.tick(edit self, now: Milliseconds) -> List<Instruction> {
   var demand = Demand {}
   for _, viewer in @viewers { viewer.add_demand(edit demand) }
 
   var instructions = List<Instruction>()
-  for _, edit sender in @senders { instructions.append(sender.update_pauses(demand)) }
+  for _, edit sender in @senders {
+    // A layer has to be resumed before it can make a keyframe.
+    instructions.append(sender.update_pauses(demand))
+    if sender.request_keyframes(demand, now, @keyframe_interval) is some(request) {
+      instructions.push(:request_keyframe(request))
+    }
+  }
+
   instructions
 }
 

@@ -1,7 +1,10 @@
 // What's known about one participant's camera and microphone.
 
 import ./demand { Demand }
-import ./video { Height, Instruction, Layer, LayerId, ParticipantId, Problem, SenderLayer }
+import ./video {
+  Height, Instruction, KeyframeRequest, Layer, LayerId, Milliseconds, ParticipantId, Problem,
+  SenderLayer,
+}
 
 pub type Sender {
   id: ParticipantId,
@@ -10,6 +13,7 @@ pub type Sender {
   // Whether each layer was last told to pause, or else to resume. A new layer is left out, so that
   // it's told one or the other, since the camera may remember a pause from before.
   paused: Map<LayerId, Bool> = Map(),
+  last_request_at: Milliseconds? = none,
   pub readonly is_speaking: Bool = false,
   // When `is_speaking` last changed, as a count of such changes in the call, or 0 if it never has.
   speech_changed_at: Size = 0,
@@ -70,4 +74,21 @@ pub fn Sender.update_pauses(edit self, demand: Demand) -> List<Instruction> {
   }
 
   instructions
+}
+
+// Asks for all the awaited keyframes in one request, unless there was another within `interval`.
+pub fn Sender.request_keyframes(
+  edit self,
+  demand: Demand,
+  now: Milliseconds,
+  interval: Milliseconds,
+) -> KeyframeRequest? {
+  // The distance is measured both ways, so that a clock that's set back can't block requests.
+  if @last_request_at is some(last) and max(now, last) - min(now, last) < interval { return none }
+
+  layers = @layers.map(layer => layer.id).filter(id => demand.awaited.has((@id, id)))
+  if layers.is_empty() { return none }
+
+  @last_request_at = now
+  KeyframeRequest { sender: @id, layers }
 }

@@ -12,6 +12,8 @@ pub type Bitrate = u32
 // In pixels.
 pub type Height = u32
 
+pub type Milliseconds = u64
+
 // One of the versions that a camera sends.
 pub data Layer { id: LayerId, height: Height, bitrate: Bitrate }
 
@@ -29,10 +31,13 @@ pub type Instruction =
   | pause(SenderLayer)
   // Tell the sender to send this layer.
   | resume(SenderLayer)
+  // Ask the sender, in one message, for a keyframe on each of these layers.
+  | request_keyframe(KeyframeRequest)
 
 pub data Switch { viewer: ParticipantId, sender: ParticipantId, layer: LayerId }
 pub data Stop { viewer: ParticipantId, sender: ParticipantId }
 pub data SenderLayer { sender: ParticipantId, layer: LayerId }
+pub data KeyframeRequest { sender: ParticipantId, layers: List<LayerId> }
 
 // Why a call was refused. A call that's refused changes nothing.
 pub type Problem =

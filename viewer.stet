@@ -80,6 +80,10 @@ pub fn Viewer.receive_keyframe(edit self, sender: ParticipantId, layer: LayerId)
 }
 
 pub fn Viewer.add_demand(self, edit demand: Demand) {
-  for sender, target in @targets { demand.needed.add((sender, target.id)) }
+  for sender, target in @targets {
+    demand.needed.add((sender, target.id))
+    if @forwarded.get(sender) != target.id { demand.awaited.add((sender, target.id)) }
+  }
+
   for sender, layer in @forwarded { demand.needed.add((sender, layer)) }
 }

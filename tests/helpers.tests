@@ -2,7 +2,8 @@
 
 import ../chooser { Conference }
 import ../video {
-  Bitrate, Height, Instruction, Layer, ParticipantId, SenderLayer, Stop, Switch, Tile,
+  Bitrate, Height, Instruction, KeyframeRequest, Layer, ParticipantId, SenderLayer, Stop, Switch,
+  Tile,
 }
 
 pub const ann: ParticipantId = 1
@@ -38,9 +39,13 @@ pub fn resume(sender: ParticipantId, layer: Layer) -> Instruction {
   :resume(SenderLayer { sender, layer: layer.id })
 }
 
+pub fn request(sender: ParticipantId, layers: [Layer]) -> Instruction {
+  :request_keyframe(KeyframeRequest { sender, layers: layers.map(layer => layer.id) })
+}
+
 // Everyone has a camera with three layers, and only Ann is watching.
 pub fn call_where_ann_has(budget: Bitrate, tiles: [Tile]) -> Conference {
-  var call = Conference.new()
+  var call = Conference.new(keyframe_interval: 500)
   for id in [ann, bob, cat, dan] {
     call.join(id)
     _ = call.report_layers(id, [low, medium, high])
@@ -55,6 +60,6 @@ pub fn call_where_ann_has(budget: Bitrate, tiles: [Tile]) -> Conference {
 pub fn call_where_ann_sees_bob() -> Conference {
   var call = call_where_ann_has(1500, [tile(bob)])
   expect call.report_keyframe(bob, high.id) == [switch_to(ann, bob, high)]
-  _ = call.tick()
+  _ = call.tick(0)
   call
 }

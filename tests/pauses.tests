@@ -8,7 +8,9 @@ import ./helpers {
 }
 
 // Ticks, and returns the pauses and resumes.
-fn tick(edit call: Conference) -> List<Instruction> { call.tick() }
+fn tick(edit call: Conference) -> List<Instruction> {
+  call.tick(0).filter(each => each is :pause(_) | :resume(_))
+}
 
 test "each new layer is told once whether it's needed" {
   var call = call_where_ann_has(500, [tile(bob)])

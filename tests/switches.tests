@@ -19,7 +19,7 @@ test "video starts on a keyframe of the target, and on no other" {
 test "the old layer plays until the new one's keyframe" {
   var call = call_where_ann_sees_bob()
   expect call.report_bandwidth(ann, 150) == [] and call.report_keyframe(bob, high.id) == []
-  _ = call.tick()
+  _ = call.tick(0)
   expect call.forwarded(ann, bob) == high.id
   expect call.report_keyframe(bob, low.id) == [switch_to(ann, bob, low)]
 }
@@ -27,7 +27,7 @@ test "the old layer plays until the new one's keyframe" {
 test "a switch that's no longer wanted doesn't happen" {
   var call = call_where_ann_sees_bob()
   expect call.report_bandwidth(ann, 150) == []
-  _ = call.tick()
+  _ = call.tick(0)
   expect call.report_bandwidth(ann, 1500) == []
   expect call.report_keyframe(bob, low.id) == [] and call.report_keyframe(bob, high.id) == []
 }

@@ -1,0 +1,66 @@
+// When senders are asked for keyframes.
+
+import ../chooser { Conference }
+import ../video { Bitrate, Instruction, Milliseconds, ParticipantId }
+import ./helpers {
+  ann, bob, call_where_ann_has, call_where_ann_sees_bob, cat, dan, high, low, medium, request,
+  resume, tile,
+}
+
+// Ticks, and returns the keyframe requests.
+fn tick(edit call: Conference, now: Milliseconds) -> List<Instruction> {
+  call.tick(now).filter(each => each is :request_keyframe(_))
+}
+
+fn watch_bob(edit call: Conference, viewer: ParticipantId, budget: Bitrate) {
+  _ = call.report_bandwidth(viewer, budget)
+  _ = call.report_tiles(viewer, [tile(bob)])
+}
+
+test "viewers who wait at the same time share one request, even for different layers" {
+  var call = call_where_ann_has(1500, [tile(bob)])
+  watch_bob(edit call, cat, 1500)
+  watch_bob(edit call, dan, 150)
+  expect tick(edit call, 0) == [request(bob, [low, high])]
+}
+
+test "each sender gets a request of their own" {
+  var call = call_where_ann_has(650, [tile(bob), tile(cat)])
+  expect tick(edit call, 0) == [request(bob, [medium]), request(cat, [low])]
+}
+
+test "a request is repeated at each interval until its keyframe comes" {
+  var call = call_where_ann_has(1500, [tile(bob)])
+  expect tick(edit call, 1000) == [request(bob, [high])] and tick(edit call, 1499) == []
+  expect tick(edit call, 1500) == [request(bob, [high])]
+  _ = call.report_keyframe(bob, high.id)
+  expect tick(edit call, 9000) == []
+}
+
+test "a viewer who comes during the interval waits for its end" {
+  var call = call_where_ann_has(1500, [tile(bob)])
+  _ = tick(edit call, 0)
+  _ = call.report_keyframe(bob, high.id)
+  watch_bob(edit call, cat, 150)
+  expect tick(edit call, 499) == [] and tick(edit call, 500) == [request(bob, [low])]
+}
+
+test "a keyframe that comes unasked saves the request" {
+  var call = call_where_ann_sees_bob()
+  watch_bob(edit call, cat, 1500)
+  _ = call.report_keyframe(bob, high.id)
+  expect call.tick(0) == []
+}
+
+test "a paused layer is resumed before it's asked for a keyframe" {
+  var call = call_where_ann_sees_bob()
+  watch_bob(edit call, cat, 150)
+  expect call.tick(0) == [resume(bob, low), request(bob, [low])]
+}
+
+test "a clock that goes back neither doubles a request nor blocks the next" {
+  var call = call_where_ann_has(1500, [tile(bob)])
+  latest = Milliseconds.max_value()
+  expect tick(edit call, latest) == [request(bob, [high])] and tick(edit call, latest - 1) == []
+  expect tick(edit call, 0) == [request(bob, [high])]
+}
