@@ -105,6 +105,14 @@ export fn Conference.report_keyframe(
   switches
 }
 
+// Passes on a viewer's own request for a keyframe, such as an RTCP PLI, so that it's merged with
+// the others. It has no effect if nothing is being forwarded from that sender.
+export fn Conference.report_picture_loss(edit self, viewer: ParticipantId, sender: ParticipantId)
+    fails Problem {
+  edit found = @viewers.get(viewer) else fail :unknown_participant
+  found.lose_picture(sender)
+}
+
 // Returns the instructions for senders that the reports since the last tick call for. Call it every
 // few tens of milliseconds, with the time on a steady clock.
 export fn Conference.tick(edit self, now: Milliseconds) -> List<Instruction> {

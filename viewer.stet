@@ -16,6 +16,8 @@ pub type Viewer {
   pub readonly targets: Map<ParticipantId, Layer> = Map(),
   // The layer that the server is forwarding from each sender. It follows the target on a keyframe.
   pub readonly forwarded: Map<ParticipantId, LayerId> = Map(),
+  // The senders whose forwarded video the viewer can't decode until its next keyframe.
+  lost_pictures: Set<ParticipantId> = Set(),
 }
 
 pub fn Viewer.new(id: ParticipantId) -> Viewer { Viewer { id } }
@@ -67,22 +69,31 @@ pub fn Viewer.choose(edit self, senders: Senders) -> List<Instruction> {
   for id in @forwarded.keys() {
     if @targets.has(id) and senders[id].has_layer(@forwarded[id]) { continue }
     @forwarded.swap_remove(id)
+    @lost_pictures.swap_remove(id)
     stops.push(:stop(Stop { viewer: @id, sender: id }))
   }
 
   stops
 }
 
+pub fn Viewer.lose_picture(edit self, sender: ParticipantId) {
+  if @forwarded.has(sender) { @lost_pictures.add(sender) }
+}
+
 // Returns whether the viewer switches to this layer.
 pub fn Viewer.receive_keyframe(edit self, sender: ParticipantId, layer: LayerId) -> Bool {
   if @targets.get(sender)?.id != layer { return false }
+
+  @lost_pictures.swap_remove(sender)
   @forwarded.put(sender, layer) != layer
 }
 
 pub fn Viewer.add_demand(self, edit demand: Demand) {
   for sender, target in @targets {
     demand.needed.add((sender, target.id))
-    if @forwarded.get(sender) != target.id { demand.awaited.add((sender, target.id)) }
+    if @forwarded.get(sender) != target.id or @lost_pictures.has(sender) {
+      demand.awaited.add((sender, target.id))
+    }
   }
 
   for sender, layer in @forwarded { demand.needed.add((sender, layer)) }

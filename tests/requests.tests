@@ -64,3 +64,27 @@ test "a clock that goes back neither doubles a request nor blocks the next" {
   expect tick(edit call, latest) == [request(bob, [high])] and tick(edit call, latest - 1) == []
   expect tick(edit call, 0) == [request(bob, [high])]
 }
+
+test "viewers who lose the picture share one request, and aren't switched by its keyframe" {
+  var call = call_where_ann_sees_bob()
+  watch_bob(edit call, cat, 1500)
+  _ = call.report_keyframe(bob, high.id)
+  for viewer in [ann, cat, ann] { call.report_picture_loss(viewer, bob) }
+  expect call.tick(0) == [request(bob, [high])]
+  expect call.report_keyframe(bob, high.id) == [] and call.tick(500) == []
+}
+
+test "a picture that's lost during a switch is mended by whichever layer ends up the target" {
+  var call = call_where_ann_sees_bob()
+  _ = call.report_bandwidth(ann, 150)
+  call.report_picture_loss(ann, bob)
+  expect tick(edit call, 0) == [request(bob, [low])]
+  _ = call.report_bandwidth(ann, 1500)
+  expect tick(edit call, 500) == [request(bob, [high])]
+}
+
+test "a loss of video that isn't being forwarded asks for nothing" {
+  var call = call_where_ann_sees_bob()
+  for sender in [cat, 99] { call.report_picture_loss(ann, sender) }
+  expect call.tick(0) == []
+}

@@ -120,5 +120,6 @@ test "only someone who is in the call can be reported on" {
   expect call.report_bandwidth(99, 1) fails :unknown_participant
   expect call.report_tiles(99, []) fails :unknown_participant
   expect call.report_speaking(99, true) fails :unknown_participant
+  expect call.report_picture_loss(99, bob) fails :unknown_participant
   expect call.target(99, bob) is none and call.target(ann, bob) == high
 }
