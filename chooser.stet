@@ -17,7 +17,7 @@ pub type Conference {
 }
 
 // A sender is asked for keyframes at most once in each `keyframe_interval`, and again after it if
-// one is still awaited. It should be longer than a round trip, and 500 suits most calls.
+// one is still awaited. It's in milliseconds, and should exceed a round trip. 500 suits most calls.
 export fn Conference.new(keyframe_interval: Milliseconds) -> Conference {
   Conference { keyframe_interval }
 }
@@ -48,7 +48,7 @@ export fn Conference.report_layers(
   @choose_for_viewers_of(sender)
 }
 
-// Sets a viewer's budget, which is the bandwidth that's available for video.
+// Sets a viewer's budget, which is the bits per second that are available for video.
 export fn Conference.report_bandwidth(
   edit self,
   viewer: ParticipantId,
@@ -114,7 +114,7 @@ export fn Conference.report_picture_loss(edit self, viewer: ParticipantId, sende
 }
 
 // Returns the instructions for senders that the reports since the last tick call for. Call it every
-// few tens of milliseconds, with the time on a steady clock.
+// few tens of milliseconds, with a steady clock's time in milliseconds.
 export fn Conference.tick(edit self, now: Milliseconds) -> List<Instruction> {
   var demand = Demand {}
   for _, viewer in @viewers { viewer.add_demand(edit demand) }

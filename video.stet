@@ -14,7 +14,8 @@ pub type Height = u32
 
 pub type Milliseconds = u64
 
-// One of the versions that a camera sends.
+// One of the versions that a camera sends. Its height is in pixels, and its bitrate in bits per
+// second.
 pub data Layer { id: LayerId, height: Height, bitrate: Bitrate }
 
 // A place on a viewer's screen that shows a sender. One with a height of 0 is hidden.

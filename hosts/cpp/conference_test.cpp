@@ -1,0 +1,81 @@
+// Checks that each argument, instruction and refusal crosses between C++ and the library intact.
+#include "conference.hpp"
+
+#include "expect.hpp"
+
+using namespace chooser;
+using namespace std::chrono_literals;
+
+namespace {
+
+// Bob's id needs all 64 bits.
+constexpr ParticipantId ann = 1, bob = UINT64_MAX, stranger = 3;
+constexpr Layer low{10, 180, 150'000}, high{UINT32_MAX, 720, 1'500'000};
+constexpr std::chrono::steady_clock::time_point start;
+
+template <class Call>
+std::optional<chooser_Problem> refusal(Call call) {
+  try {
+    call();
+    return std::nullopt;
+  } catch (const Refused &refused) {
+    return refused.problem;
+  }
+}
+
+void test_instructions() {
+  Conference call(500ms);
+  call.join(ann);
+  call.join(bob);
+  EXPECT(call.report_layers(bob, {low, high}).empty());
+  EXPECT(call.report_bandwidth(ann, UINT32_MAX).empty());
+  EXPECT(call.report_tiles(ann, {{bob, UINT32_MAX, true}}).empty());
+  EXPECT(call.report_speaking(bob, true).empty());
+  EXPECT(call.target(ann, bob).value().bitrate == high.bitrate && !call.forwarded(ann, bob));
+
+  Instructions ticked = call.tick(start);
+  EXPECT(ticked.size() == 3);
+  auto pause = std::get<Pause>(ticked[0]);
+  auto resume = std::get<Resume>(ticked[1]);
+  auto request = std::get<KeyframeRequest>(ticked[2]);
+  EXPECT(pause.sender == bob && pause.layer == low.id);
+  EXPECT(resume.sender == bob && resume.layer == high.id);
+  EXPECT(request.sender == bob && request.layers == std::vector{high.id});
+
+  auto switched = std::get<Switch>(call.report_keyframe(bob, high.id).at(0));
+  EXPECT(switched.viewer == ann && switched.sender == bob && switched.layer == high.id);
+  EXPECT(call.forwarded(ann, bob) == high.id);
+
+  call.report_picture_loss(ann, bob);
+  EXPECT(call.tick(start + 499ms).empty() && call.tick(start + 500ms).size() == 1);
+
+  auto stop = std::get<Stop>(call.leave(bob).at(0));
+  EXPECT(stop.viewer == ann && stop.sender == bob && !call.target(ann, bob));
+}
+
+void test_empty_lists() {
+  Conference call(0ms);
+  EXPECT(call.tick(start).empty());
+  call.join(ann);
+  EXPECT(call.report_layers(ann, {}).empty() && call.report_tiles(ann, {}).empty());
+}
+
+void test_refusals() {
+  Conference call(500ms);
+  call.join(ann);
+  EXPECT(refusal([&] { call.join(ann); }) == chooser_Problem_already_joined);
+  EXPECT(refusal([&] { return call.leave(stranger); }) == chooser_Problem_unknown_participant);
+  EXPECT(refusal([&] { return call.report_keyframe(ann, 7); }) == chooser_Problem_unknown_layer);
+  EXPECT(refusal([&] { return call.report_layers(ann, {high, low}); }) ==
+         chooser_Problem_layers_out_of_order);
+  EXPECT(refusal([&] { return call.report_layers(ann, {low, {low.id, 360, 500'000}}); }) ==
+         chooser_Problem_duplicate_layer);
+}
+
+}  // namespace
+
+int main() {
+  test_instructions();
+  test_empty_lists();
+  test_refusals();
+}
