@@ -89,11 +89,9 @@ export fn Conference.report_keyframe(
   sender: ParticipantId,
   layer: LayerId,
 ) -> List<Instruction> fails Problem {
-  found = @senders.get(sender) else fail :unknown_participant
+  edit found = @senders.get(sender) else fail :unknown_participant
   if not found.has_layer(layer) { fail :unknown_layer }
-
-  // This one was on its way before the pause took effect, so the frames after it may never come.
-  if found.is_paused(layer) { return [] }
+  if not found.receive_keyframe(layer) { return [] }
 
   var switches = List<Instruction>()
   for id, edit viewer in @viewers {
@@ -121,11 +119,7 @@ export fn Conference.tick(edit self, now: Milliseconds) -> List<Instruction> {
 
   var instructions = List<Instruction>()
   for _, edit sender in @senders {
-    // A layer has to be resumed before it can make a keyframe.
-    instructions.append(sender.update_pauses(demand))
-    if sender.request_keyframes(demand, now, @keyframe_interval) is some(request) {
-      instructions.push(:request_keyframe(request))
-    }
+    instructions.append(sender.tick(demand, now, @keyframe_interval))
   }
 
   instructions

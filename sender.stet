@@ -14,6 +14,8 @@ pub type Sender {
   // it's told one or the other, since the camera may remember a pause from before.
   paused: Map<LayerId, Bool> = Map(),
   last_request_at: Milliseconds? = none,
+  // The layers in that request whose keyframes haven't come, until it's time for another.
+  requested: List<LayerId> = [],
   pub readonly is_speaking: Bool = false,
   // When `is_speaking` last changed, as a count of such changes in the call, or 0 if it never has.
   speech_changed_at: Size = 0,
@@ -34,7 +36,7 @@ pub fn Sender.priority(self) -> Int {
 
 pub fn Sender.has_layer(self, id: LayerId) -> Bool { @layers.any(layer => layer.id == id) }
 
-pub fn Sender.is_paused(self, id: LayerId) -> Bool { @paused.get(id) == true }
+fn Sender.is_paused(self, id: LayerId) -> Bool { @paused.get(id) == true }
 
 pub fn Sender.set_layers(edit self, layers: [Layer]) fails Problem {
   if not is_rising(layers) { fail :layers_out_of_order }
@@ -62,11 +64,41 @@ pub fn Sender.layers_for(self, tile_height: Height) -> [Layer] {
   @layers[..@layers.find_where(layer => layer.height > filling.height) else @layers.size]
 }
 
+// Returns whether viewers can start from this keyframe. If the layer is paused, the keyframe was
+// made before the pause took effect, so the frames after it may never come.
+pub fn Sender.receive_keyframe(edit self, layer: LayerId) -> Bool {
+  @requested.retain(id => id != layer)
+  not @is_paused(layer)
+}
+
+// Returns the pauses and resumes that are due, and then at most one request for keyframes.
+pub fn Sender.tick(
+  edit self,
+  demand: Demand,
+  now: Milliseconds,
+  interval: Milliseconds,
+) -> List<Instruction> {
+  // The distance is measured both ways, so that a clock that's set back can't block requests.
+  is_too_soon = @last_request_at is some(last) and max(now, last) - min(now, last) < interval
+  if is_too_soon { return @update_pauses(demand) }
+
+  @requested = @layers.map(layer => layer.id).filter(id => demand.awaited.has((@id, id)))
+  var instructions = @update_pauses(demand)
+  if not @requested.is_empty() {
+    @last_request_at = now
+    instructions.push(:request_keyframe(KeyframeRequest { sender: @id, layers: @requested }))
+  }
+
+  instructions
+}
+
 // Pauses the layers that nobody needs and resumes the rest, unless they've been told already.
-pub fn Sender.update_pauses(edit self, demand: Demand) -> List<Instruction> {
+fn Sender.update_pauses(edit self, demand: Demand) -> List<Instruction> {
   var instructions = List<Instruction>()
   for layer in @layers {
-    should_pause = not demand.needed.has((@id, layer.id))
+    // A pause waits for a keyframe that's on its way. Otherwise a quick resume would let a viewer
+    // start from that keyframe, just before the gap that the pause makes.
+    should_pause = not demand.needed.has((@id, layer.id)) and not @requested.has(layer.id)
     if @paused.put(layer.id, should_pause) == should_pause { continue }
 
     which = SenderLayer { sender: @id, layer: layer.id }
@@ -74,21 +106,4 @@ pub fn Sender.update_pauses(edit self, demand: Demand) -> List<Instruction> {
   }
 
   instructions
-}
-
-// Asks for all the awaited keyframes in one request, unless there was another within `interval`.
-pub fn Sender.request_keyframes(
-  edit self,
-  demand: Demand,
-  now: Milliseconds,
-  interval: Milliseconds,
-) -> KeyframeRequest? {
-  // The distance is measured both ways, so that a clock that's set back can't block requests.
-  if @last_request_at is some(last) and max(now, last) - min(now, last) < interval { return none }
-
-  layers = @layers.map(layer => layer.id).filter(id => demand.awaited.has((@id, id)))
-  if layers.is_empty() { return none }
-
-  @last_request_at = now
-  KeyframeRequest { sender: @id, layers }
 }

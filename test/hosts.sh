@@ -4,13 +4,14 @@ set -eu
 
 stet build --lib c chooser.stet -o dist/c
 
-# Builds hosts/cpp/NAME.cpp as dist/NAME, with any further flags.
-build() {
-  name=$1
-  shift
-  c++ -std=c++17 -Wall -Wextra -Werror "$@" -Idist/c "hosts/cpp/$name.cpp" dist/c/libchooser.a \
-    -pthread -o "dist/$name"
+# Builds hosts/cpp/NAME.cpp as dist/NAME, and runs it.
+run() {
+  c++ -std=c++17 -O1 -Wall -Wextra -Werror -Idist/c "hosts/cpp/$1.cpp" dist/c/libchooser.a \
+    -pthread -o "dist/$1"
+  "dist/$1"
 }
 
-build conference_test
-dist/conference_test
+run conference_test
+run server_test
+run demo > dist/demo.txt
+diff hosts/cpp/demo.txt dist/demo.txt

@@ -42,6 +42,7 @@ data Member {
   // The last pause or resume of each layer.
   told: Map<u32, Instruction> = Map(),
   asked_at: u64? = none,
+  unanswered: List<u32> = [],
 }
 
 data Route { layer: u32, is_broken: Bool = false }
@@ -108,6 +109,7 @@ fn Model.stops(edit self) -> List<Instruction> {
 }
 
 fn Model.keyframe(edit self, sender: u64, layer: u32) -> List<Instruction> {
+  @members[sender].unanswered.retain(other => other != layer)
   if @members[sender].told.get(layer) is some(:pause(_)) { return [] }
 
   var switches = List<Instruction>()
@@ -123,21 +125,24 @@ fn Model.keyframe(edit self, sender: u64, layer: u32) -> List<Instruction> {
 }
 
 fn Model.tick(edit self, sender: u64) -> List<Instruction> {
+  is_too_soon = @members[sender].asked_at is some(then) and @now < then + interval
   var instructions = List<Instruction>(), awaited = List<u32>()
   for layer in @members[sender].layers.map(each => each.id) {
     wanting = @members.keys().filter(viewer => @target(viewer, sender)?.id == layer)
     is_watched = @routes.any((key, route) => key.1 == sender and route.layer == layer)
+    is_coming = is_too_soon and @members[sender].unanswered.has(layer)
+    is_needed = is_watched or is_coming or wanting.size > 0
     which = SenderLayer { sender, layer }
-    order: Instruction = if is_watched or wanting.size > 0 { :resume(which) } else { :pause(which) }
+    order: Instruction = if is_needed { :resume(which) } else { :pause(which) }
     if @members[sender].told.put(layer, order) != order { instructions.push(order) }
     if wanting.any(viewer => @routes.get((viewer, sender)) != Route { layer }) {
       awaited.push(layer)
     }
   }
 
-  is_too_soon = @members[sender].asked_at is some(then) and @now < then + interval
   if awaited.size > 0 and not is_too_soon {
     @members[sender].asked_at = @now
+    @members[sender].unanswered = awaited
     instructions.push(:request_keyframe(KeyframeRequest { sender, layers: awaited }))
   }
 

@@ -31,6 +31,7 @@ test "a layer is paused when its last viewer goes" {
   var call = call_where_ann_sees_bob()
   _ = call.report_bandwidth(cat, 1500)
   _ = call.report_tiles(cat, [tile(bob)])
+  _ = call.report_keyframe(bob, high.id)
   _ = call.report_tiles(ann, [])
   expect tick(edit call) == []
   _ = call.leave(cat)
@@ -43,6 +44,19 @@ test "nobody is switched to a paused layer by a late keyframe" {
   expect call.report_keyframe(bob, low.id) == []
   expect tick(edit call) == [resume(bob, low)]
   expect call.report_keyframe(bob, low.id) == [switch_to(ann, bob, low)]
+}
+
+test "a pause waits for a keyframe that was requested, but only for the interval" {
+  var call = call_where_ann_sees_bob()
+  _ = call.report_bandwidth(ann, 150)
+  expect tick(edit call) == [resume(bob, low)]
+  _ = call.report_bandwidth(ann, 1500)
+  expect call.tick(499) == []
+  if each(true, false) {
+    expect call.report_keyframe(bob, low.id) == [] and call.tick(499) == [pause(bob, low)]
+  } else {
+    expect call.tick(500) == [pause(bob, low)]
+  }
 }
 
 test "a layer that was withdrawn while paused is resumed when it comes back" {

@@ -1,0 +1,122 @@
+// Runs long, turbulent calls through the simulated server, and checks what the viewers and cameras
+// would notice.
+#include "server.hpp"
+
+#include <random>
+
+#include "expect.hpp"
+
+using namespace simulation;
+
+namespace {
+
+constexpr ParticipantId people = 8;
+const std::vector<Layer> camera = {{0, 180, 150'000}, {1, 360, 500'000}, {2, 720, 1'500'000}};
+
+class Trial {
+ public:
+  explicit Trial(unsigned seed) : random_(seed) {
+    for (ParticipantId id = 0; id < people; id++) server_.join(id, camera);
+  }
+
+  void run() {
+    for (int round = 0; round < 50; round++) {
+      for (int frame = 0; frame < 50; frame++) {
+        for (auto events = below(4); events > 0; events--) disturb();
+        step();
+      }
+      expect_to_settle();
+    }
+    EXPECT(switches_ > 1000);
+  }
+
+ private:
+  uint32_t below(uint32_t limit) { return random_() % limit; }
+
+  void disturb() {
+    Conference &call = server_.conference;
+    ParticipantId id = below(people);
+    uint32_t kind = below(20);
+    if (kind < 8) {
+      budgets_[id] = below(4'000'000);
+      server_.carry_out(call.report_bandwidth(id, budgets_[id]));
+    } else if (kind < 13) {
+      std::vector<Tile> tiles(below(people));
+      for (Tile &tile : tiles) tile = {below(people), below(900), below(5) == 0};
+      server_.carry_out(call.report_tiles(id, tiles));
+    } else if (kind < 17) {
+      server_.carry_out(call.report_speaking(id, below(2) == 0));
+    } else if (kind < 19) {
+      call.report_picture_loss(id, below(people));
+    } else {
+      server_.leave(id);
+      server_.join(id, camera);
+      budgets_[id] = 0;
+      check_log();
+      last_request_.erase(id);
+    }
+  }
+
+  std::vector<Delivery> step() {
+    std::vector<Delivery> deliveries = server_.step();
+    check_log();
+    for (const auto &[viewer, frame] : deliveries) {
+      auto &last = last_frame_[{viewer, frame.sender}];
+      bool follows = last && last->layer == frame.layer && last->number + 1 == frame.number;
+      EXPECT(frame.is_keyframe || follows);
+      last = frame;
+    }
+
+    for (ParticipantId viewer = 0; viewer < people; viewer++) {
+      uint64_t total = 0;
+      for (ParticipantId sender = 0; sender < people; sender++) {
+        if (auto target = server_.conference.target(viewer, sender)) total += target->bitrate;
+      }
+      EXPECT(total <= budgets_[viewer]);
+    }
+    return deliveries;
+  }
+
+  void check_log() {
+    for (const auto &[time, instruction] : server_.log) {
+      switches_ += std::holds_alternative<Switch>(instruction);
+      if (auto *request = std::get_if<KeyframeRequest>(&instruction)) {
+        auto [last, is_first] = last_request_.try_emplace(request->sender, time);
+        EXPECT(is_first || time - last->second >= Server::keyframe_interval);
+        last->second = time;
+      }
+    }
+    server_.log.clear();
+  }
+
+  // After a quiet second, each viewer gets exactly their targets, and the instructions cease.
+  void expect_to_settle() {
+    for (Time end = server_.now + 1s; server_.now < end;) step();
+
+    size_t targets = 0;
+    for (ParticipantId viewer = 0; viewer < people; viewer++) {
+      for (ParticipantId sender = 0; sender < people; sender++) {
+        targets += server_.conference.target(viewer, sender).has_value();
+      }
+    }
+
+    std::vector<Delivery> deliveries = step();
+    EXPECT(deliveries.size() == targets && server_.conference.tick(server_.now).empty());
+    for (const auto &[viewer, frame] : deliveries) {
+      EXPECT(server_.conference.target(viewer, frame.sender).value().id == frame.layer);
+    }
+  }
+
+  Server server_;
+  std::mt19937 random_;
+  uint32_t budgets_[people] = {};
+  std::map<std::pair<ParticipantId, ParticipantId>, std::optional<Frame>> last_frame_;
+  std::map<ParticipantId, Time> last_request_;
+  int switches_ = 0;
+};
+
+}  // namespace
+
+int main() {
+  for (unsigned seed = 0; seed < 20; seed++) Trial(seed).run();
+}
