@@ -1,0 +1,70 @@
+// Times each call in a large conference, where everyone sends three layers and watches 49 tiles.
+// Participant 0 is the presenter, and is in everyone's first tile.
+#include <string>
+
+#include "conference.hpp"
+#include "expect.hpp"
+
+using namespace chooser;
+using namespace std::chrono_literals;
+using Clock = std::chrono::steady_clock;
+
+namespace {
+
+constexpr ParticipantId presenter = 0, tiles_each = 49;
+const std::vector<Layer> camera = {{0, 180, 150'000}, {1, 360, 500'000}, {2, 720, 1'500'000}};
+
+// Prints the mean time of `count` calls, and returns how many instructions they gave.
+template <class Call>
+size_t measure(const char *name, uint64_t count, Call call) {
+  size_t instructions = 0;
+  auto start = Clock::now();
+  for (uint64_t at = 0; at < count; at++) instructions += call(at).size();
+  std::chrono::duration<double, std::micro> elapsed = Clock::now() - start;
+  std::printf("%-26s %10.1f us\n", name, elapsed.count() / count);
+  return instructions;
+}
+
+}  // namespace
+
+int main(int argc, char **argv) {
+  const uint64_t people = argc > 1 ? std::stoull(argv[1]) : 1000;
+  EXPECT(people > tiles_each);
+
+  Conference call(500ms);
+  measure("join, with layers", people, [&](ParticipantId id) {
+    call.join(id);
+    return call.report_layers(id, camera);
+  });
+
+  measure("report_tiles", people, [&](ParticipantId id) {
+    std::vector<Tile> tiles = {{id == presenter ? tiles_each : presenter, 720, true}};
+    for (uint64_t at = 0; at < tiles_each - 1; at++) {
+      tiles.push_back({1 + (id + at) % (people - 1), 360, false});
+    }
+    return call.report_tiles(id, tiles);
+  });
+
+  // Everyone can afford every tile, though not at its best.
+  measure("report_bandwidth", people, [&](ParticipantId id) {
+    return call.report_bandwidth(id, 9'000'000 + id % 10 * 1'000'000);
+  });
+
+  size_t requests = 0;
+  for (const Instruction &instruction : call.tick(Clock::now())) {
+    requests += std::holds_alternative<KeyframeRequest>(instruction);
+  }
+  EXPECT(requests == people);
+
+  size_t switches = measure("report_keyframe", people * camera.size(), [&](uint64_t at) {
+    return call.report_keyframe(at / camera.size(), at % camera.size());
+  });
+  EXPECT(switches == people * tiles_each);
+
+  EXPECT(measure("tick", 20, [&](uint64_t) { return call.tick(Clock::now()); }) == 0);
+  measure("report_speaking, presenter", 20, [&](uint64_t at) {
+    return call.report_speaking(presenter, at % 2 == 0);
+  });
+
+  EXPECT(measure("leave", people, [&](ParticipantId id) { return call.leave(id); }) == switches);
+}
