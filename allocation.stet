@@ -15,38 +15,90 @@ pub data Share {
 
 pub fn Share.chosen(self) -> Layer? { @layers.get(@level - 1) }
 
-// What this share would cost at a level.
-fn Share.cost_at(self, level: Size) -> Bitrate {
-  require level <= @layers.size
+spec fn Share.cost(self) -> Int {
+  if @level == 0 { 0 } else { @layers[@level - 1].bitrate }
+}
 
-  if level == 0 { 0 } else { @layers[level - 1].bitrate }
+// Whether a share has its best layer, or would need more than `spare` to move up to the next.
+spec fn Share.is_stuck(self, spare: Int) -> Bool {
+  @level == @layers.size or @layers[@level].bitrate - @cost() > spare
+}
+
+pub spec fn total_cost(shares: [Share]) -> Int { shares.sum(share => share.cost()) }
+
+spec fn pinned_cost(shares: [Share]) -> Int {
+  shares.sum(share => if share.is_pinned { share.cost() } else { 0 })
 }
 
 // Sets the level of each share, which starts at 0. The pinned shares take all that they can use,
 // and the others divide the rest. Each group goes by priority, and then by its order in the list.
 pub fn divide(budget: Bitrate, edit shares: [Share]) {
+  proved require every share in shares { share.level == 0 }
+
+  // **Budget.** It's never exceeded, and what's left of it couldn't raise any share.
+  claim total_cost(shares) <= budget
+  claim every share in shares { share.is_stuck(budget - total_cost(shares)) }
+
+  // **Pinned first.** No pinned share could rise, even with all that the others were given.
+  claim every share in shares {
+    if share.is_pinned { share.is_stuck(budget - pinned_cost(shares)) }
+  }
+
   shares.sort_with((a, b) => a.priority > b.priority)
   left = raise_group(edit shares, true, budget)
   _ = raise_group(edit shares, false, left)
 }
 
+// Whether only the levels of one group's shares differ.
+spec fn is_same_outside_group(before: [Share], after: [Share], is_pinned: Bool) -> Bool {
+  every at, share in after {
+    share.sender == before[at].sender
+      and share.layers == before[at].layers
+      and share.is_pinned == before[at].is_pinned
+      and (share.is_pinned == is_pinned or share.level == before[at].level)
+  }
+}
+
 // Raises the pinned shares, or else the others, and returns what's left of `available`. Each round
 // offers every share one step, so nobody gets a second layer at the cost of another's first.
 fn raise_group(edit shares: [Share], is_pinned: Bool, available: Int) -> Int {
+  proved require 0 <= available and total_cost(shares) + available <= Bitrate.max_value()
+  claim result >= 0
+  claim total_cost(shares) + result == total_cost(old shares) + available
+  claim pinned_cost(shares)
+    == pinned_cost(old shares) + if is_pinned { available - result } else { 0 }
+  claim is_same_outside_group(old shares, shares, is_pinned)
+  claim every share in shares {
+    if share.is_pinned == is_pinned { share.is_stuck(result) }
+  }
+
   var left = available
   loop {
-    var has_raised = false
-    for edit share in shares {
-      if share.is_pinned != is_pinned or share.level == share.layers.size { continue }
+    invariant is_same_outside_group(old shares, shares, is_pinned)
 
-      step = Int(share.cost_at(share.level + 1)) - share.cost_at(share.level)
-      if step <= left {
-        share.level += 1
-        left -= step
-        has_raised = true
+    var has_raised = false
+    for at, edit share in shares {
+      invariant is_same_outside_group(old shares, shares, is_pinned)
+      invariant has_raised or every done in shares[..at] {
+        if done.is_pinned == is_pinned { done.is_stuck(left) }
       }
+
+      if share.is_pinned == is_pinned and share.raise(edit left) { has_raised = true }
     }
 
     if not has_raised { return left }
   }
+}
+
+// Moves up a level and takes the difference from `left`, if there's a level and `left` covers it.
+fn Share.raise(edit self, edit left: Int) -> Bool {
+  proved require 0 <= left <= Bitrate.max_value()
+
+  next = @layers.get(@level) else return false
+  step = Int(next.bitrate) - (@chosen()?.bitrate else 0)
+  if step > left { return false }
+
+  left -= step
+  @level += 1
+  true
 }

@@ -1,5 +1,8 @@
 // Chooses which quality of each participant's video a conference server forwards to each viewer.
 
+// A panic would abort the server, and every call on it.
+must only panic explicitly
+
 import ./demand { Demand }
 import ./sender { Sender }
 import ./video {

@@ -19,12 +19,15 @@ pub type Viewer {
   // The senders whose forwarded video the viewer can't decode until its next keyframe.
   lost_pictures: Set<ParticipantId> = Set(),
 }
+  // **Budget.**
+  claim @targets.values().sum(layer => layer.bitrate) <= @budget
 
 pub fn Viewer.new(id: ParticipantId) -> Viewer { Viewer { id } }
 
 pub fn Viewer.has_tile(self, sender: ParticipantId) -> Bool { @tiles.has(sender) }
 
 pub fn Viewer.set_budget(edit self, budget: Bitrate, senders: Senders) -> List<Instruction> {
+  @targets.clear()
   @budget = budget
   @choose(senders)
 }
@@ -46,8 +49,32 @@ pub fn Viewer.set_tiles(edit self, tiles: [Tile], senders: Senders) -> List<Inst
 // Chooses the targets afresh, and stops the video that can't go on. Call it whenever a sender in
 // one of the tiles changes.
 pub fn Viewer.choose(edit self, senders: Senders) -> List<Instruction> {
+  @targets = choose_targets(@budget, @tiles, senders)
+
+  // Stopping needs no keyframe. Nor can a withdrawn layer be kept until its replacement's keyframe,
+  // since a new stream might take its id.
+  stopped = @forwarded.filter_map((id, layer) => {
+    goes_on = @targets.has(id) and senders.get(id) is some(sender) and sender.has_layer(layer)
+    if goes_on { none } else { id }
+  })
+
+  for id in stopped {
+    @forwarded.swap_remove(id)
+    @lost_pictures.swap_remove(id)
+  }
+
+  stopped.map(id => :stop(Stop { viewer: @id, sender: id }))
+}
+
+fn choose_targets(
+  budget: Bitrate,
+  tiles: Map<ParticipantId, Tile>,
+  senders: Senders,
+) -> Map<ParticipantId, Layer> {
+  claim result.values().sum(layer => layer.bitrate) <= budget
+
   var shares = List<Share>()
-  for id, tile in @tiles {
+  for id, tile in tiles {
     sender = senders.get(id) else continue
     shares.push(Share {
       sender: id,
@@ -57,23 +84,17 @@ pub fn Viewer.choose(edit self, senders: Senders) -> List<Instruction> {
     })
   }
 
-  allocation.divide(@budget, edit shares)
-  @targets.clear()
-  for share in shares {
-    if share.chosen() is some(layer) { @targets[share.sender] = layer }
+  allocation.divide(budget, edit shares)
+
+  var targets = Map<ParticipantId, Layer>()
+  targets.reserve(shares.size)
+  for at, share in shares {
+    invariant targets.values().sum(layer => layer.bitrate) <= allocation.total_cost(shares[..at])
+
+    if share.chosen() is some(layer) { targets[share.sender] = layer }
   }
 
-  // Stopping needs no keyframe. Nor can a withdrawn layer be kept until its replacement's keyframe,
-  // since a new stream might take its id.
-  var stops = List<Instruction>()
-  for id in @forwarded.keys() {
-    if @targets.has(id) and senders[id].has_layer(@forwarded[id]) { continue }
-    @forwarded.swap_remove(id)
-    @lost_pictures.swap_remove(id)
-    stops.push(:stop(Stop { viewer: @id, sender: id }))
-  }
-
-  stops
+  targets
 }
 
 pub fn Viewer.lose_picture(edit self, sender: ParticipantId) {
