@@ -18,6 +18,17 @@ pub type Conference {
   // How many times anyone has started or stopped speaking.
   speech_changes: Size = 0,
 }
+  // **Budget.** Each Viewer keeps within its budget, and only a new estimate changes that.
+  claim every method except [report_bandwidth] {
+    every id, viewer in @viewers { viewer.budget == ((old @viewers).get(id)?.budget else 0) }
+  }
+  // **Safe switches.** Without a keyframe, video can only go on as it was, or stop.
+  claim every method except [report_keyframe] {
+    every viewer: ParticipantId, sender: ParticipantId {
+      @forwarded(viewer, sender) is none
+        or @forwarded(viewer, sender) == (old self).forwarded(viewer, sender)
+    }
+  }
 
 // A sender is asked for keyframes at most once in each `keyframe_interval`, and again after it if
 // one is still awaited. It's in milliseconds, and should exceed a round trip. 500 suits most calls.
@@ -34,6 +45,8 @@ export fn Conference.join(edit self, id: ParticipantId) fails Problem {
 
 // Removes a participant, and gives the bandwidth that their video used to others.
 export fn Conference.leave(edit self, id: ParticipantId) -> List<Instruction> fails Problem {
+  claim if succeeds { video.are_all_stops(result) }
+
   var leaver = @viewers.swap_remove(id) else fail :unknown_participant
   @senders.swap_remove(id)
   leaver.set_tiles([], @senders) + @choose_for_viewers_of(id)
@@ -46,6 +59,8 @@ export fn Conference.report_layers(
   sender: ParticipantId,
   layers: [Layer],
 ) -> List<Instruction> fails Problem {
+  claim if succeeds { video.are_all_stops(result) }
+
   edit found = @senders.get(sender) else fail :unknown_participant
   found.set_layers(layers)
   @choose_for_viewers_of(sender)
@@ -57,6 +72,11 @@ export fn Conference.report_bandwidth(
   viewer: ParticipantId,
   budget: Bitrate,
 ) -> List<Instruction> fails Problem {
+  claim if succeeds { video.are_all_stops(result) }
+  claim every id, each in @viewers {
+    each.budget == if id == viewer { budget } else { (old @viewers)[id].budget }
+  }
+
   edit found = @viewers.get(viewer) else fail :unknown_participant
   found.set_budget(budget, @senders)
 }
@@ -67,6 +87,8 @@ export fn Conference.report_tiles(
   viewer: ParticipantId,
   tiles: [Tile],
 ) -> List<Instruction> fails Problem {
+  claim if succeeds { video.are_all_stops(result) }
+
   edit found = @viewers.get(viewer) else fail :unknown_participant
   found.set_tiles(tiles, @senders)
 }
@@ -77,6 +99,8 @@ export fn Conference.report_speaking(
   sender: ParticipantId,
   is_speaking: Bool,
 ) -> List<Instruction> fails Problem {
+  claim if succeeds { video.are_all_stops(result) }
+
   edit found = @senders.get(sender) else fail :unknown_participant
   if found.is_speaking == is_speaking { return [] }
 
@@ -92,12 +116,36 @@ export fn Conference.report_keyframe(
   sender: ParticipantId,
   layer: LayerId,
 ) -> List<Instruction> fails Problem {
+  // **Safe switches.** Each is to this keyframe's layer, for a viewer who has that as their target.
+  claim if succeeds {
+    every instruction in result {
+      instruction is :switch_to(to)
+        and to.sender == sender
+        and to.layer == layer
+        and @target(to.viewer, sender)?.id == layer
+        and @forwarded(to.viewer, sender) == layer
+    }
+  }
+
+  // Everyone who has it as their target gets it, unless it's paused.
+  claim if succeeds and not @senders[sender].is_paused(layer) {
+    every _, viewer in @viewers {
+      if viewer.targets.get(sender)?.id == layer { viewer.forwarded.get(sender) == layer }
+    }
+  }
+
   edit found = @senders.get(sender) else fail :unknown_participant
   if not found.has_layer(layer) { fail :unknown_layer }
   if not found.receive_keyframe(layer) { return [] }
 
   var switches = List<Instruction>()
   for id, edit viewer in @viewers {
+    invariant every other, done in @viewers {
+      if not _rest.has(other) and done.targets.get(sender)?.id == layer {
+        done.forwarded.get(sender) == layer
+      }
+    }
+
     if viewer.receive_keyframe(sender, layer) {
       switches.push(:switch_to(Switch { viewer: id, sender, layer }))
     }
@@ -117,6 +165,8 @@ export fn Conference.report_picture_loss(edit self, viewer: ParticipantId, sende
 // Returns the instructions for senders that the reports since the last tick call for. Call it every
 // few tens of milliseconds, with a steady clock's time in milliseconds.
 export fn Conference.tick(edit self, now: Milliseconds) -> List<Instruction> {
+  claim every instruction in result { instruction is not :switch_to(_) }
+
   var demand = Demand {}
   for _, viewer in @viewers { viewer.add_demand(edit demand) }
 
@@ -139,6 +189,8 @@ export fn Conference.forwarded(self, viewer: ParticipantId, sender: ParticipantI
 }
 
 fn Conference.choose_for_viewers_of(edit self, sender: ParticipantId) -> List<Instruction> {
+  claim video.are_all_stops(result)
+
   var stops = List<Instruction>()
   for _, edit viewer in @viewers {
     if viewer.has_tile(sender) { stops.append(viewer.choose(@senders)) }

@@ -36,7 +36,7 @@ pub fn Sender.priority(self) -> Int {
 
 pub fn Sender.has_layer(self, id: LayerId) -> Bool { @layers.any(layer => layer.id == id) }
 
-fn Sender.is_paused(self, id: LayerId) -> Bool { @paused.get(id) == true }
+pub fn Sender.is_paused(self, id: LayerId) -> Bool { @paused.get(id) == true }
 
 pub fn Sender.set_layers(edit self, layers: [Layer]) fails Problem {
   if not is_rising(layers) { fail :layers_out_of_order }

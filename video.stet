@@ -40,6 +40,10 @@ pub data Stop { viewer: ParticipantId, sender: ParticipantId }
 pub data SenderLayer { sender: ParticipantId, layer: LayerId }
 pub data KeyframeRequest { sender: ParticipantId, layers: List<LayerId> }
 
+pub spec fn are_all_stops(instructions: [Instruction]) -> Bool {
+  every instruction in instructions { instruction is :stop(_) }
+}
+
 // Why a call was refused. A call that's refused changes nothing.
 pub type Problem =
   | unknown_participant

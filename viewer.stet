@@ -21,12 +21,19 @@ pub type Viewer {
 }
   // **Budget.**
   claim @targets.values().sum(layer => layer.bitrate) <= @budget
+  claim every pub method except [set_budget] { @budget == old @budget }
+  // **Safe switches.** Without a keyframe, video can only go on as it was, or stop.
+  claim every pub method except [receive_keyframe] {
+    every sender, layer in @forwarded { (old @forwarded).get(sender) == layer }
+  }
 
 pub fn Viewer.new(id: ParticipantId) -> Viewer { Viewer { id } }
 
 pub fn Viewer.has_tile(self, sender: ParticipantId) -> Bool { @tiles.has(sender) }
 
 pub fn Viewer.set_budget(edit self, budget: Bitrate, senders: Senders) -> List<Instruction> {
+  claim @budget == budget and video.are_all_stops(result)
+
   @targets.clear()
   @budget = budget
   @choose(senders)
@@ -34,6 +41,8 @@ pub fn Viewer.set_budget(edit self, budget: Bitrate, senders: Senders) -> List<I
 
 // A sender who is in several tiles is only forwarded once, so those tiles are merged.
 pub fn Viewer.set_tiles(edit self, tiles: [Tile], senders: Senders) -> List<Instruction> {
+  claim video.are_all_stops(result)
+
   @tiles.clear()
   for tile in tiles {
     if tile.height == 0 or tile.sender == @id { continue }
@@ -49,6 +58,8 @@ pub fn Viewer.set_tiles(edit self, tiles: [Tile], senders: Senders) -> List<Inst
 // Chooses the targets afresh, and stops the video that can't go on. Call it whenever a sender in
 // one of the tiles changes.
 pub fn Viewer.choose(edit self, senders: Senders) -> List<Instruction> {
+  claim video.are_all_stops(result)
+
   @targets = choose_targets(@budget, @tiles, senders)
 
   // Stopping needs no keyframe. Nor can a withdrawn layer be kept until its replacement's keyframe,
