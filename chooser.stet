@@ -18,6 +18,7 @@ pub type Conference {
   // How many times anyone has started or stopped speaking.
   speech_changes: Size = 0,
 }
+  claim every id, sender in @senders { sender.id == id }
   // **Budget.** Each Viewer keeps within its budget, and only a new estimate changes that.
   claim every method except [report_bandwidth] {
     every id, viewer in @viewers { viewer.budget == ((old @viewers).get(id)?.budget else 0) }
@@ -167,11 +168,25 @@ export fn Conference.report_picture_loss(edit self, viewer: ParticipantId, sende
 export fn Conference.tick(edit self, now: Milliseconds) -> List<Instruction> {
   claim every instruction in result { instruction is not :switch_to(_) }
 
-  var demand = Demand {}
-  for _, viewer in @viewers { viewer.add_demand(edit demand) }
+  // **One request.**
+  claim every sender: ParticipantId { video.count_requests(result, sender) <= 1 }
 
+  // **Pauses.** No layer is paused that someone is getting, or has as a target.
+  claim every instruction in result {
+    if instruction is :pause(which) {
+      every _, viewer in @viewers { not viewer.needs(which.sender, which.layer) }
+    }
+  }
+
+  demand = @demand()
   var instructions = List<Instruction>()
   for _, edit sender in @senders {
+    invariant every id: ParticipantId {
+      video.count_requests(instructions, id) <= if _rest.has(id) { 0 } else { 1 }
+    }
+
+    invariant demand.allows(instructions)
+
     instructions.append(sender.tick(demand, now, @keyframe_interval))
   }
 
@@ -186,6 +201,14 @@ export fn Conference.target(self, viewer: ParticipantId, sender: ParticipantId) 
 // Returns the layer that the server should be forwarding to a viewer from a sender, if any.
 export fn Conference.forwarded(self, viewer: ParticipantId, sender: ParticipantId) -> LayerId? {
   (try @viewers.get(viewer)).forwarded.get(sender)
+}
+
+fn Conference.demand(self) -> Demand {
+  claim every _, viewer in @viewers { viewer.is_covered_by(result) }
+
+  var demand = Demand {}
+  for _, viewer in @viewers { viewer.add_demand(edit demand) }
+  demand
 }
 
 fn Conference.choose_for_viewers_of(edit self, sender: ParticipantId) -> List<Instruction> {

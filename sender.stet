@@ -7,7 +7,7 @@ import ./video {
 }
 
 pub type Sender {
-  id: ParticipantId,
+  pub readonly id: ParticipantId,
   // Cheapest first. It's empty while the camera is off.
   pub readonly layers: List<Layer> = [],
   // Whether each layer was last told to pause, or else to resume. A new layer is left out, so that
@@ -20,6 +20,8 @@ pub type Sender {
   // When `is_speaking` last changed, as a count of such changes in the call, or 0 if it never has.
   speech_changed_at: Size = 0,
 }
+  claim every pub method { @id == old @id }
+  claim every pub method except [tick] { @last_request_at == old @last_request_at }
 
 pub fn Sender.new(id: ParticipantId) -> Sender { Sender { id } }
 
@@ -71,6 +73,16 @@ pub fn Sender.receive_keyframe(edit self, layer: LayerId) -> Bool {
   not @is_paused(layer)
 }
 
+spec fn Sender.is_request_due(
+  self,
+  demand: Demand,
+  now: Milliseconds,
+  interval: Milliseconds,
+) -> Bool {
+  if @last_request_at is some(last) and last - interval < now < last + interval { return false }
+  any layer in @layers { demand.awaited.has((@id, layer.id)) }
+}
+
 // Returns the pauses and resumes that are due, and then at most one request for keyframes.
 pub fn Sender.tick(
   edit self,
@@ -78,6 +90,26 @@ pub fn Sender.tick(
   now: Milliseconds,
   interval: Milliseconds,
 ) -> List<Instruction> {
+  // **One request.** There's one exactly when a keyframe is awaited and the interval has passed.
+  spec is_due = (old self).is_request_due(demand, now, interval)
+
+  claim every id: ParticipantId {
+    video.count_requests(result, id) == if id == @id and is_due { 1 } else { 0 }
+  }
+
+  claim @last_request_at == if is_due { now } else { old @last_request_at }
+
+  // **No stuck picture.** The request leaves out no layer that's awaited.
+  claim every instruction in result {
+    if instruction is :request_keyframe(request) {
+      every layer in @layers {
+        request.layers.has(layer.id) == demand.awaited.has((@id, layer.id))
+      }
+    }
+  }
+
+  claim demand.allows(result)
+
   // The distance is measured both ways, so that a clock that's set back can't block requests.
   is_too_soon = @last_request_at is some(last) and max(now, last) - min(now, last) < interval
   if is_too_soon { return @update_pauses(demand) }
@@ -94,6 +126,9 @@ pub fn Sender.tick(
 
 // Pauses the layers that nobody needs and resumes the rest, unless they've been told already.
 fn Sender.update_pauses(edit self, demand: Demand) -> List<Instruction> {
+  claim every instruction in result { instruction is :pause(_) | :resume(_) }
+  claim demand.allows(result)
+
   var instructions = List<Instruction>()
   for layer in @layers {
     // A pause waits for a keyframe that's on its way. Otherwise a quick resume would let a viewer

@@ -44,6 +44,10 @@ pub spec fn are_all_stops(instructions: [Instruction]) -> Bool {
   every instruction in instructions { instruction is :stop(_) }
 }
 
+pub spec fn count_requests(instructions: [Instruction], sender: ParticipantId) -> Int {
+  instructions.count(each => each is :request_keyframe(request) and request.sender == sender)
+}
+
 // Why a call was refused. A call that's refused changes nothing.
 pub type Problem =
   | unknown_participant

@@ -120,7 +120,19 @@ pub fn Viewer.receive_keyframe(edit self, sender: ParticipantId, layer: LayerId)
   @forwarded.put(sender, layer) != layer
 }
 
+pub spec fn Viewer.needs(self, sender: ParticipantId, layer: LayerId) -> Bool {
+  @targets.get(sender)?.id == layer or @forwarded.get(sender) == layer
+}
+
+pub spec fn Viewer.is_covered_by(self, demand: Demand) -> Bool {
+  (every sender, target in @targets { demand.needed.has((sender, target.id)) })
+    and every sender, layer in @forwarded { demand.needed.has((sender, layer)) }
+}
+
 pub fn Viewer.add_demand(self, edit demand: Demand) {
+  claim every pair in (old demand).needed { demand.needed.has(pair) }
+  claim @is_covered_by(demand)
+
   for sender, target in @targets {
     demand.needed.add((sender, target.id))
     if @forwarded.get(sender) != target.id or @lost_pictures.has(sender) {
