@@ -74,11 +74,8 @@ fn raise_group(edit shares: [Share], is_pinned: Bool, available: Int) -> Int {
 
   var left = available
   loop {
-    invariant is_same_outside_group(old shares, shares, is_pinned)
-
     var has_raised = false
     for at, edit share in shares {
-      invariant is_same_outside_group(old shares, shares, is_pinned)
       invariant has_raised or every done in shares[..at] {
         if done.is_pinned == is_pinned { done.is_stuck(left) }
       }
