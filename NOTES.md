@@ -20,6 +20,23 @@
 2. **Safe switches.** My picture only changes to another layer on a keyframe of that layer.
 3. **Pinned first.** Someone I pinned never loses quality to someone I didn't.
 4. **One request.** However many viewers need a keyframe from my camera at once, I'm asked once.
-5. **Pauses.** A layer that I'm watching or waiting for is never paused, and one that nobody needs
-   is. A pause waits, for at most the keyframe interval, for a keyframe that was requested.
+5. **Pauses.** Nobody pauses a layer that I'm watching or waiting for. At the next tick, a paused
+   layer that I need is resumed, and one that nobody needs is paused. A pause waits, for at most the
+   keyframe interval, for a keyframe that was requested.
 6. **No stuck picture.** While I wait for a keyframe, its sender keeps being asked for one.
+
+## Other rules
+- A participant has one camera. A screen share joins as a participant of its own.
+- A participant starts with a budget of 0, so they get no video until there's an estimate.
+- A tile of height 0, or of the viewer's own camera, gets no video, even if it's pinned.
+- A sender in several of a viewer's tiles is sent once, for the tallest, and is pinned if any is.
+- A tile may show someone who isn't in the call. It gets video once they join and report layers.
+- Each layer must cost more than the one before it, and be at least as tall. A bitrate of 0 and a
+  repeated id are refused. So report configured bitrates, since measured ones can cross.
+- Video stops at once, with no keyframe, if it loses its target or its layer is withdrawn.
+- Each new layer gets a Pause or a Resume at the next tick, whatever the camera was told before.
+- A keyframe on a paused layer switches nobody. One on a layer that isn't listed is refused.
+- A viewer who starts to wait just after a request went to the sender, and isn't served by it, waits
+  for the rest of the keyframe interval before the sender is asked again.
+- A lost picture during a switch is mended by the target's keyframe, not the old layer's.
+- If the clock goes back by the keyframe interval or more, that counts as the interval having passed.

@@ -1,4 +1,110 @@
 # Conference video layer chooser
 
-A library for a C++ conference server. It picks which quality of each participant's video to
-forward to each viewer.
+In a video call, each camera sends several versions of its picture, called *layers*, and the server
+forwards one of them to each viewer. This library makes that choice for a server written in C++.
+The server reports what it knows, and gets back instructions. It never passes in any video.
+
+## Build it and try it
+
+    stet release chooser.stet --lib c -o out
+    c++ -std=c++17 -O2 -Iout hosts/cpp/demo.cpp out/libchooser.a -pthread -o out/demo
+    out/demo
+
+The demo plays out a short call, and prints [these instructions](hosts/cpp/demo.txt). Its
+[server](hosts/cpp/server.hpp) shows how to carry them out.
+
+## Call it
+Include [hosts/cpp/conference.hpp](hosts/cpp/conference.hpp), and link libchooser.a. The generated
+out/chooser.h has the same calls in plain C.
+
+```cpp
+#include <iostream>
+
+#include "conference.hpp"
+
+using namespace chooser;
+using namespace std::chrono_literals;
+
+void carry_out(const Instructions &instructions) {
+  for (const Instruction &instruction : instructions) {
+    if (auto *to = std::get_if<Switch>(&instruction)) {
+      std::cout << "forward layer " << to->layer << " to " << to->viewer << "\n";
+    }
+    // A real server handles Stop, Pause, Resume and KeyframeRequest too.
+  }
+}
+
+int main() {
+  const ParticipantId ann = 1, bob = 2;
+  Conference call(500ms);  // The least time between keyframe requests to one sender.
+  call.join(ann);
+  call.join(bob);
+
+  // A layer is {id, height, bits per second}, and a tile is {sender, height, is_pinned}.
+  carry_out(call.report_layers(bob, {{10, 180, 150'000}, {20, 720, 1'500'000}}));
+  carry_out(call.report_tiles(ann, {{bob, 720, false}}));
+  carry_out(call.report_bandwidth(ann, 2'000'000));
+
+  carry_out(call.tick(std::chrono::steady_clock::now()));  // Asks Bob for a keyframe.
+  carry_out(call.report_keyframe(bob, 20));                // Prints "forward layer 20 to 1".
+}
+```
+
+| Call | When | It may return |
+|-|-|-|
+| `join` | Someone joins | |
+| `leave` | Someone leaves | Stop |
+| `report_layers` | A camera's layers change. List them cheapest first, paused ones included | Stop |
+| `report_bandwidth` | There's a new estimate of a viewer's bandwidth for video | Stop |
+| `report_tiles` | A viewer's layout or pins change | Stop |
+| `report_speaking` | Someone starts or stops speaking | Stop |
+| `report_picture_loss` | A viewer asks for a keyframe, as with an RTCP PLI | |
+| `report_keyframe` | A keyframe arrives, *before* its first packet is forwarded | Switch |
+| `tick` | Every few tens of milliseconds | Pause, Resume, KeyframeRequest |
+
+`target` returns the layer that's been chosen for a viewer, and `forwarded` the one that they get
+now. Use a Conference from one thread at a time, and carry out each call's instructions, in order,
+before the next call. A call with a bad argument throws `Refused`, and changes nothing. Running out
+of memory aborts the process.
+
+## How it chooses
+1. A tile can use its sender's layers up to the first height that fills it.
+2. The pinned tiles take all that they can use of the viewer's budget. The others divide the rest.
+3. Within each of those groups, the tiles take turns to move up one layer, for as long as any can.
+4. Those who are speaking have the first turns, earliest first. Then come those who spoke most
+   recently, and then the rest, in the order of the tiles.
+
+The layer that's chosen is the *target*. Targets change as soon as a report comes, but the old layer
+is forwarded until the target's next keyframe, so a viewer who is moving down is over budget until
+then. NOTES.md has the finer rules.
+
+## What's proved, and what's tested
+Proved, for all inputs:
+- **Budget.** A viewer's targets never total more than the bandwidth last reported for them.
+- **Safe switches.** Only `report_keyframe` returns a Switch. It's to that keyframe's layer, for a
+  viewer who has it as their target.
+- **Pinned first.** When a budget is divided, no pinned tile is left on a layer that it could rise
+  from with all that the unpinned tiles got. Nor could any tile rise with what's left unspent.
+- **One request.** A tick asks each sender for keyframes at most once. A sender is asked exactly
+  when one of its layers is awaited and its last request is at least the interval away, and the
+  request names every awaited layer.
+- **Pauses.** A tick never pauses a layer that someone is getting or has as a target.
+- No index or sum in the library's own code can fail, short of 2^56 changes of speaker in one call.
+
+Only tested, by examples and against [a plain model](tests/model.tests):
+- That targets are chosen again after each report, from the right tiles, pins and current layers.
+- The order of the turns, and which layers a tile can use.
+- Which layers are awaited, that unneeded layers are paused, and that needed ones are resumed.
+- That every Switch and Stop that's due is returned.
+
+The C++ class is only tested. test/hosts.sh also runs long random calls through the demo's server,
+and checks that every frame that a viewer gets can be decoded.
+
+## Speed
+hosts/cpp/scale_test.cpp times a call in which everyone sends three layers and watches 49 tiles.
+
+| Participants | Bandwidth or tiles | Keyframe | Tick | Speech by someone whom everyone watches |
+|-:|-:|-:|-:|-:|
+| 50 | 5 µs | 3 µs | 70 µs | 0.1 ms |
+| 1,000 | 4 µs | 6 µs | 2 ms | 4 ms |
+| 10,000 | 4 µs | 130 µs | 13 ms | 35 ms |
