@@ -11,9 +11,9 @@
 - **Is the budget the bandwidth estimate itself?** Here it is, with no headroom and no smoothing.
   The server takes off what audio and retransmissions need before it reports an estimate.
 - **Does a camera's stream stay decodable across a pause?** A keyframe that a camera makes unasked
-  can cross a pause and a quick resume on the network, and start a viewer just before the gap. That's
-  harmless if the camera resumes with a keyframe or from its last frame. Otherwise the viewer has to
-  report a picture loss. Ruling it out would delay each resume that closely follows a pause.
+  can cross a pause and a quick resume on the network, and start a viewer just before the gap.
+  That's harmless if the camera resumes with a keyframe or from its last frame. Otherwise the viewer
+  has to report a picture loss. Ruling it out would delay each resume that closely follows a pause.
 
 ## Rules that must always hold
 1. **Budget.** The qualities chosen for me never total more than my bandwidth.
@@ -39,4 +39,4 @@
 - A viewer who starts to wait just after a request went to the sender, and isn't served by it, waits
   for the rest of the keyframe interval before the sender is asked again.
 - A lost picture during a switch is mended by the target's keyframe, not the old layer's.
-- If the clock goes back by the keyframe interval or more, that counts as the interval having passed.
+- A clock that goes back by the keyframe interval or more counts as that interval having passed.

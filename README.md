@@ -64,8 +64,8 @@ int main() {
 
 `target` returns the layer that's been chosen for a viewer, and `forwarded` the one that they get
 now. Use a Conference from one thread at a time, and carry out each call's instructions, in order,
-before the next call. A call with a bad argument throws `Refused`, and changes nothing. Running out
-of memory aborts the process.
+before the next call. A call that the library refuses throws `Refused`, and changes nothing. Running
+out of memory aborts the process.
 
 ## How it chooses
 1. A tile can use its sender's layers up to the first height that fills it.
@@ -89,7 +89,7 @@ Proved, for all inputs:
   when one of its layers is awaited and its last request is at least the interval away, and the
   request names every awaited layer.
 - **Pauses.** A tick never pauses a layer that someone is getting or has as a target.
-- No index or sum in the library's own code can fail, short of 2^56 changes of speaker in one call.
+- No index or sum in the library's own code can fail, short of 2^56 speaking reports in one call.
 
 Only tested, by examples and against [a plain model](tests/model.tests):
 - That targets are chosen again after each report, from the right tiles, pins and current layers.
@@ -102,6 +102,7 @@ and checks that every frame that a viewer gets can be decoded.
 
 ## Speed
 hosts/cpp/scale_test.cpp times a call in which everyone sends three layers and watches 49 tiles.
+These times varied by up to a factor of two between runs.
 
 | Participants | Bandwidth or tiles | Keyframe | Tick | Speech by someone whom everyone watches |
 |-:|-:|-:|-:|-:|
