@@ -30,6 +30,8 @@ spec fn pinned_cost(shares: [Share]) -> Int {
   shares.sum(share => if share.is_pinned { share.cost() } else { 0 })
 }
 
+spec fn levels_left(shares: [Share]) -> Int { shares.sum(share => share.layers.size - share.level) }
+
 // Sets the level of each share, which starts at 0. The pinned shares take all that they can use,
 // and the others divide the rest. Each group goes by priority, and then by its order in the list.
 pub fn divide(budget: Bitrate, edit shares: [Share]) {
@@ -74,8 +76,12 @@ fn raise_group(edit shares: [Share], is_pinned: Bool, available: Int) -> Int {
 
   var left = available
   loop {
+    decreases levels_left(shares)
+
+    spec levels_before = levels_left(shares)
     var has_raised = false
     for at, edit share in shares {
+      invariant levels_left(shares) <= levels_before - if has_raised { 1 } else { 0 }
       invariant has_raised or every done in shares[..at] {
         if done.is_pinned == is_pinned { done.is_stuck(left) }
       }

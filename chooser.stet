@@ -1,6 +1,7 @@
 // Chooses which quality of each participant's video a conference server forwards to each viewer.
 
-// A panic would abort the server, and every call on it.
+// A panic would abort the server, and every call on it. An endless loop would hang it, so each
+// export that does any work claims that it terminates.
 must only panic explicitly
 
 import ./demand { Demand }
@@ -39,6 +40,8 @@ export fn Conference.new(keyframe_interval: Milliseconds) -> Conference {
 
 // Adds a participant, who starts with no camera, no tiles and no bandwidth.
 export fn Conference.join(edit self, id: ParticipantId) fails Problem {
+  claim terminates
+
   if @viewers.has(id) { fail :already_joined }
   @senders[id] = Sender.new(id)
   @viewers[id] = Viewer.new(id)
@@ -46,6 +49,7 @@ export fn Conference.join(edit self, id: ParticipantId) fails Problem {
 
 // Removes a participant, and gives the bandwidth that their video used to others.
 export fn Conference.leave(edit self, id: ParticipantId) -> List<Instruction> fails Problem {
+  claim terminates
   claim if succeeds { video.are_all_stops(result) }
 
   var leaver = @viewers.swap_remove(id) else fail :unknown_participant
@@ -60,6 +64,7 @@ export fn Conference.report_layers(
   sender: ParticipantId,
   layers: [Layer],
 ) -> List<Instruction> fails Problem {
+  claim terminates
   claim if succeeds { video.are_all_stops(result) }
 
   edit found = @senders.get(sender) else fail :unknown_participant
@@ -73,6 +78,7 @@ export fn Conference.report_bandwidth(
   viewer: ParticipantId,
   budget: Bitrate,
 ) -> List<Instruction> fails Problem {
+  claim terminates
   claim if succeeds { video.are_all_stops(result) }
   claim every id, each in @viewers {
     each.budget == if id == viewer { budget } else { (old @viewers)[id].budget }
@@ -88,6 +94,7 @@ export fn Conference.report_tiles(
   viewer: ParticipantId,
   tiles: [Tile],
 ) -> List<Instruction> fails Problem {
+  claim terminates
   claim if succeeds { video.are_all_stops(result) }
 
   edit found = @viewers.get(viewer) else fail :unknown_participant
@@ -100,6 +107,7 @@ export fn Conference.report_speaking(
   sender: ParticipantId,
   is_speaking: Bool,
 ) -> List<Instruction> fails Problem {
+  claim terminates
   claim if succeeds { video.are_all_stops(result) }
 
   edit found = @senders.get(sender) else fail :unknown_participant
@@ -117,6 +125,8 @@ export fn Conference.report_keyframe(
   sender: ParticipantId,
   layer: LayerId,
 ) -> List<Instruction> fails Problem {
+  claim terminates
+
   // **Safe switches.** Each is to this keyframe's layer, for a viewer who has that as their target.
   claim if succeeds {
     every instruction in result {
@@ -159,6 +169,8 @@ export fn Conference.report_keyframe(
 // the others. It has no effect if nothing is being forwarded from that sender.
 export fn Conference.report_picture_loss(edit self, viewer: ParticipantId, sender: ParticipantId)
     fails Problem {
+  claim terminates
+
   edit found = @viewers.get(viewer) else fail :unknown_participant
   found.lose_picture(sender)
 }
@@ -166,6 +178,7 @@ export fn Conference.report_picture_loss(edit self, viewer: ParticipantId, sende
 // Returns the instructions for senders that the reports since the last tick call for. Call it every
 // few tens of milliseconds, with a steady clock's time in milliseconds.
 export fn Conference.tick(edit self, now: Milliseconds) -> List<Instruction> {
+  claim terminates
   claim every instruction in result { instruction is not :switch_to(_) }
 
   // **One request.**
