@@ -2,38 +2,19 @@
 // with it.
 
 import ../chooser { Conference }
-import ../video { Instruction, KeyframeRequest, Layer, SenderLayer, Stop, Switch, Tile }
+import ../video { Instruction, KeyframeRequest, Layer, Problem, SenderLayer, Stop, Switch, Tile }
 
-// There are few of each, so that steps often overlap.
-type Person = u64 where it < 4
-type Slot = u32 where it < 3
-type Scale = u32 where it < 4
-
-data Wish { sender: Person, size: Scale, is_pinned: Bool }
-
-type Step =
-  | join(Person)
-  | leave(Person)
-  | camera(Person, [Bool; 3], Scale)
-  | bandwidth(Person, u8)
-  | tiles(Person, List<Wish>)
-  | speaking(Person, Bool)
-  | keyframe(Person, Slot)
-  | picture_loss(Person, Person)
-  | tick(u8)
-
-const interval = 100
-
-// A camera with the layers that are switched on. `scale` varies their bitrates.
-fn camera_layers(is_on: [Bool; 3], scale: Scale) -> List<Layer> {
-  all = [
-    Layer { id: 0, height: 100, bitrate: 10 + scale },
-    Layer { id: 1, height: 200, bitrate: 30 + 10 * scale },
-    Layer { id: 2, height: if scale == 3 { 200 } else { 300 }, bitrate: 100 - 10 * scale },
-  ]
-
-  all.filter(layer => is_on[layer.id])
-}
+// One call of the library, with its arguments.
+pub type Step =
+  | join(u64)
+  | leave(u64)
+  | camera(u64, List<Layer>)
+  | bandwidth(u64, u32)
+  | tiles(u64, List<Tile>)
+  | speaking(u64, Bool)
+  | keyframe(u64, u32)
+  | picture_loss(u64, u64)
+  | tick(u64)
 
 data Member {
   layers: List<Layer> = [],
@@ -48,13 +29,13 @@ data Member {
 data Route { layer: u32, is_broken: Bool = false }
 
 data Model {
+  interval: u64,
   members: Map<u64, Member> = Map(),
   // Those who are speaking, earliest first, and then those who have, latest first.
   speaking: List<u64> = [],
   spoke: List<u64> = [],
   // By viewer and sender.
   routes: Map<(u64, u64), Route> = Map(),
-  now: u64 = 0,
 }
 
 data Candidate { sender: u64, is_pinned: Bool, upgrades: List<Layer>, got: List<Layer> = [] }
@@ -124,13 +105,16 @@ fn Model.keyframe(edit self, sender: u64, layer: u32) -> List<Instruction> {
   switches
 }
 
-fn Model.tick(edit self, sender: u64) -> List<Instruction> {
-  is_too_soon = @members[sender].asked_at is some(then) and @now < then + interval
+fn Model.tick(edit self, sender: u64, now: u64) -> List<Instruction> {
+  is_too_soon = @members[sender].asked_at is some(then)
+    and -i128(@interval) < i128(now) - i128(then) < i128(@interval)
+  if not is_too_soon { @members[sender].unanswered = [] }
+
   var instructions = List<Instruction>(), awaited = List<u32>()
   for layer in @members[sender].layers.map(each => each.id) {
     wanting = @members.keys().filter(viewer => @target(viewer, sender)?.id == layer)
     is_watched = @routes.any((key, route) => key.1 == sender and route.layer == layer)
-    is_coming = is_too_soon and @members[sender].unanswered.has(layer)
+    is_coming = @members[sender].unanswered.has(layer)
     is_needed = is_watched or is_coming or wanting.size > 0
     which = SenderLayer { sender, layer }
     order: Instruction = if is_needed { :resume(which) } else { :pause(which) }
@@ -141,7 +125,7 @@ fn Model.tick(edit self, sender: u64) -> List<Instruction> {
   }
 
   if awaited.size > 0 and not is_too_soon {
-    @members[sender].asked_at = @now
+    @members[sender].asked_at = now
     @members[sender].unanswered = awaited
     instructions.push(:request_keyframe(KeyframeRequest { sender, layers: awaited }))
   }
@@ -167,22 +151,16 @@ fn take_step(
       model.speaking.retain(other => other != id)
       model.spoke.retain(other => other != id)
     }
-    :camera(id, is_on, scale) => {
-      actual = call.report_layers(id, camera_layers(is_on, scale))
-      model.members[id].layers = camera_layers(is_on, scale)
-      model.members[id].told.retain((layer, _) => is_on[layer])
+    :camera(id, layers) => {
+      actual = call.report_layers(id, layers)
+      model.members[id].layers = layers
+      model.members[id].told.retain((layer, _) => layers.any(each => each.id == layer))
     }
     :bandwidth(id, budget) => {
       actual = call.report_bandwidth(id, budget)
       model.members[id].budget = budget
     }
-    :tiles(id, wishes) => {
-      tiles = wishes.map(wish => Tile {
-        sender: wish.sender,
-        height: 100 * wish.size,
-        is_pinned: wish.is_pinned,
-      })
-
+    :tiles(id, tiles) => {
       actual = call.report_tiles(id, tiles)
       model.members[id].tiles = tiles
     }
@@ -203,64 +181,55 @@ fn take_step(
       call.report_picture_loss(viewer, sender)
       if edit model.routes.get((viewer, sender)) is some(route) { route.is_broken = true }
     }
-    :tick(elapsed) => {
-      model.now += elapsed
-      return (call.tick(model.now), model.members.keys().flat_map(id => model.tick(id)))
-    }
+    :tick(now) => return (call.tick(now), model.members.keys().flat_map(id => model.tick(id, now)))
   }
 
   (actual, model.stops())
 }
 
-fn Model.refuses(self, step: Step) -> Bool {
+fn problem_with(layers: [Layer]) -> Problem? {
+  for at, layer in layers {
+    is_out_of_order =
+      layers[..at].any(earlier => earlier.bitrate >= layer.bitrate or earlier.height > layer.height)
+    if layer.bitrate == 0 or is_out_of_order { return :layers_out_of_order }
+  }
+
+  has_repeat = layers.any(layer => layers.count(other => other.id == layer.id) > 1)
+  if has_repeat { :duplicate_layer } else { none }
+}
+
+fn Model.refusal(self, step: Step) -> Problem? {
   match step {
-    :join(id) => @members.has(id)
+    :join(id) if @members.has(id) => :already_joined
     :leave(id)
-      | :camera(id, _, _)
-      | :bandwidth(id, _)
-      | :tiles(id, _)
-      | :speaking(id, _)
-      | :picture_loss(id, _) => not @members.has(id)
-    :keyframe(id, layer) =>
-      not (@members.get(id) is some(member) and member.layers.any(each => each.id == layer))
-    :tick(_) => false
+        | :camera(id, _)
+        | :bandwidth(id, _)
+        | :tiles(id, _)
+        | :speaking(id, _)
+        | :keyframe(id, _)
+        | :picture_loss(id, _) if not @members.has(id) => :unknown_participant
+    :camera(_, layers) => problem_with(layers)
+    :keyframe(id, layer) if @members[id].layers.all(each => each.id != layer) => :unknown_layer
+    else => none
   }
 }
 
-fn expect_agreement(edit call: Conference, edit model: Model, step: Step) {
-  if model.refuses(step) {
-    expect take_step(edit call, edit model, step) fails _
-  } else {
-    (actual, expected) = take_step(edit call, edit model, step)
-    expect actual.size == expected.size and expected.all(each => actual.has(each))
-  }
+// Takes the steps in a new call, and after each, compares what any two of `people` get.
+pub fn expect_agreement(interval: u64, people: [u64], steps: [Step]) {
+  var call = Conference.new(interval), model = Model { interval }
+  for step in steps {
+    if model.refusal(step) is some(problem) {
+      expect take_step(edit call, edit model, step) fails refused and refused == problem
+    } else {
+      (actual, expected) = take_step(edit call, edit model, step)
+      expect actual.size == expected.size and expected.all(each => actual.has(each))
+    }
 
-  for viewer in 0..u64(4) {
-    for sender in 0..u64(4) {
-      expect call.target(viewer, sender) == model.target(viewer, sender)
-      expect call.forwarded(viewer, sender) == model.routes.get((viewer, sender))?.layer
+    for viewer in people {
+      for sender in people {
+        expect call.target(viewer, sender) == model.target(viewer, sender)
+        expect call.forwarded(viewer, sender) == model.routes.get((viewer, sender))?.layer
+      }
     }
   }
-}
-
-// The steps that get everyone watching everyone, so that later ones have something to disturb.
-fn opening() -> List<Step> {
-  people: List<Person> = [0, 1, 2, 3]
-  everyone = people.map(sender => Wish { sender, size: 3, is_pinned: false })
-  var steps = List<Step>()
-  for id in people {
-    steps.extend([:join(id), :camera(id, [true; 3], 0), :tiles(id, everyone)])
-    steps.push(:bandwidth(id, u8(30 + 60 * id)))
-  }
-
-  for id in people {
-    steps.extend([:keyframe(id, 0), :keyframe(id, 1), :keyframe(id, 2)])
-  }
-
-  steps
-}
-
-test "the library agrees with the model" (steps: List<Step>) {
-  var call = Conference.new(interval), model = Model {}
-  for step in opening() + steps { expect_agreement(edit call, edit model, step) }
 }

@@ -1,0 +1,77 @@
+// Generates calls with small, sensible values, and compares the library with the model on them.
+
+import ../video { Layer, Tile }
+import ./model { Step }
+
+// There are few of each, so that steps often overlap.
+type Person = u64 where it < 4
+type Slot = u32 where it < 3
+type Scale = u32 where it < 4
+
+data Wish { sender: Person, size: Scale, is_pinned: Bool }
+
+type Event =
+  | join(Person)
+  | leave(Person)
+  | camera(Person, [Bool; 3], Scale)
+  | bandwidth(Person, u8)
+  | tiles(Person, List<Wish>)
+  | speaking(Person, Bool)
+  | keyframe(Person, Slot)
+  | picture_loss(Person, Person)
+  | tick(u8)
+
+// A camera with the layers that are switched on. `scale` varies their bitrates.
+fn camera_layers(is_on: [Bool; 3], scale: Scale) -> List<Layer> {
+  all = [
+    Layer { id: 0, height: 100, bitrate: 10 + scale },
+    Layer { id: 1, height: 200, bitrate: 30 + 10 * scale },
+    Layer { id: 2, height: if scale == 3 { 200 } else { 300 }, bitrate: 100 - 10 * scale },
+  ]
+
+  all.filter(layer => is_on[layer.id])
+}
+
+fn Wish.tile(self) -> Tile {
+  Tile { sender: @sender, height: 100 * @size, is_pinned: @is_pinned }
+}
+
+fn Event.step(self, edit now: u64) -> Step {
+  match self {
+    :join(id) => :join(id)
+    :leave(id) => :leave(id)
+    :camera(id, is_on, scale) => :camera(id, camera_layers(is_on, scale))
+    :bandwidth(id, budget) => :bandwidth(id, budget)
+    :tiles(id, wishes) => :tiles(id, wishes.map(wish => wish.tile()))
+    :speaking(id, is_speaking) => :speaking(id, is_speaking)
+    :keyframe(id, layer) => :keyframe(id, layer)
+    :picture_loss(viewer, sender) => :picture_loss(viewer, sender)
+    :tick(elapsed) => {
+      now += elapsed
+      :tick(now)
+    }
+  }
+}
+
+// Gets everyone watching everyone, so that later events have something to disturb.
+fn opening() -> List<Event> {
+  people: List<Person> = [0, 1, 2, 3]
+  everyone = people.map(sender => Wish { sender, size: 3, is_pinned: false })
+  var events = List<Event>()
+  for id in people {
+    events.extend([:join(id), :camera(id, [true; 3], 0), :tiles(id, everyone)])
+    events.push(:bandwidth(id, u8(30 + 60 * id)))
+  }
+
+  for id in people {
+    events.extend([:keyframe(id, 0), :keyframe(id, 1), :keyframe(id, 2)])
+  }
+
+  events
+}
+
+test "the library agrees with the model" (events: List<Event>) {
+  var now: u64 = 0
+  steps = (opening() + events).map(event => event.step(edit now))
+  model.expect_agreement(interval: 100, people: [0, 1, 2, 3], steps: steps)
+}
