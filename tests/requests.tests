@@ -1,7 +1,7 @@
 // When senders are asked for keyframes.
 
 import ../chooser { Conference }
-import ../video { Bitrate, Instruction, Milliseconds, ParticipantId }
+import ../video { Bitrate, Instruction, Layer, Milliseconds, ParticipantId }
 import ./helpers {
   ann, bob, call_where_ann_has, call_where_ann_sees_bob, cat, dan, high, low, medium, request,
   resume, tile,
@@ -27,6 +27,13 @@ test "viewers who wait at the same time share one request, even for different la
 test "each sender gets a request of their own" {
   var call = call_where_ann_has(650, [tile(bob), tile(cat)])
   expect tick(edit call, 0) == [request(bob, [medium]), request(cat, [low])]
+}
+
+test "a layer with no height is asked for like any other" {
+  flat = Layer { ..low, height: 0 }
+  var call = call_where_ann_has(150, [tile(bob)])
+  _ = call.report_layers(bob, [flat, high])
+  expect tick(edit call, 0) == [request(bob, [flat])]
 }
 
 test "a request is repeated at each interval until its keyframe comes" {
