@@ -20,6 +20,14 @@ pub type Conference {
   speech_changes: Size = 0,
 }
   claim every id, sender in @senders { sender.id == id }
+  claim every id: ParticipantId { @senders.has(id) == @viewers.has(id) }
+  claim every method except [join, leave] {
+    every id: ParticipantId { @has(id) == (old self).has(id) }
+  }
+  // A call that's refused changes nothing.
+  claim every method {
+    if fails { identical(self, old self) }
+  }
   // **Budget.** Each Viewer keeps within its budget, and only a new estimate changes that.
   claim every method except [report_bandwidth] {
     every id, viewer in @viewers { viewer.budget == ((old @viewers).get(id)?.budget else 0) }
@@ -32,6 +40,8 @@ pub type Conference {
     }
   }
 
+spec fn Conference.has(self, id: ParticipantId) -> Bool { @viewers.has(id) }
+
 // A sender is asked for keyframes at most once in each `keyframe_interval`, and again after it if
 // one is still awaited. It's in milliseconds, and should exceed a round trip. 500 suits most calls.
 export fn Conference.new(keyframe_interval: Milliseconds) -> Conference {
@@ -41,6 +51,8 @@ export fn Conference.new(keyframe_interval: Milliseconds) -> Conference {
 // Adds a participant, who starts with no camera, no tiles and no bandwidth.
 export fn Conference.join(edit self, id: ParticipantId) fails Problem {
   claim terminates
+  claim succeeds == not (old self).has(id)
+  claim every other: ParticipantId { @has(other) == (other == id or (old self).has(other)) }
 
   if @viewers.has(id) { fail :already_joined }
   @senders[id] = Sender.new(id)
@@ -50,6 +62,8 @@ export fn Conference.join(edit self, id: ParticipantId) fails Problem {
 // Removes a participant, and gives the bandwidth that their video used to others.
 export fn Conference.leave(edit self, id: ParticipantId) -> List<Instruction> fails Problem {
   claim terminates
+  claim succeeds == (old self).has(id)
+  claim every other: ParticipantId { @has(other) == (other != id and (old self).has(other)) }
   claim if succeeds { video.are_all_stops(result) }
 
   var leaver = @viewers.swap_remove(id) else fail :unknown_participant
@@ -65,6 +79,7 @@ export fn Conference.report_layers(
   layers: [Layer],
 ) -> List<Instruction> fails Problem {
   claim terminates
+  claim succeeds == (@has(sender) and video.are_in_order(layers) and video.are_distinct(layers))
   claim if succeeds { video.are_all_stops(result) }
 
   edit found = @senders.get(sender) else fail :unknown_participant
@@ -79,6 +94,7 @@ export fn Conference.report_bandwidth(
   budget: Bitrate,
 ) -> List<Instruction> fails Problem {
   claim terminates
+  claim succeeds == @has(viewer)
   claim if succeeds { video.are_all_stops(result) }
   claim every id, each in @viewers {
     each.budget == if id == viewer { budget } else { (old @viewers)[id].budget }
@@ -95,6 +111,7 @@ export fn Conference.report_tiles(
   tiles: [Tile],
 ) -> List<Instruction> fails Problem {
   claim terminates
+  claim succeeds == @has(viewer)
   claim if succeeds { video.are_all_stops(result) }
 
   edit found = @viewers.get(viewer) else fail :unknown_participant
@@ -108,6 +125,7 @@ export fn Conference.report_speaking(
   is_speaking: Bool,
 ) -> List<Instruction> fails Problem {
   claim terminates
+  claim succeeds == @has(sender)
   claim if succeeds { video.are_all_stops(result) }
 
   edit found = @senders.get(sender) else fail :unknown_participant
@@ -126,6 +144,7 @@ export fn Conference.report_keyframe(
   layer: LayerId,
 ) -> List<Instruction> fails Problem {
   claim terminates
+  claim succeeds == (@has(sender) and any each in @senders[sender].layers { each.id == layer })
 
   // **Safe switches.** Each is to this keyframe's layer, for a viewer who has that as their target.
   claim if succeeds {
@@ -170,6 +189,7 @@ export fn Conference.report_keyframe(
 export fn Conference.report_picture_loss(edit self, viewer: ParticipantId, sender: ParticipantId)
     fails Problem {
   claim terminates
+  claim succeeds == @has(viewer)
 
   edit found = @viewers.get(viewer) else fail :unknown_participant
   found.lose_picture(sender)

@@ -20,6 +20,7 @@ pub type Sender {
   // When `is_speaking` last changed, as a count of such changes in the call, or 0 if it never has.
   speech_changed_at: Size = 0,
 }
+  claim video.are_in_order(@layers) and video.are_distinct(@layers)
   claim every pub method { @id == old @id }
   claim every pub method except [tick] { @last_request_at == old @last_request_at }
 
@@ -41,6 +42,9 @@ pub fn Sender.has_layer(self, id: LayerId) -> Bool { @layers.any(layer => layer.
 pub fn Sender.is_paused(self, id: LayerId) -> Bool { @paused.get(id) == true }
 
 pub fn Sender.set_layers(edit self, layers: [Layer]) fails Problem {
+  claim succeeds == (video.are_in_order(layers) and video.are_distinct(layers))
+  claim if succeeds { @layers == layers } else { identical(self, old self) }
+
   if not is_rising(layers) { fail :layers_out_of_order }
   ids = Set.of(layers.map(layer => layer.id))
   if ids.size < layers.size { fail :duplicate_layer }
@@ -50,6 +54,8 @@ pub fn Sender.set_layers(edit self, layers: [Layer]) fails Problem {
 }
 
 fn is_rising(layers: [Layer]) -> Bool {
+  claim result == video.are_in_order(layers)
+
   var below = Layer { id: 0, height: 0, bitrate: 0 }
   for layer in layers {
     if layer.bitrate <= below.bitrate or layer.height < below.height { return false }

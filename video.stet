@@ -18,6 +18,17 @@ pub type Milliseconds = u64
 // second.
 pub data Layer { id: LayerId, height: Height, bitrate: Bitrate }
 
+// Whether each layer costs something, costs more than those before it, and is at least as tall.
+pub spec fn are_in_order(layers: [Layer]) -> Bool {
+  every at, layer in layers {
+    layer.bitrate > 0 and every below in 0..at {
+      layers[below].bitrate < layer.bitrate and layers[below].height <= layer.height
+    }
+  }
+}
+
+pub spec fn are_distinct(layers: [Layer]) -> Bool { layers.all_distinct(layer => layer.id) }
+
 // A place on a viewer's screen that shows a sender. One with a height of 0 is hidden.
 pub data Tile { sender: ParticipantId, height: Height, is_pinned: Bool }
 
