@@ -39,12 +39,21 @@ pub type Conference {
         or @forwarded(viewer, sender) == (old self).forwarded(viewer, sender)
     }
   }
+  // **One request.** The interval never changes, and only a tick moves a sender's last request.
+  claim every method { @keyframe_interval == old @keyframe_interval }
+  claim every method except [tick] {
+    every id, sender in @senders {
+      sender.last_request_at == (old @senders).get(id)?.last_request_at
+    }
+  }
 
 spec fn Conference.has(self, id: ParticipantId) -> Bool { @viewers.has(id) }
 
 // A sender is asked for keyframes at most once in each `keyframe_interval`, and again after it if
 // one is still awaited. It's in milliseconds, and should exceed a round trip. 500 suits most calls.
 export fn Conference.new(keyframe_interval: Milliseconds) -> Conference {
+  claim result.keyframe_interval == keyframe_interval and result.viewers.is_empty()
+
   Conference { keyframe_interval }
 }
 
@@ -201,8 +210,12 @@ export fn Conference.tick(edit self, now: Milliseconds) -> List<Instruction> {
   claim terminates
   claim every instruction in result { instruction is not :switch_to(_) }
 
-  // **One request.**
+  // **One request.** A sender is asked at most once, and never within the interval of the last
+  // time.
   claim every sender: ParticipantId { video.count_requests(result, sender) <= 1 }
+  claim every id, sender in old @senders {
+    sender.keeps_interval(@senders[id], result, @keyframe_interval, now)
+  }
 
   // **Pauses.** No layer is paused that someone is getting, or has as a target.
   claim every instruction in result {
@@ -216,6 +229,10 @@ export fn Conference.tick(edit self, now: Milliseconds) -> List<Instruction> {
   for _, edit sender in @senders {
     invariant every id: ParticipantId {
       video.count_requests(instructions, id) <= if _rest.has(id) { 0 } else { 1 }
+    }
+
+    invariant every id, before in old @senders {
+      before.keeps_interval(@senders[id], instructions, @keyframe_interval, now)
     }
 
     invariant demand.allows(instructions)

@@ -13,7 +13,7 @@ pub type Sender {
   // Whether each layer was last told to pause, or else to resume. A new layer is left out, so that
   // it's told one or the other, since the camera may remember a pause from before.
   paused: Map<LayerId, Bool> = Map(),
-  last_request_at: Milliseconds? = none,
+  pub readonly last_request_at: Milliseconds? = none,
   // The layers in that request whose keyframes haven't come, until it's time for another.
   requested: List<LayerId> = [],
   pub readonly is_speaking: Bool = false,
@@ -79,13 +79,34 @@ pub fn Sender.receive_keyframe(edit self, layer: LayerId) -> Bool {
   not @is_paused(layer)
 }
 
+// Whether the last request is less than `interval` away from `now`, in either direction.
+pub spec fn Sender.was_asked_within(self, interval: Milliseconds, now: Milliseconds) -> Bool {
+  @last_request_at is some(last) and last - interval < now < last + interval
+}
+
+// Whether a tick's instructions only ask this sender once the interval has passed, and `after` has
+// the time of whichever request is now the last.
+pub spec fn Sender.keeps_interval(
+  self,
+  after: Sender,
+  instructions: [Instruction],
+  interval: Milliseconds,
+  now: Milliseconds,
+) -> Bool {
+  if video.count_requests(instructions, @id) == 0 {
+    after.last_request_at == @last_request_at
+  } else {
+    after.last_request_at == now and not @was_asked_within(interval, now)
+  }
+}
+
 spec fn Sender.is_request_due(
   self,
   demand: Demand,
   now: Milliseconds,
   interval: Milliseconds,
 ) -> Bool {
-  if @last_request_at is some(last) and last - interval < now < last + interval { return false }
+  if @was_asked_within(interval, now) { return false }
   any layer in @layers { demand.awaited.has((@id, layer.id)) }
 }
 
