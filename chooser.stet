@@ -46,8 +46,31 @@ pub type Conference {
       sender.last_request_at == (old @senders).get(id)?.last_request_at
     }
   }
+  // **No stuck picture.** Without a keyframe, a lost picture stays lost until its video stops.
+  claim every method except [report_keyframe] {
+    every viewer: ParticipantId, sender: ParticipantId {
+      if (old self).has_lost(viewer, sender) {
+        @has_lost(viewer, sender) or @forwarded(viewer, sender) is none
+      }
+    }
+  }
 
 spec fn Conference.has(self, id: ParticipantId) -> Bool { @viewers.has(id) }
+
+// Whether the viewer has reported that they can't decode what they're getting from the sender.
+spec fn Conference.has_lost(self, viewer: ParticipantId, sender: ParticipantId) -> Bool {
+  @viewers.get(viewer) is some(found) and found.lost_pictures.has(sender)
+}
+
+// Whether anyone is getting this layer, or has it as a target.
+spec fn Conference.is_needed(self, sender: ParticipantId, layer: LayerId) -> Bool {
+  any _, viewer in @viewers { viewer.needs(sender, layer) }
+}
+
+// Whether anyone is waiting for this layer's next keyframe.
+spec fn Conference.is_awaited(self, sender: ParticipantId, layer: LayerId) -> Bool {
+  any _, viewer in @viewers { viewer.awaits(sender, layer) }
+}
 
 // A sender is asked for keyframes at most once in each `keyframe_interval`, and again after it if
 // one is still awaited. It's in milliseconds, and should exceed a round trip. 500 suits most calls.
@@ -153,7 +176,7 @@ export fn Conference.report_keyframe(
   layer: LayerId,
 ) -> List<Instruction> fails Problem {
   claim terminates
-  claim succeeds == (@has(sender) and any each in @senders[sender].layers { each.id == layer })
+  claim succeeds == (@has(sender) and @senders[sender].lists(layer))
 
   // **Safe switches.** Each is to this keyframe's layer, for a viewer who has that as their target.
   claim if succeeds {
@@ -166,10 +189,13 @@ export fn Conference.report_keyframe(
     }
   }
 
-  // Everyone who has it as their target gets it, unless it's paused.
-  claim if succeeds and not @senders[sender].is_paused(layer) {
-    every _, viewer in @viewers {
-      if viewer.targets.get(sender)?.id == layer { viewer.forwarded.get(sender) == layer }
+  // Unless it's paused, everyone who has it as their target gets it, and nobody is left waiting.
+  claim if succeeds and not @senders[sender].is_paused(layer) { not @is_awaited(sender, layer) }
+
+  // **No stuck picture.** It only mends the pictures of those who have it as their target.
+  claim every viewer: ParticipantId, other: ParticipantId {
+    if (old self).has_lost(viewer, other) {
+      @has_lost(viewer, other) or (other == sender and @target(viewer, sender)?.id == layer)
     }
   }
 
@@ -179,11 +205,7 @@ export fn Conference.report_keyframe(
 
   var switches = List<Instruction>()
   for id, edit viewer in @viewers {
-    invariant every other, done in @viewers {
-      if not _rest.has(other) and done.targets.get(sender)?.id == layer {
-        done.forwarded.get(sender) == layer
-      }
-    }
+    invariant every other, done in @viewers { _rest.has(other) or not done.awaits(sender, layer) }
 
     if viewer.receive_keyframe(sender, layer) {
       switches.push(:switch_to(Switch { viewer: id, sender, layer }))
@@ -199,6 +221,7 @@ export fn Conference.report_picture_loss(edit self, viewer: ParticipantId, sende
     fails Problem {
   claim terminates
   claim succeeds == @has(viewer)
+  claim if @forwarded(viewer, sender) is not none { @has_lost(viewer, sender) }
 
   edit found = @viewers.get(viewer) else fail :unknown_participant
   found.lose_picture(sender)
@@ -217,6 +240,16 @@ export fn Conference.tick(edit self, now: Milliseconds) -> List<Instruction> {
     sender.keeps_interval(@senders[id], result, @keyframe_interval, now)
   }
 
+  // **No stuck picture.** A layer is asked for exactly when it's awaited and the interval has
+  // passed.
+  claim every id: ParticipantId, layer: LayerId {
+    video.asks_for(result, id, layer)
+      == ((old @senders).get(id) is some(sender)
+        and sender.lists(layer)
+        and @is_awaited(id, layer)
+        and not sender.was_asked_within(@keyframe_interval, now))
+  }
+
   // **Pauses.** No layer is paused that someone is getting, or has as a target.
   claim every instruction in result {
     if instruction is :pause(which) {
@@ -233,6 +266,13 @@ export fn Conference.tick(edit self, now: Milliseconds) -> List<Instruction> {
 
     invariant every id, before in old @senders {
       before.keeps_interval(@senders[id], instructions, @keyframe_interval, now)
+    }
+
+    invariant every id: ParticipantId, layer: LayerId {
+      video.asks_for(instructions, id, layer)
+        == (not _rest.has(id)
+          and (old @senders).get(id) is some(before)
+          and before.should_ask_for(layer, demand, now, @keyframe_interval))
     }
 
     invariant demand.allows(instructions)
@@ -254,7 +294,10 @@ export fn Conference.forwarded(self, viewer: ParticipantId, sender: ParticipantI
 }
 
 fn Conference.demand(self) -> Demand {
-  claim every _, viewer in @viewers { viewer.is_covered_by(result) }
+  claim every sender: ParticipantId, layer: LayerId {
+    result.needed.has((sender, layer)) == @is_needed(sender, layer)
+      and result.awaited.has((sender, layer)) == @is_awaited(sender, layer)
+  }
 
   var demand = Demand {}
   for _, viewer in @viewers { viewer.add_demand(edit demand) }

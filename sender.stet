@@ -37,6 +37,10 @@ pub fn Sender.priority(self) -> Int {
   if @is_speaking { Int.max_value() - @speech_changed_at } else { @speech_changed_at }
 }
 
+pub spec fn Sender.lists(self, id: LayerId) -> Bool {
+  any layer in @layers { layer.id == id }
+}
+
 pub fn Sender.has_layer(self, id: LayerId) -> Bool { @layers.any(layer => layer.id == id) }
 
 pub fn Sender.is_paused(self, id: LayerId) -> Bool { @paused.get(id) == true }
@@ -110,6 +114,16 @@ spec fn Sender.is_request_due(
   any layer in @layers { demand.awaited.has((@id, layer.id)) }
 }
 
+pub spec fn Sender.should_ask_for(
+  self,
+  layer: LayerId,
+  demand: Demand,
+  now: Milliseconds,
+  interval: Milliseconds,
+) -> Bool {
+  @lists(layer) and demand.awaited.has((@id, layer)) and not @was_asked_within(interval, now)
+}
+
 // Returns the pauses and resumes that are due, and then at most one request for keyframes.
 pub fn Sender.tick(
   edit self,
@@ -126,13 +140,10 @@ pub fn Sender.tick(
 
   claim @last_request_at == if is_due { now } else { old @last_request_at }
 
-  // **No stuck picture.** The request leaves out no layer that's awaited.
-  claim every instruction in result {
-    if instruction is :request_keyframe(request) {
-      every layer in @layers {
-        request.layers.has(layer.id) == demand.awaited.has((@id, layer.id))
-      }
-    }
+  // **No stuck picture.** The request names the layers that are awaited, and no others.
+  claim every id: ParticipantId, layer: LayerId {
+    video.asks_for(result, id, layer)
+      == (id == @id and (old self).should_ask_for(layer, demand, now, interval))
   }
 
   claim demand.allows(result)

@@ -59,6 +59,12 @@ pub spec fn count_requests(instructions: [Instruction], sender: ParticipantId) -
   instructions.count(each => each is :request_keyframe(request) and request.sender == sender)
 }
 
+pub spec fn asks_for(instructions: [Instruction], sender: ParticipantId, layer: LayerId) -> Bool {
+  any each in instructions {
+    each is :request_keyframe(request) and request.sender == sender and request.layers.has(layer)
+  }
+}
+
 // Why a call was refused. A call that's refused changes nothing.
 pub type Problem =
   | unknown_participant

@@ -17,7 +17,7 @@ pub type Viewer {
   // The layer that the server is forwarding from each sender. It follows the target on a keyframe.
   pub readonly forwarded: Map<ParticipantId, LayerId> = Map(),
   // The senders whose forwarded video the viewer can't decode until its next keyframe.
-  lost_pictures: Set<ParticipantId> = Set(),
+  pub readonly lost_pictures: Set<ParticipantId> = Set(),
 }
   // **Budget.**
   claim @targets.values().sum(layer => layer.bitrate) <= @budget
@@ -25,6 +25,10 @@ pub type Viewer {
   // **Safe switches.** Without a keyframe, video can only go on as it was, or stop.
   claim every pub method except [receive_keyframe] {
     every sender, layer in @forwarded { (old @forwarded).get(sender) == layer }
+  }
+  // **No stuck picture.** Without a keyframe, a lost picture stays lost until its video stops.
+  claim every pub method except [receive_keyframe] {
+    every sender in old @lost_pictures { @lost_pictures.has(sender) or not @forwarded.has(sender) }
   }
 
 pub fn Viewer.new(id: ParticipantId) -> Viewer { Viewer { id } }
@@ -109,6 +113,8 @@ fn choose_targets(
 }
 
 pub fn Viewer.lose_picture(edit self, sender: ParticipantId) {
+  claim if @forwarded.has(sender) { @lost_pictures.has(sender) }
+
   if @forwarded.has(sender) { @lost_pictures.add(sender) }
 }
 
@@ -124,21 +130,49 @@ pub spec fn Viewer.needs(self, sender: ParticipantId, layer: LayerId) -> Bool {
   @targets.get(sender)?.id == layer or @forwarded.get(sender) == layer
 }
 
-pub spec fn Viewer.is_covered_by(self, demand: Demand) -> Bool {
-  (every sender, target in @targets { demand.needed.has((sender, target.id)) })
-    and every sender, layer in @forwarded { demand.needed.has((sender, layer)) }
+// Whether the viewer has this layer as a target, and can't watch it until its next keyframe.
+pub spec fn Viewer.awaits(self, sender: ParticipantId, layer: LayerId) -> Bool {
+  @targets.get(sender)?.id == layer
+    and not (@forwarded.get(sender) == layer and not @lost_pictures.has(sender))
 }
 
 pub fn Viewer.add_demand(self, edit demand: Demand) {
-  claim every pair in (old demand).needed { demand.needed.has(pair) }
-  claim @is_covered_by(demand)
+  claim every sender: ParticipantId, layer: LayerId {
+    demand.needed.has((sender, layer))
+      == ((old demand).needed.has((sender, layer)) or @needs(sender, layer))
+  }
+
+  claim every sender: ParticipantId, layer: LayerId {
+    demand.awaited.has((sender, layer))
+      == ((old demand).awaited.has((sender, layer)) or @awaits(sender, layer))
+  }
 
   for sender, target in @targets {
+    invariant every id: ParticipantId, layer: LayerId {
+      demand.needed.has((id, layer))
+        == ((old demand).needed.has((id, layer))
+          or (not _rest.has(id) and @targets.get(id)?.id == layer))
+    }
+
+    invariant every id: ParticipantId, layer: LayerId {
+      demand.awaited.has((id, layer))
+        == ((old demand).awaited.has((id, layer)) or (not _rest.has(id) and @awaits(id, layer)))
+    }
+
     demand.needed.add((sender, target.id))
     if @forwarded.get(sender) != target.id or @lost_pictures.has(sender) {
       demand.awaited.add((sender, target.id))
     }
   }
 
-  for sender, layer in @forwarded { demand.needed.add((sender, layer)) }
+  for sender, playing in @forwarded {
+    invariant every id: ParticipantId, layer: LayerId {
+      demand.needed.has((id, layer))
+        == ((old demand).needed.has((id, layer))
+          or @targets.get(id)?.id == layer
+          or (not _rest.has(id) and @forwarded.get(id) == layer))
+    }
+
+    demand.needed.add((sender, playing))
+  }
 }
