@@ -54,6 +54,14 @@ pub type Conference {
       }
     }
   }
+  // **Pauses.** Only a tick changes what a listed layer was last told.
+  claim every method except [tick] {
+    every id, sender in @senders {
+      every layer in sender.layers {
+        sender.paused.get(layer.id) == (old @senders).get(id)?.paused.get(layer.id)
+      }
+    }
+  }
 
 spec fn Conference.has(self, id: ParticipantId) -> Bool { @viewers.has(id) }
 
@@ -190,7 +198,9 @@ export fn Conference.report_keyframe(
   }
 
   // Unless it's paused, everyone who has it as their target gets it, and nobody is left waiting.
-  claim if succeeds and not @senders[sender].is_paused(layer) { not @is_awaited(sender, layer) }
+  claim if succeeds and @senders[sender].paused.get(layer) != true {
+    not @is_awaited(sender, layer)
+  }
 
   // **No stuck picture.** It only mends the pictures of those who have it as their target.
   claim every viewer: ParticipantId, other: ParticipantId {
@@ -257,6 +267,21 @@ export fn Conference.tick(edit self, now: Milliseconds) -> List<Instruction> {
     }
   }
 
+  // A layer ends up paused exactly when nobody needs it and no keyframe is owed on it. Its sender
+  // is told whenever that's a change.
+  claim every id, sender in old @senders {
+    every layer in sender.layers {
+      @senders[id].paused.get(layer.id)
+        == not (@is_needed(id, layer.id) or sender.owes_keyframe(layer.id, @keyframe_interval, now))
+    }
+  }
+
+  claim every id: ParticipantId, layer: LayerId, to_pause: Bool {
+    video.tells(result, id, layer, to_pause)
+      == ((old @senders).get(id) is some(sender)
+        and sender.changes_to(@senders[id], layer, to_pause))
+  }
+
   demand = @demand()
   var instructions = List<Instruction>()
   for _, edit sender in @senders {
@@ -273,6 +298,20 @@ export fn Conference.tick(edit self, now: Milliseconds) -> List<Instruction> {
         == (not _rest.has(id)
           and (old @senders).get(id) is some(before)
           and before.should_ask_for(layer, demand, now, @keyframe_interval))
+    }
+
+    invariant every id, before in old @senders {
+      _rest.has(id) or every layer in before.layers {
+        @senders[id].paused.get(layer.id)
+          == not (demand.needed.has((id, layer.id))
+            or before.owes_keyframe(layer.id, @keyframe_interval, now))
+      }
+    }
+
+    invariant every id: ParticipantId, layer: LayerId, to_pause: Bool {
+      video.tells(instructions, id, layer, to_pause)
+        == ((old @senders).get(id) is some(before)
+          and before.changes_to(@senders[id], layer, to_pause))
     }
 
     invariant demand.allows(instructions)

@@ -12,17 +12,21 @@ pub type Sender {
   pub readonly layers: List<Layer> = [],
   // Whether each layer was last told to pause, or else to resume. A new layer is left out, so that
   // it's told one or the other, since the camera may remember a pause from before.
-  paused: Map<LayerId, Bool> = Map(),
+  pub readonly paused: Map<LayerId, Bool> = Map(),
   pub readonly last_request_at: Milliseconds? = none,
   // The layers in that request whose keyframes haven't come, until it's time for another.
-  requested: List<LayerId> = [],
+  pub readonly requested: List<LayerId> = [],
   pub readonly is_speaking: Bool = false,
   // When `is_speaking` last changed, as a count of such changes in the call, or 0 if it never has.
   speech_changed_at: Size = 0,
 }
   claim video.are_in_order(@layers) and video.are_distinct(@layers)
+  claim every id, _ in @paused { @lists(id) }
   claim every pub method { @id == old @id }
   claim every pub method except [tick] { @last_request_at == old @last_request_at }
+  claim every pub method except [tick] {
+    every layer in @layers { @paused.get(layer.id) == (old @paused).get(layer.id) }
+  }
 
 pub fn Sender.new(id: ParticipantId) -> Sender { Sender { id } }
 
@@ -43,7 +47,7 @@ pub spec fn Sender.lists(self, id: LayerId) -> Bool {
 
 pub fn Sender.has_layer(self, id: LayerId) -> Bool { @layers.any(layer => layer.id == id) }
 
-pub fn Sender.is_paused(self, id: LayerId) -> Bool { @paused.get(id) == true }
+fn Sender.is_paused(self, id: LayerId) -> Bool { @paused.get(id) == true }
 
 pub fn Sender.set_layers(edit self, layers: [Layer]) fails Problem {
   claim succeeds == (video.are_in_order(layers) and video.are_distinct(layers))
@@ -86,6 +90,21 @@ pub fn Sender.receive_keyframe(edit self, layer: LayerId) -> Bool {
 // Whether the last request is less than `interval` away from `now`, in either direction.
 pub spec fn Sender.was_asked_within(self, interval: Milliseconds, now: Milliseconds) -> Bool {
   @last_request_at is some(last) and last - interval < now < last + interval
+}
+
+// Whether a keyframe was requested on this layer less than `interval` from `now`, and hasn't come.
+pub spec fn Sender.owes_keyframe(
+  self,
+  layer: LayerId,
+  interval: Milliseconds,
+  now: Milliseconds,
+) -> Bool {
+  @requested.has(layer) and @was_asked_within(interval, now)
+}
+
+// Whether this layer is paused in `after` and wasn't before, or if `to_pause` is false, resumed.
+pub spec fn Sender.changes_to(self, after: Sender, layer: LayerId, to_pause: Bool) -> Bool {
+  after.paused.get(layer) == to_pause and @paused.get(layer) != to_pause
 }
 
 // Whether a tick's instructions only ask this sender once the interval has passed, and `after` has
@@ -131,6 +150,8 @@ pub fn Sender.tick(
   now: Milliseconds,
   interval: Milliseconds,
 ) -> List<Instruction> {
+  proved require every pair in demand.awaited { demand.needed.has(pair) }
+
   // **One request.** There's one exactly when a keyframe is awaited and the interval has passed.
   spec is_due = (old self).is_request_due(demand, now, interval)
 
@@ -144,6 +165,19 @@ pub fn Sender.tick(
   claim every id: ParticipantId, layer: LayerId {
     video.asks_for(result, id, layer)
       == (id == @id and (old self).should_ask_for(layer, demand, now, interval))
+  }
+
+  // **Pauses.** Each layer ends up paused or resumed as it should be, and is told if that's a
+  // change.
+  claim every layer in @layers {
+    @paused.get(layer.id)
+      == not (demand.needed.has((@id, layer.id))
+        or (old self).owes_keyframe(layer.id, interval, now))
+  }
+
+  claim every id: ParticipantId, layer: LayerId, to_pause: Bool {
+    video.tells(result, id, layer, to_pause)
+      == (id == @id and (old self).changes_to(self, layer, to_pause))
   }
 
   claim demand.allows(result)
@@ -165,10 +199,25 @@ pub fn Sender.tick(
 // Pauses the layers that nobody needs and resumes the rest, unless they've been told already.
 fn Sender.update_pauses(edit self, demand: Demand) -> List<Instruction> {
   claim every instruction in result { instruction is :pause(_) | :resume(_) }
+  claim every layer in @layers {
+    @paused.get(layer.id) == not (demand.needed.has((@id, layer.id)) or @requested.has(layer.id))
+  }
+
+  claim every id: ParticipantId, layer: LayerId, to_pause: Bool {
+    video.tells(result, id, layer, to_pause)
+      == (id == @id and (old self).changes_to(self, layer, to_pause))
+  }
+
   claim demand.allows(result)
 
   var instructions = List<Instruction>()
-  for layer in @layers {
+  for at, layer in @layers {
+    invariant every later in @layers[at..] { @paused.get(later.id) == (old @paused).get(later.id) }
+    invariant every id: ParticipantId, other: LayerId, to_pause: Bool {
+      video.tells(instructions, id, other, to_pause)
+        == (id == @id and (old @paused).get(other) != to_pause and @paused.get(other) == to_pause)
+    }
+
     // A pause waits for a keyframe that's on its way. Otherwise a quick resume would let a viewer
     // start from that keyframe, just before the gap that the pause makes.
     should_pause = not demand.needed.has((@id, layer.id)) and not @requested.has(layer.id)

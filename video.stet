@@ -65,6 +65,22 @@ pub spec fn asks_for(instructions: [Instruction], sender: ParticipantId, layer: 
   }
 }
 
+// Whether there's a Pause for this layer, or if `to_pause` is false, a Resume.
+pub spec fn tells(
+  instructions: [Instruction],
+  sender: ParticipantId,
+  layer: LayerId,
+  to_pause: Bool,
+) -> Bool {
+  any each in instructions {
+    match each {
+      :pause(which) => to_pause and which.sender == sender and which.layer == layer
+      :resume(which) => not to_pause and which.sender == sender and which.layer == layer
+      else => false
+    }
+  }
+}
+
 // Why a call was refused. A call that's refused changes nothing.
 pub type Problem =
   | unknown_participant
