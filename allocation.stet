@@ -24,6 +24,11 @@ spec fn Share.is_stuck(self, spare: Int) -> Bool {
   @level == @layers.size or @layers[@level].bitrate - @cost() > spare
 }
 
+// Whether two shares differ in nothing but their level and priority.
+pub spec fn Share.is_for_same_tile(self, other: Share) -> Bool {
+  @sender == other.sender and @is_pinned == other.is_pinned and @layers == other.layers
+}
+
 pub spec fn total_cost(shares: [Share]) -> Int { shares.sum(share => share.cost()) }
 
 spec fn pinned_cost(shares: [Share]) -> Int {
@@ -46,6 +51,11 @@ pub fn divide(budget: Bitrate, edit shares: [Share]) {
     if share.is_pinned { share.is_stuck(budget - pinned_cost(shares)) }
   }
 
+  // Only the order and the levels change.
+  claim every share in shares {
+    any before in old shares { share.is_for_same_tile(before) }
+  }
+
   shares.sort_with((a, b) => a.priority > b.priority)
   left = raise_group(edit shares, true, budget)
   _ = raise_group(edit shares, false, left)
@@ -54,9 +64,7 @@ pub fn divide(budget: Bitrate, edit shares: [Share]) {
 // Whether only the levels of one group's shares differ.
 spec fn is_same_outside_group(before: [Share], after: [Share], is_pinned: Bool) -> Bool {
   every at, share in after {
-    share.sender == before[at].sender
-      and share.layers == before[at].layers
-      and share.is_pinned == before[at].is_pinned
+    share.is_for_same_tile(before[at])
       and (share.is_pinned == is_pinned or share.level == before[at].level)
   }
 }

@@ -11,11 +11,13 @@ import ./video {
 }
 import ./viewer { Senders, Viewer }
 
+type Viewers = Map<ParticipantId, Viewer>
+
 // One call. Each participant is both a sender and a viewer.
 pub type Conference {
   keyframe_interval: Milliseconds,
   senders: Senders = Map(),
-  viewers: Map<ParticipantId, Viewer> = Map(),
+  viewers: Viewers = Map(),
   // How many times anyone has started or stopped speaking.
   speech_changes: Size = 0,
 }
@@ -31,6 +33,11 @@ pub type Conference {
   // **Budget.** Each Viewer keeps within its budget, and only a new estimate changes that.
   claim every method except [report_bandwidth] {
     every id, viewer in @viewers { viewer.budget == ((old @viewers).get(id)?.budget else 0) }
+  }
+  // **Budget.** Its targets are costed at the layers that were last reported.
+  claim every _, viewer in @viewers { viewer.is_up_to_date(@senders) }
+  claim every method except [report_layers] {
+    every id, sender in @senders { sender.layers == viewer.layers_of(old @senders, id) }
   }
   // **Safe switches.** Without a keyframe, video can only go on as it was, or stop.
   claim every method except [report_keyframe] {
@@ -108,7 +115,7 @@ export fn Conference.leave(edit self, id: ParticipantId) -> List<Instruction> fa
 
   var leaver = @viewers.swap_remove(id) else fail :unknown_participant
   @senders.swap_remove(id)
-  leaver.set_tiles([], @senders) + @choose_for_viewers_of(id)
+  leaver.set_tiles([], @senders) + choose_for_viewers_of(id, edit @viewers, @senders)
 }
 
 // Says which layers a camera can send, cheapest first, including any that are paused. An empty list
@@ -121,10 +128,15 @@ export fn Conference.report_layers(
   claim terminates
   claim succeeds == (@has(sender) and video.are_in_order(layers) and video.are_distinct(layers))
   claim if succeeds { video.are_all_stops(result) }
+  claim if succeeds {
+    every id, each in @senders {
+      each.layers == if id == sender { layers } else { (old @senders)[id].layers }
+    }
+  }
 
   edit found = @senders.get(sender) else fail :unknown_participant
   found.set_layers(layers)
-  @choose_for_viewers_of(sender)
+  choose_for_viewers_of(sender, edit @viewers, @senders)
 }
 
 // Sets a viewer's budget, which is the bits per second that are available for video.
@@ -173,7 +185,7 @@ export fn Conference.report_speaking(
 
   @speech_changes += 1
   found.set_speaking(is_speaking, @speech_changes)
-  @choose_for_viewers_of(sender)
+  choose_for_viewers_of(sender, edit @viewers, @senders)
 }
 
 // Reports a keyframe, and switches the viewers who were waiting for it. Call it before forwarding
@@ -343,12 +355,35 @@ fn Conference.demand(self) -> Demand {
   demand
 }
 
-fn Conference.choose_for_viewers_of(edit self, sender: ParticipantId) -> List<Instruction> {
+// Brings the viewers up to date after a change to one sender. It isn't a method, since a
+// Conference's claims don't hold until it's done.
+fn choose_for_viewers_of(
+  sender: ParticipantId,
+  edit viewers: Viewers,
+  senders: Senders,
+) -> List<Instruction> {
+  proved require every _, viewer in viewers {
+    viewer.has_tile(sender) or viewer.is_up_to_date(senders)
+  }
+
+  claim every id: ParticipantId { viewers.has(id) == (old viewers).has(id) }
+  claim every id, viewer in viewers {
+    viewer.is_up_to_date(senders) and viewer.is_rechosen_from((old viewers)[id])
+  }
+
   claim video.are_all_stops(result)
 
   var stops = List<Instruction>()
-  for _, edit viewer in @viewers {
-    if viewer.has_tile(sender) { stops.append(viewer.choose(@senders)) }
+  for _, edit viewer in viewers {
+    invariant every id, each in viewers {
+      if _rest.has(id) {
+        identical(each, (old viewers)[id])
+      } else {
+        each.is_up_to_date(senders) and each.is_rechosen_from((old viewers)[id])
+      }
+    }
+
+    if viewer.has_tile(sender) { stops.append(viewer.choose(senders)) }
   }
 
   stops

@@ -7,11 +7,16 @@ import ./video { Bitrate, Instruction, Layer, LayerId, ParticipantId, Stop, Tile
 
 pub type Senders = Map<ParticipantId, Sender>
 
+// The layers that a sender last reported. Someone who isn't in the call has none.
+pub spec fn layers_of(senders: Senders, id: ParticipantId) -> [Layer] {
+  if senders.get(id) is some(sender) { sender.layers } else { [] }
+}
+
 pub type Viewer {
   id: ParticipantId,
   pub readonly budget: Bitrate = 0,
   // One visible tile for each sender, in the order that the viewer listed them.
-  tiles: Map<ParticipantId, Tile> = Map(),
+  pub readonly tiles: Map<ParticipantId, Tile> = Map(),
   // The layer that the viewer should get from each sender. It leaves out those who get no share.
   pub readonly targets: Map<ParticipantId, Layer> = Map(),
   // The layer that the server is forwarding from each sender. It follows the target on a keyframe.
@@ -33,10 +38,31 @@ pub type Viewer {
 
 pub fn Viewer.new(id: ParticipantId) -> Viewer { Viewer { id } }
 
+// Whether a share is for one of the tiles, and only has layers that its sender has.
+spec fn is_for_a_tile(share: Share, tiles: Map<ParticipantId, Tile>, senders: Senders) -> Bool {
+  tiles.has(share.sender)
+    and every layer in share.layers { layers_of(senders, share.sender).has(layer) }
+}
+
+// Whether each target is for a tile, and is one of its sender's layers as they are now.
+pub spec fn Viewer.is_up_to_date(self, senders: Senders) -> Bool {
+  every id, target in @targets { @tiles.has(id) and layers_of(senders, id).has(target) }
+}
+
+// Whether this could be `before` with its targets chosen again, which can only stop video.
+pub spec fn Viewer.is_rechosen_from(self, before: Viewer) -> Bool {
+  @budget == before.budget
+    and identical(@tiles, before.tiles)
+    and (every sender, layer in @forwarded { before.forwarded.get(sender) == layer })
+    and every sender in before.lost_pictures {
+      @lost_pictures.has(sender) or not @forwarded.has(sender)
+    }
+}
+
 pub fn Viewer.has_tile(self, sender: ParticipantId) -> Bool { @tiles.has(sender) }
 
 pub fn Viewer.set_budget(edit self, budget: Bitrate, senders: Senders) -> List<Instruction> {
-  claim @budget == budget and video.are_all_stops(result)
+  claim @budget == budget and @is_up_to_date(senders) and video.are_all_stops(result)
 
   @targets.clear()
   @budget = budget
@@ -45,7 +71,7 @@ pub fn Viewer.set_budget(edit self, budget: Bitrate, senders: Senders) -> List<I
 
 // A sender who is in several tiles is only forwarded once, so those tiles are merged.
 pub fn Viewer.set_tiles(edit self, tiles: [Tile], senders: Senders) -> List<Instruction> {
-  claim video.are_all_stops(result)
+  claim @is_up_to_date(senders) and video.are_all_stops(result)
 
   @tiles.clear()
   for tile in tiles {
@@ -62,7 +88,8 @@ pub fn Viewer.set_tiles(edit self, tiles: [Tile], senders: Senders) -> List<Inst
 // Chooses the targets afresh, and stops the video that can't go on. Call it whenever a sender in
 // one of the tiles changes.
 pub fn Viewer.choose(edit self, senders: Senders) -> List<Instruction> {
-  claim video.are_all_stops(result)
+  claim @is_up_to_date(senders) and video.are_all_stops(result)
+  claim @is_rechosen_from(old self)
 
   @targets = choose_targets(@budget, @tiles, senders)
 
@@ -87,9 +114,12 @@ fn choose_targets(
   senders: Senders,
 ) -> Map<ParticipantId, Layer> {
   claim result.values().sum(layer => layer.bitrate) <= budget
+  claim every id, target in result { tiles.has(id) and layers_of(senders, id).has(target) }
 
   var shares = List<Share>()
   for id, tile in tiles {
+    invariant every share in shares { is_for_a_tile(share, tiles, senders) }
+
     sender = senders.get(id) else continue
     shares.push(Share {
       sender: id,
@@ -100,11 +130,13 @@ fn choose_targets(
   }
 
   allocation.divide(budget, edit shares)
+  prove every share in shares { is_for_a_tile(share, tiles, senders) }
 
   var targets = Map<ParticipantId, Layer>()
   targets.reserve(shares.size)
   for at, share in shares {
     invariant targets.values().sum(layer => layer.bitrate) <= allocation.total_cost(shares[..at])
+    invariant every id, target in targets { tiles.has(id) and layers_of(senders, id).has(target) }
 
     if share.chosen() is some(layer) { targets[share.sender] = layer }
   }
