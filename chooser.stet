@@ -9,7 +9,7 @@ import ./sender { Sender }
 import ./video {
   Bitrate, Instruction, Layer, LayerId, Milliseconds, ParticipantId, Problem, Switch, Tile,
 }
-import ./viewer { Senders, Viewer }
+import ./viewer { Senders, Viewer, is_merge_of, layers_of }
 
 type Viewers = Map<ParticipantId, Viewer>
 
@@ -22,6 +22,7 @@ pub type Conference {
   speech_changes: Size = 0,
 }
   claim every id, sender in @senders { sender.id == id }
+  claim every id, viewer in @viewers { viewer.id == id }
   claim every id: ParticipantId { @senders.has(id) == @viewers.has(id) }
   claim every method except [join, leave] {
     every id: ParticipantId { @has(id) == (old self).has(id) }
@@ -37,7 +38,17 @@ pub type Conference {
   // **Budget.** Its targets are costed at the layers that were last reported.
   claim every _, viewer in @viewers { viewer.is_up_to_date(@senders) }
   claim every method except [report_layers] {
-    every id, sender in @senders { sender.layers == viewer.layers_of(old @senders, id) }
+    every id, sender in @senders { sender.layers == layers_of(old @senders, id) }
+  }
+  // **Pinned first.** The tiles and pins are the ones that were last reported.
+  claim every method except [report_tiles] {
+    every id, viewer in @viewers {
+      if (old @viewers).get(id) is some(before) {
+        identical(viewer.tiles, before.tiles)
+      } else {
+        viewer.tiles.is_empty()
+      }
+    }
   }
   // **Safe switches.** Without a keyframe, video can only go on as it was, or stop.
   claim every method except [report_keyframe] {
@@ -165,6 +176,13 @@ export fn Conference.report_tiles(
   claim terminates
   claim succeeds == @has(viewer)
   claim if succeeds { video.are_all_stops(result) }
+  claim every id, each in @viewers {
+    if id == viewer {
+      is_merge_of(each.tiles, tiles, id)
+    } else {
+      identical(each.tiles, (old @viewers)[id].tiles)
+    }
+  }
 
   edit found = @viewers.get(viewer) else fail :unknown_participant
   found.set_tiles(tiles, @senders)

@@ -13,7 +13,7 @@ pub spec fn layers_of(senders: Senders, id: ParticipantId) -> [Layer] {
 }
 
 pub type Viewer {
-  id: ParticipantId,
+  pub readonly id: ParticipantId,
   pub readonly budget: Bitrate = 0,
   // One visible tile for each sender, in the order that the viewer listed them.
   pub readonly tiles: Map<ParticipantId, Tile> = Map(),
@@ -24,6 +24,8 @@ pub type Viewer {
   // The senders whose forwarded video the viewer can't decode until its next keyframe.
   pub readonly lost_pictures: Set<ParticipantId> = Set(),
 }
+  claim every pub method { @id == old @id }
+  claim every pub method except [set_tiles] { identical(@tiles, old @tiles) }
   // **Budget.**
   claim @targets.values().sum(layer => layer.bitrate) <= @budget
   claim every pub method except [set_budget] { @budget == old @budget }
@@ -49,9 +51,33 @@ pub spec fn Viewer.is_up_to_date(self, senders: Senders) -> Bool {
   every id, target in @targets { @tiles.has(id) and layers_of(senders, id).has(target) }
 }
 
+// Whether `merged` has a tile for each sender that `reported` shows to this viewer, which is as
+// tall as their tallest, and is pinned if any of theirs is.
+pub spec fn is_merge_of(
+  merged: Map<ParticipantId, Tile>,
+  reported: [Tile],
+  viewer: ParticipantId,
+) -> Bool {
+  (every tile in reported {
+    if tile.height > 0 and tile.sender != viewer {
+      merged.get(tile.sender) is some(kept)
+        and kept.height >= tile.height
+        and (kept.is_pinned or not tile.is_pinned)
+    }
+  })
+    and every sender, kept in merged {
+      sender != viewer
+        and kept.height > 0
+        and (any tile in reported { tile.sender == sender and tile.height == kept.height })
+        and (not kept.is_pinned
+          or any tile in reported { tile.sender == sender and tile.height > 0 and tile.is_pinned })
+    }
+}
+
 // Whether this could be `before` with its targets chosen again, which can only stop video.
 pub spec fn Viewer.is_rechosen_from(self, before: Viewer) -> Bool {
-  @budget == before.budget
+  @id == before.id
+    and @budget == before.budget
     and identical(@tiles, before.tiles)
     and (every sender, layer in @forwarded { before.forwarded.get(sender) == layer })
     and every sender in before.lost_pictures {
@@ -72,9 +98,12 @@ pub fn Viewer.set_budget(edit self, budget: Bitrate, senders: Senders) -> List<I
 // A sender who is in several tiles is only forwarded once, so those tiles are merged.
 pub fn Viewer.set_tiles(edit self, tiles: [Tile], senders: Senders) -> List<Instruction> {
   claim @is_up_to_date(senders) and video.are_all_stops(result)
+  claim is_merge_of(@tiles, tiles, @id)
 
   @tiles.clear()
-  for tile in tiles {
+  for at, tile in tiles {
+    invariant is_merge_of(@tiles, tiles[..at], @id)
+
     if tile.height == 0 or tile.sender == @id { continue }
 
     edit merged = @tiles.get_or_insert(tile.sender, tile)
