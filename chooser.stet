@@ -6,10 +6,11 @@ must only panic explicitly
 
 import ./demand { Demand }
 import ./sender { Sender }
+import ./targets { Senders, layers_of }
 import ./video {
   Bitrate, Instruction, Layer, LayerId, Milliseconds, ParticipantId, Problem, Switch, Tile,
 }
-import ./viewer { Senders, Viewer, is_merge_of, layers_of }
+import ./viewer { Viewer, is_merge_of }
 
 type Viewers = Map<ParticipantId, Viewer>
 

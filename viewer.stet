@@ -1,24 +1,16 @@
 // What one participant is watching, the layers chosen for them, and the layers that they get now.
 
-import ./allocation { Share }
 import ./demand { Demand }
-import ./sender { Sender }
-import ./video { Bitrate, Instruction, Layer, LayerId, ParticipantId, Stop, Tile }
-
-pub type Senders = Map<ParticipantId, Sender>
-
-// The layers that a sender last reported. Someone who isn't in the call has none.
-pub spec fn layers_of(senders: Senders, id: ParticipantId) -> [Layer] {
-  if senders.get(id) is some(sender) { sender.layers } else { [] }
-}
+import ./targets { Senders, Targets, Tiles, choose_targets, layers_of }
+import ./video { Bitrate, Instruction, LayerId, ParticipantId, Stop, Tile }
 
 pub type Viewer {
   pub readonly id: ParticipantId,
   pub readonly budget: Bitrate = 0,
   // One visible tile for each sender, in the order that the viewer listed them.
-  pub readonly tiles: Map<ParticipantId, Tile> = Map(),
+  pub readonly tiles: Tiles = Map(),
   // The layer that the viewer should get from each sender. It leaves out those who get no share.
-  pub readonly targets: Map<ParticipantId, Layer> = Map(),
+  pub readonly targets: Targets = Map(),
   // The layer that the server is forwarding from each sender. It follows the target on a keyframe.
   pub readonly forwarded: Map<ParticipantId, LayerId> = Map(),
   // The senders whose forwarded video the viewer can't decode until its next keyframe.
@@ -40,12 +32,6 @@ pub type Viewer {
 
 pub fn Viewer.new(id: ParticipantId) -> Viewer { Viewer { id } }
 
-// Whether a share is for one of the tiles, and only has layers that its sender has.
-spec fn is_for_a_tile(share: Share, tiles: Map<ParticipantId, Tile>, senders: Senders) -> Bool {
-  tiles.has(share.sender)
-    and every layer in share.layers { layers_of(senders, share.sender).has(layer) }
-}
-
 // Whether each target is for a tile, and is one of its sender's layers as they are now.
 pub spec fn Viewer.is_up_to_date(self, senders: Senders) -> Bool {
   every id, target in @targets { @tiles.has(id) and layers_of(senders, id).has(target) }
@@ -53,11 +39,7 @@ pub spec fn Viewer.is_up_to_date(self, senders: Senders) -> Bool {
 
 // Whether `merged` has a tile for each sender that `reported` shows to this viewer, which is as
 // tall as their tallest, and is pinned if any of theirs is.
-pub spec fn is_merge_of(
-  merged: Map<ParticipantId, Tile>,
-  reported: [Tile],
-  viewer: ParticipantId,
-) -> Bool {
+pub spec fn is_merge_of(merged: Tiles, reported: [Tile], viewer: ParticipantId) -> Bool {
   (every tile in reported {
     if tile.height > 0 and tile.sender != viewer {
       merged.get(tile.sender) is some(kept)
@@ -135,42 +117,6 @@ pub fn Viewer.choose(edit self, senders: Senders) -> List<Instruction> {
   }
 
   stopped.map(id => :stop(Stop { viewer: @id, sender: id }))
-}
-
-fn choose_targets(
-  budget: Bitrate,
-  tiles: Map<ParticipantId, Tile>,
-  senders: Senders,
-) -> Map<ParticipantId, Layer> {
-  claim result.values().sum(layer => layer.bitrate) <= budget
-  claim every id, target in result { tiles.has(id) and layers_of(senders, id).has(target) }
-
-  var shares = List<Share>()
-  for id, tile in tiles {
-    invariant every share in shares { is_for_a_tile(share, tiles, senders) }
-
-    sender = senders.get(id) else continue
-    shares.push(Share {
-      sender: id,
-      is_pinned: tile.is_pinned,
-      priority: sender.priority(),
-      layers: sender.layers_for(tile.height),
-    })
-  }
-
-  allocation.divide(budget, edit shares)
-  prove every share in shares { is_for_a_tile(share, tiles, senders) }
-
-  var targets = Map<ParticipantId, Layer>()
-  targets.reserve(shares.size)
-  for at, share in shares {
-    invariant targets.values().sum(layer => layer.bitrate) <= allocation.total_cost(shares[..at])
-    invariant every id, target in targets { tiles.has(id) and layers_of(senders, id).has(target) }
-
-    if share.chosen() is some(layer) { targets[share.sender] = layer }
-  }
-
-  targets
 }
 
 pub fn Viewer.lose_picture(edit self, sender: ParticipantId) {
