@@ -15,12 +15,12 @@ pub data Share {
 
 pub fn Share.chosen(self) -> Layer? { @layers.get(@level - 1) }
 
-spec fn Share.cost(self) -> Int {
+pub spec fn Share.cost(self) -> Int {
   if @level == 0 { 0 } else { @layers[@level - 1].bitrate }
 }
 
 // Whether a share has its best layer, or would need more than `spare` to move up to the next.
-spec fn Share.is_stuck(self, spare: Int) -> Bool {
+pub spec fn Share.is_stuck(self, spare: Int) -> Bool {
   @level == @layers.size or @layers[@level].bitrate - @cost() > spare
 }
 
@@ -31,7 +31,7 @@ pub spec fn Share.is_for_same_tile(self, other: Share) -> Bool {
 
 pub spec fn total_cost(shares: [Share]) -> Int { shares.sum(share => share.cost()) }
 
-spec fn pinned_cost(shares: [Share]) -> Int {
+pub spec fn pinned_cost(shares: [Share]) -> Int {
   shares.sum(share => if share.is_pinned { share.cost() } else { 0 })
 }
 
@@ -54,6 +54,14 @@ pub fn divide(budget: Bitrate, edit shares: [Share]) {
   // Only the order and the levels change.
   claim every share in shares {
     any before in old shares { share.is_for_same_tile(before) }
+  }
+
+  claim every before in old shares {
+    any share in shares { share.is_for_same_tile(before) }
+  }
+
+  claim if (old shares).all_distinct(share => share.sender) {
+    shares.all_distinct(share => share.sender)
   }
 
   shares.sort_with((a, b) => a.priority > b.priority)

@@ -76,7 +76,7 @@ fn is_rising(layers: [Layer]) -> Bool {
 // Returns the layers that are worth sending to a tile. Once a layer fills the tile, a taller one
 // would only be scaled down.
 pub fn Sender.layers_for(self, tile_height: Height) -> [Layer] {
-  claim result.is_prefix_of(@layers)
+  claim video.are_usable(result, tile_height, @layers)
 
   filling = @layers.first_where(layer => layer.height >= tile_height) else return @layers
   @layers[..@layers.find_where(layer => layer.height > filling.height) else @layers.size]

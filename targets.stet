@@ -2,7 +2,7 @@
 
 import ./allocation { Share }
 import ./sender { Sender }
-import ./video { Bitrate, Layer, ParticipantId, Tile }
+import ./video { Bitrate, Height, Layer, ParticipantId, Tile }
 
 pub type Senders = Map<ParticipantId, Sender>
 
@@ -15,19 +15,99 @@ pub spec fn layers_of(senders: Senders, id: ParticipantId) -> [Layer] {
   if senders.get(id) is some(sender) { sender.layers } else { [] }
 }
 
-// Whether a share is for one of the tiles, and only has layers that its sender has.
-spec fn is_for_a_tile(share: Share, tiles: Tiles, senders: Senders) -> Bool {
-  tiles.has(share.sender)
-    and every layer in share.layers { layers_of(senders, share.sender).has(layer) }
+// Whether each target is one of its sender's layers, and there's a tile that can use it.
+pub spec fn are_on_offer(targets: Targets, tiles: Tiles, senders: Senders) -> Bool {
+  every id, target in targets {
+    layers = layers_of(senders, id)
+    tiles.get(id) is some(tile)
+      and layers.has(target)
+      and video.can_use(tile.height, target, layers)
+  }
+}
+
+// Whether no pinned tile could have a better layer, even with all that the unpinned tiles were
+// given, and no other tile could with what's left unspent.
+pub spec fn serve_pinned_first(
+  targets: Targets,
+  budget: Bitrate,
+  tiles: Tiles,
+  senders: Senders,
+) -> Bool {
+  every id, tile in tiles {
+    spare = budget
+      - if tile.is_pinned { pinned_bitrate(targets, tiles) } else { total_bitrate(targets) }
+    cannot_rise(tile.height, targets.get(id)?.bitrate else 0, spare, layers_of(senders, id))
+  }
+}
+
+pub spec fn total_bitrate(targets: Targets) -> Int { targets.values().sum(layer => layer.bitrate) }
+
+spec fn pinned_bitrate(targets: Targets, tiles: Tiles) -> Int {
+  targets.entry_list()
+    .sum(entry => if tiles.get(entry.key)?.is_pinned == true { entry.value.bitrate } else { 0 })
+}
+
+// Whether a tile that has `bitrate` would need more than `spare` for any dearer layer that it can
+// use.
+spec fn cannot_rise(tile_height: Height, bitrate: Int, spare: Int, layers: [Layer]) -> Bool {
+  every layer in layers {
+    not (video.can_use(tile_height, layer, layers) and bitrate < layer.bitrate <= bitrate + spare)
+  }
 }
 
 pub fn choose_targets(budget: Bitrate, tiles: Tiles, senders: Senders) -> Targets {
-  claim result.values().sum(layer => layer.bitrate) <= budget
-  claim every id, target in result { tiles.has(id) and layers_of(senders, id).has(target) }
+  claim total_bitrate(result) <= budget
+  claim are_on_offer(result, tiles, senders)
+  claim serve_pinned_first(result, budget, tiles, senders)
+
+  var shares = shares_for(tiles, senders)
+  allocation.divide(budget, edit shares)
+  prove every share in shares { is_for_a_tile(share, tiles, senders) }
+  prove every id, _ in tiles {
+    not senders.has(id) or any share in shares { share.sender == id }
+  }
+
+  prove every share in shares {
+    spare = budget
+      - if share.is_pinned { allocation.pinned_cost(shares) } else { allocation.total_cost(shares) }
+    cannot_rise(tiles[share.sender].height, share.cost(), spare, layers_of(senders, share.sender))
+  } by {
+    stuck_share_cannot_rise(
+      share,
+      tiles[share.sender].height,
+      budget
+        - if share.is_pinned {
+          allocation.pinned_cost(shares)
+        } else {
+          allocation.total_cost(shares)
+        },
+      layers_of(senders, share.sender),
+    )
+  }
+
+  targets_of(shares, proof_only(tiles))
+}
+
+// Returns a share for each tile whose sender is in the call.
+fn shares_for(tiles: Tiles, senders: Senders) -> List<Share> {
+  claim every share in result { share.level == 0 and is_for_a_tile(share, tiles, senders) }
+  claim every id, _ in tiles {
+    not senders.has(id) or any share in result { share.sender == id }
+  }
+
+  claim result.all_distinct(share => share.sender)
 
   var shares = List<Share>()
   for id, tile in tiles {
-    invariant every share in shares { is_for_a_tile(share, tiles, senders) }
+    invariant every share in shares {
+      is_for_a_tile(share, tiles, senders) and not _rest.has(share.sender)
+    }
+
+    invariant every other, _ in tiles {
+      _rest.has(other) or not senders.has(other) or any share in shares { share.sender == other }
+    }
+
+    invariant shares.all_distinct(share => share.sender)
 
     sender = senders.get(id) else continue
     shares.push(Share {
@@ -38,17 +118,49 @@ pub fn choose_targets(budget: Bitrate, tiles: Tiles, senders: Senders) -> Target
     })
   }
 
-  allocation.divide(budget, edit shares)
-  prove every share in shares { is_for_a_tile(share, tiles, senders) }
+  shares
+}
+
+// Returns the layer that each share has reached.
+fn targets_of(shares: [Share], tiles: ProofOnly<Tiles>) -> Targets {
+  proved require shares.all_distinct(share => share.sender)
+  proved require every share in shares { tiles.get(share.sender)?.is_pinned == share.is_pinned }
+  claim are_targets_of(result, shares, tiles)
 
   var targets = Targets()
   targets.reserve(shares.size)
   for at, share in shares {
-    invariant targets.values().sum(layer => layer.bitrate) <= allocation.total_cost(shares[..at])
-    invariant every id, target in targets { tiles.has(id) and layers_of(senders, id).has(target) }
+    invariant are_targets_of(targets, shares[..at], tiles)
 
     if share.chosen() is some(layer) { targets[share.sender] = layer }
   }
 
   targets
+}
+
+// Whether a share stands for one of the tiles, with its pin and the layers that it can use.
+spec fn is_for_a_tile(share: Share, tiles: Tiles, senders: Senders) -> Bool {
+  tiles.get(share.sender) is some(tile)
+    and share.is_pinned == tile.is_pinned
+    and video.are_usable(share.layers, tile.height, layers_of(senders, share.sender))
+}
+
+// Whether the targets are just the layers that the shares have reached, and cost what they do.
+spec fn are_targets_of(targets: Targets, shares: [Share], tiles: Tiles) -> Bool {
+  (every share in shares {
+    targets.get(share.sender) == share.layers.get(share.level - 1)
+  })
+    and (every id, _ in targets {
+      any share in shares { share.sender == id }
+    })
+    and total_bitrate(targets) == allocation.total_cost(shares)
+    and pinned_bitrate(targets, tiles) == allocation.pinned_cost(shares)
+}
+
+// A share that can't afford its next layer can't afford a later one either.
+proof fn stuck_share_cannot_rise(share: Share, tile_height: Height, spare: Int, layers: [Layer]) {
+  require video.are_in_order(layers),
+    video.are_usable(share.layers, tile_height, layers),
+    share.is_stuck(spare)
+  claim cannot_rise(tile_height, share.cost(), spare, layers)
 }

@@ -29,6 +29,18 @@ pub spec fn are_in_order(layers: [Layer]) -> Bool {
 
 pub spec fn are_distinct(layers: [Layer]) -> Bool { layers.all_distinct(layer => layer.id) }
 
+// Whether a tile of this height can use one of a camera's layers. It can't if a shorter one fills
+// it.
+pub spec fn can_use(tile_height: Height, layer: Layer, layers: [Layer]) -> Bool {
+  not any other in layers { tile_height <= other.height < layer.height }
+}
+
+// Whether `first` is the start of `layers`, and has just the ones that the tile can use.
+pub spec fn are_usable(first: [Layer], tile_height: Height, layers: [Layer]) -> Bool {
+  first.is_prefix_of(layers)
+    and every at, layer in layers { (at < first.size) == can_use(tile_height, layer, layers) }
+}
+
 // A place on a viewer's screen that shows a sender. One with a height of 0 is hidden.
 pub data Tile { sender: ParticipantId, height: Height, is_pinned: Bool }
 

@@ -1,7 +1,7 @@
 // What one participant is watching, the layers chosen for them, and the layers that they get now.
 
 import ./demand { Demand }
-import ./targets { Senders, Targets, Tiles, choose_targets, layers_of }
+import ./targets { Senders, Targets, Tiles, choose_targets }
 import ./video { Bitrate, Instruction, LayerId, ParticipantId, Stop, Tile }
 
 pub type Viewer {
@@ -32,9 +32,10 @@ pub type Viewer {
 
 pub fn Viewer.new(id: ParticipantId) -> Viewer { Viewer { id } }
 
-// Whether each target is for a tile, and is one of its sender's layers as they are now.
+// Whether the targets suit the tiles and the budget, with the senders' layers as they are now.
 pub spec fn Viewer.is_up_to_date(self, senders: Senders) -> Bool {
-  every id, target in @targets { @tiles.has(id) and layers_of(senders, id).has(target) }
+  targets.are_on_offer(@targets, @tiles, senders)
+    and targets.serve_pinned_first(@targets, @budget, @tiles, senders)
 }
 
 // Whether `merged` has a tile for each sender that `reported` shows to this viewer, which is as
