@@ -58,6 +58,12 @@ pub type Conference {
         or @forwarded(viewer, sender) == (old self).forwarded(viewer, sender)
     }
   }
+  // Video is never stopped without a reason.
+  claim every method {
+    every id, viewer in @viewers {
+      (old @viewers).get(id) is none or viewer.plays_on_from((old @viewers)[id], @senders)
+    }
+  }
   // **One request.** The interval never changes, and only a tick moves a sender's last request.
   claim every method { @keyframe_interval == old @keyframe_interval }
   claim every method except [tick] {
@@ -83,6 +89,21 @@ pub type Conference {
   }
 
 spec fn Conference.has(self, id: ParticipantId) -> Bool { @viewers.has(id) }
+
+spec fn Conference.forwards_as(self, before: Conference) -> Bool {
+  every viewer: ParticipantId, sender: ParticipantId {
+    @forwarded(viewer, sender) == before.forwarded(viewer, sender)
+  }
+}
+
+// Whether the instructions are all Stops, for just the video that has ended since `before`. A
+// server that carries them out then forwards what `forwarded` says.
+spec fn Conference.are_stops_since(self, before: Conference, instructions: [Instruction]) -> Bool {
+  video.are_all_stops(instructions) and every viewer: ParticipantId, sender: ParticipantId {
+    video.has_stop(instructions, viewer, sender)
+      == (before.forwarded(viewer, sender) is not none and @forwarded(viewer, sender) is none)
+  }
+}
 
 // Whether the viewer has reported that they can't decode what they're getting from the sender.
 spec fn Conference.has_lost(self, viewer: ParticipantId, sender: ParticipantId) -> Bool {
@@ -112,6 +133,7 @@ export fn Conference.join(edit self, id: ParticipantId) fails Problem {
   claim terminates
   claim succeeds == not (old self).has(id)
   claim every other: ParticipantId { @has(other) == (other == id or (old self).has(other)) }
+  claim @forwards_as(old self)
 
   if @viewers.has(id) { fail :already_joined }
   @senders[id] = Sender.new(id)
@@ -123,11 +145,30 @@ export fn Conference.leave(edit self, id: ParticipantId) -> List<Instruction> fa
   claim terminates
   claim succeeds == (old self).has(id)
   claim every other: ParticipantId { @has(other) == (other != id and (old self).has(other)) }
-  claim if succeeds { video.are_all_stops(result) }
+  claim if succeeds { @are_stops_since(old self, result) }
 
   var leaver = @viewers.swap_remove(id) else fail :unknown_participant
   @senders.swap_remove(id)
-  leaver.set_tiles([], @senders) + choose_for_viewers_of(id, edit @viewers, @senders)
+  own = leaver.set_tiles([], @senders)
+  prove every viewer: ParticipantId, sender: ParticipantId {
+    video.has_stop(own, viewer, sender)
+      == (viewer == id and (old self).forwarded(id, sender) is not none)
+  }
+
+  others = choose_for_viewers_of(id, edit @viewers, @senders)
+  prove every viewer: ParticipantId, sender: ParticipantId {
+    video.has_stop(own + others, viewer, sender)
+      == (video.has_stop(own, viewer, sender) or video.has_stop(others, viewer, sender))
+  }
+
+  prove every viewer: ParticipantId, sender: ParticipantId {
+    video.has_stop(others, viewer, sender)
+      == (viewer != id
+        and (old self).forwarded(viewer, sender) is not none
+        and @forwarded(viewer, sender) is none)
+  }
+
+  own + others
 }
 
 // Says which layers a camera can send, cheapest first, including any that are paused. An empty list
@@ -139,7 +180,7 @@ export fn Conference.report_layers(
 ) -> List<Instruction> fails Problem {
   claim terminates
   claim succeeds == (@has(sender) and video.are_in_order(layers) and video.are_distinct(layers))
-  claim if succeeds { video.are_all_stops(result) }
+  claim if succeeds { @are_stops_since(old self, result) }
   claim if succeeds {
     every id, each in @senders {
       each.layers == if id == sender { layers } else { (old @senders)[id].layers }
@@ -159,7 +200,7 @@ export fn Conference.report_bandwidth(
 ) -> List<Instruction> fails Problem {
   claim terminates
   claim succeeds == @has(viewer)
-  claim if succeeds { video.are_all_stops(result) }
+  claim if succeeds { @are_stops_since(old self, result) }
   claim every id, each in @viewers {
     each.budget == if id == viewer { budget } else { (old @viewers)[id].budget }
   }
@@ -176,7 +217,7 @@ export fn Conference.report_tiles(
 ) -> List<Instruction> fails Problem {
   claim terminates
   claim succeeds == @has(viewer)
-  claim if succeeds { video.are_all_stops(result) }
+  claim if succeeds { @are_stops_since(old self, result) }
   claim every id, each in @viewers {
     if id == viewer {
       is_merge_of(each.tiles, tiles, id)
@@ -197,7 +238,7 @@ export fn Conference.report_speaking(
 ) -> List<Instruction> fails Problem {
   claim terminates
   claim succeeds == @has(sender)
-  claim if succeeds { video.are_all_stops(result) }
+  claim if succeeds { @are_stops_since(old self, result) }
 
   edit found = @senders.get(sender) else fail :unknown_participant
   if found.is_speaking == is_speaking { return [] }
@@ -228,6 +269,17 @@ export fn Conference.report_keyframe(
     }
   }
 
+  // What's forwarded changes exactly where there's a Switch.
+  claim if succeeds {
+    every viewer: ParticipantId, other: ParticipantId {
+      video.has_switch(result, viewer, other)
+        == (@forwarded(viewer, other) != (old self).forwarded(viewer, other))
+    }
+  }
+
+  // A keyframe on a paused layer may be the last frame that it sends, so it switches nobody.
+  claim if succeeds and @senders[sender].paused.get(layer) == true { result.is_empty() }
+
   // Unless it's paused, everyone who has it as their target gets it, and nobody is left waiting.
   claim if succeeds and @senders[sender].paused.get(layer) != true {
     not @is_awaited(sender, layer)
@@ -247,6 +299,11 @@ export fn Conference.report_keyframe(
   var switches = List<Instruction>()
   for id, edit viewer in @viewers {
     invariant every other, done in @viewers { _rest.has(other) or not done.awaits(sender, layer) }
+    invariant every each: ParticipantId, other: ParticipantId {
+      video.has_switch(switches, each, other)
+        == (@viewers.get(each) is some(done)
+          and done.forwarded.get(other) != (old @viewers)[each].forwarded.get(other))
+    }
 
     if viewer.receive_keyframe(sender, layer) {
       switches.push(:switch_to(Switch { viewer: id, sender, layer }))
@@ -262,6 +319,7 @@ export fn Conference.report_picture_loss(edit self, viewer: ParticipantId, sende
     fails Problem {
   claim terminates
   claim succeeds == @has(viewer)
+  claim @forwards_as(old self)
   claim if @forwarded(viewer, sender) is not none { @has_lost(viewer, sender) }
 
   edit found = @viewers.get(viewer) else fail :unknown_participant
@@ -272,7 +330,8 @@ export fn Conference.report_picture_loss(edit self, viewer: ParticipantId, sende
 // few tens of milliseconds, with a steady clock's time in milliseconds.
 export fn Conference.tick(edit self, now: Milliseconds) -> List<Instruction> {
   claim terminates
-  claim every instruction in result { instruction is not :switch_to(_) }
+  claim identical(@viewers, old @viewers)
+  claim every instruction in result { instruction is not :switch_to(_) | :stop(_) }
 
   // **One request.** A sender is asked at most once, and never within the interval of the last
   // time.
@@ -381,16 +440,23 @@ fn choose_for_viewers_of(
   edit viewers: Viewers,
   senders: Senders,
 ) -> List<Instruction> {
+  proved require every id, viewer in viewers { viewer.id == id }
   proved require every _, viewer in viewers {
     viewer.has_tile(sender) or viewer.is_up_to_date(senders)
   }
 
   claim every id: ParticipantId { viewers.has(id) == (old viewers).has(id) }
   claim every id, viewer in viewers {
-    viewer.is_up_to_date(senders) and viewer.is_rechosen_from((old viewers)[id])
+    viewer.is_up_to_date(senders)
+      and viewer.is_rechosen_from((old viewers)[id])
+      and viewer.plays_on_from((old viewers)[id], senders)
   }
 
   claim video.are_all_stops(result)
+  claim every id: ParticipantId, other: ParticipantId {
+    video.has_stop(result, id, other)
+      == (viewers.get(id) is some(viewer) and viewer.has_dropped(other, (old viewers)[id]))
+  }
 
   var stops = List<Instruction>()
   for _, edit viewer in viewers {
@@ -398,8 +464,15 @@ fn choose_for_viewers_of(
       if _rest.has(id) {
         identical(each, (old viewers)[id])
       } else {
-        each.is_up_to_date(senders) and each.is_rechosen_from((old viewers)[id])
+        each.is_up_to_date(senders)
+          and each.is_rechosen_from((old viewers)[id])
+          and each.plays_on_from((old viewers)[id], senders)
       }
+    }
+
+    invariant every id: ParticipantId, other: ParticipantId {
+      video.has_stop(stops, id, other)
+        == (viewers.get(id) is some(each) and each.has_dropped(other, (old viewers)[id]))
     }
 
     if viewer.has_tile(sender) { stops.append(viewer.choose(senders)) }

@@ -67,6 +67,26 @@ pub spec fn are_all_stops(instructions: [Instruction]) -> Bool {
   every instruction in instructions { instruction is :stop(_) }
 }
 
+pub spec fn has_stop(
+  instructions: [Instruction],
+  viewer: ParticipantId,
+  sender: ParticipantId,
+) -> Bool {
+  any each in instructions {
+    each is :stop(which) and which.viewer == viewer and which.sender == sender
+  }
+}
+
+pub spec fn has_switch(
+  instructions: [Instruction],
+  viewer: ParticipantId,
+  sender: ParticipantId,
+) -> Bool {
+  any each in instructions {
+    each is :switch_to(to) and to.viewer == viewer and to.sender == sender
+  }
+}
+
 pub spec fn count_requests(instructions: [Instruction], sender: ParticipantId) -> Int {
   instructions.count(each => each is :request_keyframe(request) and request.sender == sender)
 }

@@ -32,10 +32,24 @@ pub type Viewer {
 
 pub fn Viewer.new(id: ParticipantId) -> Viewer { Viewer { id } }
 
-// Whether the targets suit the tiles and the budget, with the senders' layers as they are now.
+// Video goes on for as long as there's a target from its sender, and its layer isn't withdrawn.
+pub spec fn Viewer.can_play(self, sender: ParticipantId, layer: LayerId, senders: Senders) -> Bool {
+  @targets.has(sender) and any each in targets.layers_of(senders, sender) { each.id == layer }
+}
+
+// Whether all the video that `before` was getting still plays, if it can.
+pub spec fn Viewer.plays_on_from(self, before: Viewer, senders: Senders) -> Bool {
+  every sender, layer in before.forwarded {
+    @forwarded.has(sender) or not @can_play(sender, layer, senders)
+  }
+}
+
+// Whether the targets suit the tiles and the budget, and the video that's forwarded may go on, with
+// the senders' layers as they are now.
 pub spec fn Viewer.is_up_to_date(self, senders: Senders) -> Bool {
   targets.are_on_offer(@targets, @tiles, senders)
     and targets.serve_pinned_first(@targets, @budget, @tiles, senders)
+    and every sender, layer in @forwarded { @can_play(sender, layer, senders) }
 }
 
 // Whether `merged` has a tile for each sender that `reported` shows to this viewer, which is as
@@ -68,10 +82,23 @@ pub spec fn Viewer.is_rechosen_from(self, before: Viewer) -> Bool {
     }
 }
 
+// Whether this viewer was getting video from the sender in `before`, and isn't now.
+pub spec fn Viewer.has_dropped(self, sender: ParticipantId, before: Viewer) -> Bool {
+  before.forwarded.has(sender) and not @forwarded.has(sender)
+}
+
+// Whether the instructions stop just the video that this viewer has dropped since `before`.
+spec fn Viewer.is_told_by(self, instructions: [Instruction], before: Viewer) -> Bool {
+  every viewer: ParticipantId, sender: ParticipantId {
+    video.has_stop(instructions, viewer, sender) == (viewer == @id and @has_dropped(sender, before))
+  }
+}
+
 pub fn Viewer.has_tile(self, sender: ParticipantId) -> Bool { @tiles.has(sender) }
 
 pub fn Viewer.set_budget(edit self, budget: Bitrate, senders: Senders) -> List<Instruction> {
   claim @budget == budget and @is_up_to_date(senders) and video.are_all_stops(result)
+  claim @plays_on_from(old self, senders) and @is_told_by(result, old self)
 
   @targets.clear()
   @budget = budget
@@ -81,6 +108,7 @@ pub fn Viewer.set_budget(edit self, budget: Bitrate, senders: Senders) -> List<I
 // A sender who is in several tiles is only forwarded once, so those tiles are merged.
 pub fn Viewer.set_tiles(edit self, tiles: [Tile], senders: Senders) -> List<Instruction> {
   claim @is_up_to_date(senders) and video.are_all_stops(result)
+  claim @plays_on_from(old self, senders) and @is_told_by(result, old self)
   claim is_merge_of(@tiles, tiles, @id)
 
   @tiles.clear()
@@ -101,6 +129,7 @@ pub fn Viewer.set_tiles(edit self, tiles: [Tile], senders: Senders) -> List<Inst
 // one of the tiles changes.
 pub fn Viewer.choose(edit self, senders: Senders) -> List<Instruction> {
   claim @is_up_to_date(senders) and video.are_all_stops(result)
+  claim @plays_on_from(old self, senders) and @is_told_by(result, old self)
   claim @is_rechosen_from(old self)
 
   @targets = choose_targets(@budget, @tiles, senders)
@@ -112,12 +141,23 @@ pub fn Viewer.choose(edit self, senders: Senders) -> List<Instruction> {
     if goes_on { none } else { id }
   })
 
-  for id in stopped {
+  prove every id in stopped { @forwarded.has(id) }
+  prove every id, layer in @forwarded { stopped.has(id) == not @can_play(id, layer, senders) }
+  for at, id in stopped {
+    invariant every sender: ParticipantId {
+      @forwarded.has(sender) == ((old @forwarded).has(sender) and not stopped[..at].has(sender))
+    }
+
     @forwarded.swap_remove(id)
     @lost_pictures.swap_remove(id)
   }
 
-  stopped.map(id => :stop(Stop { viewer: @id, sender: id }))
+  stops: List<Instruction> = stopped.map(id => :stop(Stop { viewer: @id, sender: id }))
+  prove every at, id in stopped {
+    stops[at] is :stop(which) and which.viewer == @id and which.sender == id
+  }
+
+  stops
 }
 
 pub fn Viewer.lose_picture(edit self, sender: ParticipantId) {
