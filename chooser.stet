@@ -36,7 +36,7 @@ pub type Conference {
   claim every method except [report_bandwidth] {
     every id, viewer in @viewers { viewer.budget == ((old @viewers).get(id)?.budget else 0) }
   }
-  // **Budget.** Its targets are costed at the layers that were last reported.
+  // **Budget** and **Pinned first** hold of the layers that were last reported, and not older ones.
   claim every _, viewer in @viewers { viewer.is_up_to_date(@senders) }
   claim every method except [report_layers] {
     every id, sender in @senders { sender.layers == layers_of(old @senders, id) }
@@ -257,6 +257,9 @@ export fn Conference.report_keyframe(
 ) -> List<Instruction> fails Problem {
   claim terminates
   claim succeeds == (@has(sender) and @senders[sender].lists(layer))
+  claim every viewer: ParticipantId, other: ParticipantId {
+    @target(viewer, other) == (old self).target(viewer, other)
+  }
 
   // **Safe switches.** Each is to this keyframe's layer, for a viewer who has that as their target.
   claim if succeeds {
@@ -350,6 +353,15 @@ export fn Conference.tick(edit self, now: Milliseconds) -> List<Instruction> {
         and not sender.was_asked_within(@keyframe_interval, now))
   }
 
+  // So nobody waits for a picture unless its sender is asked now, or was within the interval.
+  claim every viewer: ParticipantId, sender: ParticipantId {
+    if @target(viewer, sender) is some(target)
+        and (@forwarded(viewer, sender) != target.id or @has_lost(viewer, sender)) {
+      video.asks_for(result, sender, target.id)
+        or (old @senders)[sender].was_asked_within(@keyframe_interval, now)
+    }
+  }
+
   // **Pauses.** No layer is paused that someone is getting, or has as a target.
   claim every instruction in result {
     if instruction is :pause(which) {
@@ -414,11 +426,15 @@ export fn Conference.tick(edit self, now: Milliseconds) -> List<Instruction> {
 
 // Returns the layer that's been chosen for a viewer from a sender, if there is one.
 export fn Conference.target(self, viewer: ParticipantId, sender: ParticipantId) -> Layer? {
+  claim result == if @has(viewer) { @viewers[viewer].targets.get(sender) } else { none }
+
   (try @viewers.get(viewer)).targets.get(sender)
 }
 
 // Returns the layer that the server should be forwarding to a viewer from a sender, if any.
 export fn Conference.forwarded(self, viewer: ParticipantId, sender: ParticipantId) -> LayerId? {
+  claim result == if @has(viewer) { @viewers[viewer].forwarded.get(sender) } else { none }
+
   (try @viewers.get(viewer)).forwarded.get(sender)
 }
 
@@ -442,7 +458,7 @@ fn choose_for_viewers_of(
 ) -> List<Instruction> {
   proved require every id, viewer in viewers { viewer.id == id }
   proved require every _, viewer in viewers {
-    viewer.has_tile(sender) or viewer.is_up_to_date(senders)
+    viewer.tiles.has(sender) or viewer.is_up_to_date(senders)
   }
 
   claim every id: ParticipantId { viewers.has(id) == (old viewers).has(id) }
