@@ -98,6 +98,8 @@ fn raise_group(edit shares: [Share], is_pinned: Bool, available: Int) -> Int {
     var has_raised = false
     for at, edit share in shares {
       invariant levels_left(shares) <= levels_before - if has_raised { 1 } else { 0 }
+
+      // A round that raises nobody has found every share in the group stuck.
       invariant has_raised or every done in shares[..at] {
         if done.is_pinned == is_pinned { done.is_stuck(left) }
       }

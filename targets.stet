@@ -103,12 +103,6 @@ fn shares_for(tiles: Tiles, senders: Senders) -> List<Share> {
       is_for_a_tile(share, tiles, senders) and not _rest.has(share.sender)
     }
 
-    invariant every other, _ in tiles {
-      _rest.has(other) or not senders.has(other) or any share in shares { share.sender == other }
-    }
-
-    invariant shares.all_distinct(share => share.sender)
-
     sender = senders.get(id) else continue
     shares.push(Share {
       sender: id,

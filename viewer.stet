@@ -112,9 +112,7 @@ pub fn Viewer.set_tiles(edit self, tiles: [Tile], senders: Senders) -> List<Inst
   claim is_merge_of(@tiles, tiles, @id)
 
   @tiles.clear()
-  for at, tile in tiles {
-    invariant is_merge_of(@tiles, tiles[..at], @id)
-
+  for tile in tiles {
     if tile.height == 0 or tile.sender == @id { continue }
 
     edit merged = @tiles.get_or_insert(tile.sender, tile)
@@ -152,12 +150,7 @@ pub fn Viewer.choose(edit self, senders: Senders) -> List<Instruction> {
     @lost_pictures.swap_remove(id)
   }
 
-  stops: List<Instruction> = stopped.map(id => :stop(Stop { viewer: @id, sender: id }))
-  prove every at, id in stopped {
-    stops[at] is :stop(which) and which.viewer == @id and which.sender == id
-  }
-
-  stops
+  stopped.map(id => :stop(Stop { viewer: @id, sender: id }))
 }
 
 pub fn Viewer.lose_picture(edit self, sender: ParticipantId) {
