@@ -1,7 +1,7 @@
 // Chooses which quality of each participant's video a conference server forwards to each viewer.
 
 // A panic would abort the server, and every call on it. An endless loop would hang it, so each
-// export that does any work claims that it terminates.
+// export claims that it terminates.
 must only panic explicitly
 
 import ./demand { Demand }
@@ -123,6 +123,7 @@ spec fn Conference.is_awaited(self, sender: ParticipantId, layer: LayerId) -> Bo
 // A sender is asked for keyframes at most once in each `keyframe_interval`, and again after it if
 // one is still awaited. It's in milliseconds, and should exceed a round trip. 500 suits most calls.
 export fn Conference.new(keyframe_interval: Milliseconds) -> Conference {
+  claim terminates
   claim result.keyframe_interval == keyframe_interval and result.viewers.is_empty()
 
   Conference { keyframe_interval }
@@ -426,6 +427,7 @@ export fn Conference.tick(edit self, now: Milliseconds) -> List<Instruction> {
 
 // Returns the layer that's been chosen for a viewer from a sender, if there is one.
 export fn Conference.target(self, viewer: ParticipantId, sender: ParticipantId) -> Layer? {
+  claim terminates
   claim result == if @has(viewer) { @viewers[viewer].targets.get(sender) } else { none }
 
   (try @viewers.get(viewer)).targets.get(sender)
@@ -433,6 +435,7 @@ export fn Conference.target(self, viewer: ParticipantId, sender: ParticipantId) 
 
 // Returns the layer that the server should be forwarding to a viewer from a sender, if any.
 export fn Conference.forwarded(self, viewer: ParticipantId, sender: ParticipantId) -> LayerId? {
+  claim terminates
   claim result == if @has(viewer) { @viewers[viewer].forwarded.get(sender) } else { none }
 
   (try @viewers.get(viewer)).forwarded.get(sender)
