@@ -39,4 +39,7 @@
 - A viewer who starts to wait just after a request went to the sender, and isn't served by it, waits
   for the rest of the keyframe interval before the sender is asked again.
 - A lost picture during a switch is mended by the target's keyframe, not the old layer's.
-- A clock that goes back by the keyframe interval or more counts as that interval having passed.
+- A clock that goes back to a whole keyframe interval or more before a sender's last request counts
+  as that interval having passed. If it goes back less far, the next request or a pause that's
+  waiting can be delayed by that much.
+- Someone who leaves and joins again is a new sender, and can be asked for a keyframe at once.

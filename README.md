@@ -79,26 +79,45 @@ is forwarded until the target's next keyframe, so a viewer who is moving down is
 then. NOTES.md has the finer rules.
 
 ## What's proved, and what's tested
-Proved, for all inputs:
-- **Budget.** A viewer's targets never total more than the bandwidth last reported for them.
+These are proved of a Conference's own calls, for all inputs and in any order:
+- **Budget.** A viewer's targets never total more than the bandwidth last reported for them. Each
+  target is one of the layers last reported for its sender, at that bitrate, and one that its tile
+  can use. What's forwarded during a switch isn't bounded.
 - **Safe switches.** Only `report_keyframe` returns a Switch. It's to that keyframe's layer, for a
-  viewer who has it as their target.
-- **Pinned first.** When a budget is divided, no pinned tile is left on a layer that it could rise
-  from with all that the unpinned tiles got. Nor could any tile rise with what's left unspent.
-- **One request.** A tick asks each sender for keyframes at most once. A sender is asked exactly
-  when one of its layers is awaited and its last request is at least the interval away, and the
-  request names every awaited layer.
-- **Pauses.** A tick never pauses a layer that someone is getting or has as a target.
-- No index or sum in the library's own code can fail, short of 2^56 speaking reports in one call.
+  viewer who has it as their target. All such viewers then get the layer, unless it's paused, when
+  nobody is switched.
+- **Pinned first.** Of the tiles last reported, no pinned one could have a better layer that it can
+  use, even with all that the unpinned tiles got. Nor could any tile with what's left unspent.
+- **One request.** A tick asks each sender for keyframes at most once, and never within the interval
+  of their last request since they joined. That goes by the times that are passed to `tick`.
+- **Pauses.** After a tick, each layer that someone is getting or has as a target is resumed. Every
+  other layer is paused, though that can wait until the interval since its sender's last request has
+  passed. A Pause or a Resume is returned exactly when a layer's state changes.
+- **No stuck picture.** A viewer waits while they aren't getting their target, or have reported its
+  picture lost. Once the interval has passed, a tick asks the sender for just the layers that
+  someone is waiting for. A tick and then the target's keyframe always get the viewer that layer.
+- **Stops.** Video stops exactly when its viewer has no target from that sender, or its layer is
+  withdrawn. A Stop or a Switch is returned exactly when `forwarded` changes.
+- **Refusals.** A call is refused exactly when it's for someone who isn't in the call, joins someone
+  twice, reports a bad list of layers, or reports a keyframe on an unlisted one. It then changes
+  nothing.
+- **No hang or panic.** Every call ends, though how soon isn't proved. No index or sum in the
+  library's own code can fail. The exception is the count of speaking reports, which is checked at
+  run time, and would abort the server at 2^56.
 
-Only tested, by examples and against [a plain model](tests/model.tests):
-- That targets are chosen again after each report, from the right tiles, pins and current layers.
-- The order of the turns, and which layers a tile can use.
-- Which layers are awaited, that unneeded layers are paused, and that needed ones are resumed.
-- That every Switch and Stop that's due is returned.
+These are only tested, by examples and against [a plain model](tests/model.tests). The model is run
+on [ordinary calls](tests/ordinary_calls.tests), and on [extreme ones](tests/extreme_calls.tests)
+with values at their limits, bad lists of layers and a clock that goes back.
+- How the pinned tiles share among themselves, and the unpinned: the turns, and speakers first.
+- That a pause waits for a requested keyframe, and for nothing else within the interval.
+- That a picture only counts as lost once that's reported.
+- Which Problem a refusal names, and that no Stop, Switch, Pause or Resume is repeated in one list.
 
-The C++ class is only tested. test/hosts.sh also runs long random calls through the demo's server,
-and checks that every frame that a viewer gets can be decoded.
+That a Resume comes before its layer's request is only tested by an example.
+
+The proofs end at the C interface, and the C++ class is only tested. test/hosts.sh also runs long
+random calls through the demo's server, and checks that every frame that a viewer gets can be
+decoded. Nothing checks that your own server ticks and carries out the instructions.
 
 ## Speed
 hosts/cpp/scale_test.cpp times a call in which everyone sends three layers and watches 49 tiles.
