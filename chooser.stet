@@ -302,7 +302,16 @@ export fn Conference.report_keyframe(
 
   var switches = List<Instruction>()
   for id, edit viewer in @viewers {
-    invariant every other, done in @viewers { _rest.has(other) or not done.awaits(sender, layer) }
+    // The prover can do without this, but takes far longer.
+    invariant every other, each in @viewers {
+      before = (old @viewers)[other]
+      if _rest.has(other) {
+        identical(each, before)
+      } else {
+        each.follows_keyframe(before, sender, layer)
+      }
+    }
+
     invariant every each: ParticipantId, other: ParticipantId {
       video.has_switch(switches, each, other)
         == (@viewers.get(each) is some(done)

@@ -94,6 +94,28 @@ spec fn Viewer.is_told_by(self, instructions: [Instruction], before: Viewer) -> 
   }
 }
 
+// Whether this could be `before` after a keyframe, which only affects video that has it as a
+// target.
+pub spec fn Viewer.follows_keyframe(
+  self,
+  before: Viewer,
+  sender: ParticipantId,
+  layer: LayerId,
+) -> Bool {
+  @id == before.id
+    and @budget == before.budget
+    and identical(@tiles, before.tiles)
+    and identical(@targets, before.targets)
+    and every other: ParticipantId {
+      if other == sender and before.targets.get(sender)?.id == layer {
+        @forwarded.get(other) == layer and not @lost_pictures.has(other)
+      } else {
+        @forwarded.get(other) == before.forwarded.get(other)
+          and @lost_pictures.has(other) == before.lost_pictures.has(other)
+      }
+    }
+}
+
 pub fn Viewer.has_tile(self, sender: ParticipantId) -> Bool { @tiles.has(sender) }
 
 pub fn Viewer.set_budget(edit self, budget: Bitrate, senders: Senders) -> List<Instruction> {
@@ -161,6 +183,9 @@ pub fn Viewer.lose_picture(edit self, sender: ParticipantId) {
 
 // Returns whether the viewer switches to this layer.
 pub fn Viewer.receive_keyframe(edit self, sender: ParticipantId, layer: LayerId) -> Bool {
+  claim @follows_keyframe(old self, sender, layer)
+  claim result == (@forwarded.get(sender) != (old @forwarded).get(sender))
+
   if @targets.get(sender)?.id != layer { return false }
 
   @lost_pictures.swap_remove(sender)
