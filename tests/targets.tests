@@ -75,6 +75,12 @@ test "a sender in two tiles is sent once, for the taller one, and pinned if eith
   expect targets(call) == [high, low, none]
 }
 
+test "a pin on a hidden tile counts for its sender's visible one, and doesn't enlarge it" {
+  tiles = each([tile(cat), pin(bob, 0), tile(bob, 360)], [tile(cat), tile(bob, 360), pin(bob, 0)])
+  expect targets(call_where_ann_has(500, tiles)) == [medium, none, none]
+  expect targets(call_where_ann_has(9000, tiles)) == [medium, high, none]
+}
+
 test "bandwidth goes to others when a camera turns off or its owner leaves" {
   var call = call_where_ann_has(1500, [tile(bob), tile(cat), tile(dan)])
   _ = call.report_layers(bob, [])
