@@ -53,21 +53,18 @@ pub spec fn Viewer.is_up_to_date(self, senders: Senders) -> Bool {
 }
 
 // Whether `merged` has a tile for each sender that `reported` shows to this viewer, which is as
-// tall as their tallest, and is pinned if any of theirs is.
+// tall as their tallest, and is pinned if any of theirs is, even a hidden one.
 pub spec fn is_merge_of(merged: Tiles, reported: [Tile], viewer: ParticipantId) -> Bool {
   (every tile in reported {
     if tile.height > 0 and tile.sender != viewer {
-      merged.get(tile.sender) is some(kept)
-        and kept.height >= tile.height
-        and (kept.is_pinned or not tile.is_pinned)
+      merged.get(tile.sender) is some(kept) and kept.height >= tile.height
     }
   })
     and every sender, kept in merged {
       sender != viewer
         and kept.height > 0
         and (any tile in reported { tile.sender == sender and tile.height == kept.height })
-        and (not kept.is_pinned
-          or any tile in reported { tile.sender == sender and tile.height > 0 and tile.is_pinned })
+        and kept.is_pinned == (any tile in reported { tile.sender == sender and tile.is_pinned })
     }
 }
 

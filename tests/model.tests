@@ -54,7 +54,8 @@ fn Model.candidates(self, viewer: u64) -> List<Candidate> {
     layers = (try @members.get(sender)).layers
     upgrades =
       layers.filter(layer => not layers.any(other => height <= other.height < layer.height))
-    Candidate { sender, is_pinned: tiles.any(tile => tile.is_pinned), upgrades }
+    is_pinned = @members[viewer].tiles.any(tile => tile.sender == sender and tile.is_pinned)
+    Candidate { sender, is_pinned, upgrades }
   })
 }
 
