@@ -29,7 +29,8 @@
 - A participant has one camera. A screen share joins as a participant of its own.
 - A participant starts with a budget of 0, so they get no video until there's an estimate.
 - A tile of height 0, or of the viewer's own camera, gets no video, even if it's pinned.
-- A sender in several of a viewer's tiles is sent once, for the tallest, and is pinned if any is.
+- A sender in several of a viewer's tiles is sent once, for the tallest, and is pinned if any is,
+  even one of height 0.
 - A tile may show someone who isn't in the call. It gets video once they join and report layers.
 - Each layer must cost more than the one before it, and be at least as tall. A bitrate of 0 and a
   repeated id are refused. So report configured bitrates, since measured ones can cross.

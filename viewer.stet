@@ -55,6 +55,11 @@ pub spec fn Viewer.is_up_to_date(self, senders: Senders) -> Bool {
 // Whether `merged` has a tile for each sender that `reported` shows to this viewer, which is as
 // tall as their tallest, and is pinned if any of theirs is, even a hidden one.
 pub spec fn is_merge_of(merged: Tiles, reported: [Tile], viewer: ParticipantId) -> Bool {
+  has_tallest_of(merged, reported, viewer)
+    and every sender, kept in merged { kept.is_pinned == has_pin(reported, sender) }
+}
+
+spec fn has_tallest_of(merged: Tiles, reported: [Tile], viewer: ParticipantId) -> Bool {
   (every tile in reported {
     if tile.height > 0 and tile.sender != viewer {
       merged.get(tile.sender) is some(kept) and kept.height >= tile.height
@@ -63,9 +68,12 @@ pub spec fn is_merge_of(merged: Tiles, reported: [Tile], viewer: ParticipantId) 
     and every sender, kept in merged {
       sender != viewer
         and kept.height > 0
-        and (any tile in reported { tile.sender == sender and tile.height == kept.height })
-        and kept.is_pinned == (any tile in reported { tile.sender == sender and tile.is_pinned })
+        and any tile in reported { tile.sender == sender and tile.height == kept.height }
     }
+}
+
+spec fn has_pin(tiles: [Tile], sender: ParticipantId) -> Bool {
+  any tile in tiles { tile.sender == sender and tile.is_pinned }
 }
 
 // Whether this could be `before` with its targets chosen again, which can only stop video.
@@ -131,12 +139,24 @@ pub fn Viewer.set_tiles(edit self, tiles: [Tile], senders: Senders) -> List<Inst
   claim is_merge_of(@tiles, tiles, @id)
 
   @tiles.clear()
-  for tile in tiles {
+  for at, tile in tiles {
+    invariant has_tallest_of(@tiles, tiles[..at], @id)
+    invariant every sender, kept in @tiles { not kept.is_pinned or has_pin(tiles, sender) }
+
     if tile.height == 0 or tile.sender == @id { continue }
 
     edit merged = @tiles.get_or_insert(tile.sender, tile)
     merged.height = max(merged.height, tile.height)
-    merged.is_pinned = merged.is_pinned or tile.is_pinned
+  }
+
+  // It's the sender who is pinned, so a hidden tile's pin counts too.
+  for at, tile in tiles {
+    invariant has_tallest_of(@tiles, tiles, @id)
+    invariant every sender, kept in @tiles {
+      if kept.is_pinned { has_pin(tiles, sender) } else { not has_pin(tiles[..at], sender) }
+    }
+
+    if tile.is_pinned and edit @tiles.get(tile.sender) is some(merged) { merged.is_pinned = true }
   }
 
   @choose(senders)
