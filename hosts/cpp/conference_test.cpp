@@ -60,6 +60,24 @@ void test_empty_lists() {
   EXPECT(call.report_layers(ann, {}).empty() && call.report_tiles(ann, {}).empty());
 }
 
+// Returns the bitrate that Ann is given of Bob's layers, at this estimate of her bandwidth.
+int64_t bitrate_at(int64_t estimate, const std::vector<Layer> &layers) {
+  Conference call(500ms);
+  call.join(ann);
+  call.join(bob);
+  EXPECT(call.report_layers(bob, layers).empty());
+  EXPECT(call.report_tiles(ann, {{bob, 720, false}}).empty());
+  EXPECT(call.report_bandwidth(ann, estimate).empty());
+  auto target = call.target(ann, bob);
+  return target ? target->bitrate : 0;
+}
+
+void test_estimates_out_of_range() {
+  constexpr int64_t congested_link = 30'000, audio = 64'000;
+  EXPECT(bitrate_at(congested_link - audio, {low, high}) == 0);
+  EXPECT(bitrate_at(4'295'000'000, {low, high}) == high.bitrate);
+}
+
 void test_refusals() {
   Conference call(500ms);
   call.join(ann);
@@ -77,5 +95,6 @@ void test_refusals() {
 int main() {
   test_instructions();
   test_empty_lists();
+  test_estimates_out_of_range();
   test_refusals();
 }
