@@ -78,6 +78,30 @@ void test_estimates_out_of_range() {
   EXPECT(bitrate_at(4'295'000'000, {low, high}) == high.bitrate);
 }
 
+// Tries the estimates around each power of two, of either sign, which is where a conversion wraps.
+void test_any_estimate_buys_the_best_layer_that_fits() {
+  std::vector<Layer> layers;
+  for (uint32_t bits = 1; bits <= 32; bits++) {
+    layers.push_back({bits, 720, UINT32_MAX >> (32 - bits)});
+  }
+
+  std::vector<int64_t> estimates = {INT64_MIN, INT64_MAX};
+  for (int bit = 0; bit < 63; bit++) {
+    int64_t power = int64_t{1} << bit;
+    for (int64_t near : {power - 1, power, power + 1}) {
+      estimates.insert(estimates.end(), {near, -near});
+    }
+  }
+
+  for (int64_t estimate : estimates) {
+    int64_t best = 0;
+    for (const Layer &layer : layers) {
+      if (layer.bitrate <= estimate) best = layer.bitrate;
+    }
+    EXPECT(bitrate_at(estimate, layers) == best);
+  }
+}
+
 void test_refusals() {
   Conference call(500ms);
   call.join(ann);
@@ -95,6 +119,7 @@ void test_refusals() {
 int main() {
   test_instructions();
   test_empty_lists();
+  test_any_estimate_buys_the_best_layer_that_fits();
   test_estimates_out_of_range();
   test_refusals();
 }
