@@ -28,6 +28,8 @@
 ## Other rules
 - A participant has one camera. A screen share joins as a participant of its own.
 - A participant starts with a budget of 0, so they get no video until there's an estimate.
+- The C++ class counts an estimate below 0 as 0, and one above 2^32 - 1 bits per second as that. The
+  plain C call takes a uint32_t, so its caller has to do the same.
 - A tile of height 0, or of the viewer's own camera, gets no video, even if it's pinned.
 - A sender in several of a viewer's tiles is sent once, for the tallest, and is pinned if any is,
   even one of height 0.

@@ -2,7 +2,9 @@
 // documents each call.
 #pragma once
 
+#include <algorithm>
 #include <chrono>
+#include <cstdint>
 #include <optional>
 #include <stdexcept>
 #include <variant>
@@ -73,8 +75,10 @@ class Conference {
     return take(chooser_Conference_report_layers(&handle_, sender, {layers.data(), layers.size()}));
   }
 
-  [[nodiscard]] Instructions report_bandwidth(ParticipantId viewer, uint32_t bits_per_second) {
-    return take(chooser_Conference_report_bandwidth(&handle_, viewer, bits_per_second));
+  // An estimate can be below 0 once audio is taken off it, and then it buys no video.
+  [[nodiscard]] Instructions report_bandwidth(ParticipantId viewer, int64_t bits_per_second) {
+    auto budget = static_cast<uint32_t>(std::clamp<int64_t>(bits_per_second, 0, UINT32_MAX));
+    return take(chooser_Conference_report_bandwidth(&handle_, viewer, budget));
   }
 
   [[nodiscard]] Instructions report_tiles(ParticipantId viewer, const std::vector<Tile> &tiles) {
