@@ -5,15 +5,25 @@
   switch has to wait for a keyframe. So a viewer who is moving down keeps the dearer layer until the
   cheaper one's keyframe comes, and can be over budget until then. The alternative is to freeze the
   picture at each move down.
+- **May a viewer start on a layer that has stopped being their target?** Here they may not. So if
+  the target changes between each request and its keyframe, the viewer stays on the dearer layer, or
+  without video, for as long as that goes on. An estimate that hovers around a layer's bitrate can
+  cause that. The same goes for a target that its camera lists but never sends. The alternative is
+  to take any layer's keyframe, if it's no dearer than the target, while they wait.
 - **How far does "pinned first" go?** Here it goes all the way: a pinned tile gets the best layer
   that it can use, even if everyone else then gets no video. The alternative is to reserve the
   lowest layer for the others first.
 - **Is the budget the bandwidth estimate itself?** Here it is, with no headroom and no smoothing.
-  The server takes off what audio and retransmissions need before it reports an estimate.
+  The server takes off what audio and retransmissions need before it reports an estimate. Unless it
+  smooths the estimate too, the last tiles to be served keep stopping and starting.
 - **Does a camera's stream stay decodable across a pause?** A keyframe that a camera makes unasked
-  can cross a pause and a quick resume on the network, and start a viewer just before the gap.
-  That's harmless if the camera resumes with a keyframe or from its last frame. Otherwise the viewer
-  has to report a picture loss. Ruling it out would delay each resume that closely follows a pause.
+  can cross a pause and a quick resume on the network, and start a viewer just before the gap. So
+  can one that was asked for, if it takes longer than the keyframe interval to come. That's harmless
+  if the camera resumes with a keyframe or from its last frame. Otherwise the viewer has to report a
+  picture loss. Ruling it out would delay each resume that closely follows a pause.
+- **Should the number of layers or tiles be limited?** Here it isn't. One camera with 100,000 layers
+  and 1,000 viewers makes each speaking report take seconds, so the server has to limit any list
+  that comes from a client.
 
 ## Rules that must always hold
 1. **Budget.** The qualities chosen for me never total more than my bandwidth.
@@ -41,6 +51,7 @@
 - A keyframe on a paused layer switches nobody. One on a layer that isn't listed is refused.
 - A viewer who starts to wait just after a request went to the sender, and isn't served by it, waits
   for the rest of the keyframe interval before the sender is asked again.
+- A picture loss is ignored, and not refused, if its sender has left or isn't being forwarded.
 - A lost picture during a switch is mended by the target's keyframe, not the old layer's.
 - A clock that goes back to a whole keyframe interval or more before a sender's last request counts
   as that interval having passed. If it goes back less far, the next request or a pause that's

@@ -88,6 +88,7 @@ These are proved of a Conference's own calls, for all inputs and in any order:
   nobody is switched.
 - **Pinned first.** Of the tiles last reported, no pinned one could have a better layer that it can
   use, even with all that the unpinned tiles got. Nor could any tile with what's left unspent.
+  Someone is pinned if any of their tiles is, even a hidden one.
 - **One request.** A tick asks each sender for keyframes at most once, and never within the interval
   of their last request since they joined. That goes by the times that are passed to `tick`.
 - **Pauses.** After a tick, each layer that someone is getting or has as a target is resumed. Every
@@ -95,7 +96,8 @@ These are proved of a Conference's own calls, for all inputs and in any order:
   passed. A Pause or a Resume is returned exactly when a layer's state changes.
 - **No stuck picture.** A viewer waits while they aren't getting their target, or have reported its
   picture lost. Once the interval has passed, a tick asks the sender for just the layers that
-  someone is waiting for. A tick and then the target's keyframe always get the viewer that layer.
+  someone is waiting for. A tick and then the target's keyframe get the viewer that layer, if no
+  other report comes between them. The wait has no limit if the target keeps changing.
 - **Stops.** Video stops exactly when its viewer has no target from that sender, or its layer is
   withdrawn. A Stop or a Switch is returned exactly when `forwarded` changes.
 - **Refusals.** A call is refused exactly when it's for someone who isn't in the call, joins someone
@@ -113,11 +115,14 @@ with values at their limits, bad lists of layers and a clock that goes back.
 - That a picture only counts as lost once that's reported.
 - Which Problem a refusal names, and that no Stop, Switch, Pause or Resume is repeated in one list.
 
-That a Resume comes before its layer's request is only tested by an example.
+That a Resume comes before its layer's request is only tested by an example. Drawn layouts
+[test](tests/pins.tests) that those who are pinned get just what they would with nobody else shown.
 
 The proofs end at the C interface, and the C++ class is only tested. test/hosts.sh also runs long
 random calls through the demo's server, and checks that every frame that a viewer gets can be
-decoded. Nothing checks that your own server ticks and carries out the instructions.
+decoded. Its cameras only make a keyframe when asked, and within the interval. With other cameras, a
+viewer can be started just before a gap (see NOTES.md). Nothing checks that your own server ticks
+and carries out the instructions.
 
 ## Speed
 hosts/cpp/scale_test.cpp times a call in which everyone sends three layers and watches 49 tiles.
