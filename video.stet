@@ -121,3 +121,5 @@ pub type Problem =
   | layers_out_of_order
   | duplicate_layer
   | unknown_layer
+  // A camera may list at most 64 layers.
+  | too_many_layers

@@ -48,6 +48,7 @@ class Refused : public std::runtime_error {
         return "layers must rise in bitrate from above 0, and never fall in height";
       case chooser_Problem_duplicate_layer: return "two layers have the same id";
       case chooser_Problem_unknown_layer: return "the sender has no such layer";
+      case chooser_Problem_too_many_layers: return "a camera may list at most 64 layers";
     }
     throw std::logic_error("conference.hpp doesn't know this problem");
   }

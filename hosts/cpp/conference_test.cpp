@@ -112,6 +112,10 @@ void test_refusals() {
          chooser_Problem_layers_out_of_order);
   EXPECT(refusal([&] { return call.report_layers(ann, {low, {low.id, 360, 500'000}}); }) ==
          chooser_Problem_duplicate_layer);
+
+  std::vector<Layer> many;
+  for (LayerId id = 1; id <= 100'000; id++) many.push_back({id, 180, 1000 * id});
+  EXPECT(refusal([&] { return call.report_layers(ann, many); }) == chooser_Problem_too_many_layers);
 }
 
 }  // namespace
