@@ -180,7 +180,9 @@ export fn Conference.report_layers(
   layers: [Layer],
 ) -> List<Instruction> fails Problem {
   claim terminates
-  claim succeeds == (@has(sender) and video.are_in_order(layers) and video.are_distinct(layers))
+  claim succeeds == (@has(sender) and video.are_acceptable(layers))
+  claim if not @has(sender) { fails :unknown_participant }
+  claim if @has(sender) and layers.size > 64 { fails :too_many_layers }
   claim if succeeds { @are_stops_since(old self, result) }
   claim if succeeds {
     every id, each in @senders {

@@ -21,6 +21,8 @@ pub type Sender {
   speech_changed_at: Size = 0,
 }
   claim video.are_in_order(@layers) and video.are_distinct(@layers)
+  // The work for each of a camera's viewers grows with its layers.
+  claim @layers.size <= 64
   claim every id, _ in @paused { @lists(id) }
   claim every pub method { @id == old @id }
   claim every pub method except [tick] { @last_request_at == old @last_request_at }
@@ -50,7 +52,7 @@ pub fn Sender.has_layer(self, id: LayerId) -> Bool { @layers.any(layer => layer.
 fn Sender.is_paused(self, id: LayerId) -> Bool { @paused.get(id) == true }
 
 pub fn Sender.set_layers(edit self, layers: [Layer]) fails Problem {
-  claim succeeds == (video.are_in_order(layers) and video.are_distinct(layers))
+  claim succeeds == video.are_acceptable(layers)
   claim if succeeds { @layers == layers } else { identical(self, old self) }
 
   if not is_rising(layers) { fail :layers_out_of_order }

@@ -29,6 +29,10 @@ pub spec fn are_in_order(layers: [Layer]) -> Bool {
 
 pub spec fn are_distinct(layers: [Layer]) -> Bool { layers.all_distinct(layer => layer.id) }
 
+pub spec fn are_acceptable(layers: [Layer]) -> Bool {
+  layers.size <= 64 and are_in_order(layers) and are_distinct(layers)
+}
+
 // Whether a tile of this height can use one of a camera's layers. It can't if a shorter one fills
 // it.
 pub spec fn can_use(tile_height: Height, layer: Layer, layers: [Layer]) -> Bool {

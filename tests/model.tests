@@ -189,6 +189,8 @@ fn take_step(
 }
 
 fn problem_with(layers: [Layer]) -> Problem? {
+  if layers.size > 64 { return :too_many_layers }
+
   for at, layer in layers {
     is_out_of_order =
       layers[..at].any(earlier => earlier.bitrate >= layer.bitrate or earlier.height > layer.height)
