@@ -6,9 +6,6 @@
   without video, for as long as that goes on. An estimate that hovers around a layer's bitrate can
   cause that. The same goes for a target that its camera lists but never sends. The alternative is
   to take any layer's keyframe, if it's no dearer than the target, while they wait.
-- **Should the number of layers or tiles be limited?** Here it isn't. One camera with 100,000 layers
-  and 1,000 viewers makes each speaking report take seconds, so the server has to limit any list
-  that comes from a client.
 
 ## Rules that must always hold
 1. **Budget.** The qualities chosen for me never total more than my bandwidth.
@@ -37,6 +34,8 @@
 - A tile may show someone who isn't in the call. It gets video once they join and report layers.
 - Each layer must cost more than the one before it, and be at least as tall. A bitrate of 0 and a
   repeated id are refused. So report configured bitrates, since measured ones can cross.
+- A list of more than 64 layers is refused as too many, whatever else is wrong with it, though an
+  unknown participant is refused first. Tiles have no limit.
 - Video stops at once, with no keyframe, if it loses its target or its layer is withdrawn.
 - Each new layer gets a Pause or a Resume at the next tick, whatever the camera was told before.
 - A keyframe on a paused layer switches nobody. One on a layer that isn't listed is refused.

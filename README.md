@@ -54,7 +54,7 @@ int main() {
 |-|-|-|
 | `join` | Someone joins | |
 | `leave` | Someone leaves | Stop |
-| `report_layers` | A camera's layers change. List them cheapest first, paused ones included | Stop |
+| `report_layers` | A camera's layers change. List up to 64, cheapest first, paused ones included | Stop |
 | `report_bandwidth` | There's a new estimate of a viewer's bandwidth for video | Stop |
 | `report_tiles` | A viewer's layout or pins change | Stop |
 | `report_speaking` | Someone starts or stops speaking | Stop |
@@ -102,7 +102,8 @@ These are proved of a Conference's own calls, for all inputs and in any order:
   withdrawn. A Stop or a Switch is returned exactly when `forwarded` changes.
 - **Refusals.** A call is refused exactly when it's for someone who isn't in the call, joins someone
   twice, reports a bad list of layers, or reports a keyframe on an unlisted one. It then changes
-  nothing.
+  nothing. No camera has more than 64 layers, and a longer list from someone in the call is refused
+  as too many.
 - **No hang or panic.** Every call ends, though how soon isn't proved. No index or sum in the
   library's own code can fail. The exception is the count of speaking reports, which is checked at
   run time, and would abort the server at 2^56.
@@ -113,7 +114,8 @@ with values at their limits, bad lists of layers and a clock that goes back.
 - How the pinned tiles share among themselves, and the unpinned: the turns, and speakers first.
 - That a pause waits for a requested keyframe, and for nothing else within the interval.
 - That a picture only counts as lost once that's reported.
-- Which Problem a refusal names, and that no Stop, Switch, Pause or Resume is repeated in one list.
+- Which Problem any other refusal names.
+- That no Stop, Switch, Pause or Resume is repeated in one list.
 
 That a Resume comes before its layer's request is only tested by an example. Drawn layouts
 [test](tests/pins.tests) that those who are pinned get just what they would with nobody else shown.

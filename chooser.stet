@@ -173,7 +173,7 @@ export fn Conference.leave(edit self, id: ParticipantId) -> List<Instruction> fa
 }
 
 // Says which layers a camera can send, cheapest first, including any that are paused. An empty list
-// means that the camera is off.
+// means that the camera is off, and one of more than 64 is refused.
 export fn Conference.report_layers(
   edit self,
   sender: ParticipantId,

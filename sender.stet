@@ -6,6 +6,8 @@ import ./video {
   SenderLayer,
 }
 
+const max_layers = 64
+
 pub type Sender {
   pub readonly id: ParticipantId,
   // Cheapest first. It's empty while the camera is off.
@@ -55,6 +57,7 @@ pub fn Sender.set_layers(edit self, layers: [Layer]) fails Problem {
   claim succeeds == video.are_acceptable(layers)
   claim if succeeds { @layers == layers } else { identical(self, old self) }
 
+  if layers.size > max_layers { fail :too_many_layers }
   if not is_rising(layers) { fail :layers_out_of_order }
   ids = Set.of(layers.map(layer => layer.id))
   if ids.size < layers.size { fail :duplicate_layer }
