@@ -1,0 +1,108 @@
+// When a stranded viewer falls back to a camera's cheapest layer.
+
+import ../chooser { Conference }
+import ../video { Bitrate, Layer }
+import ./helpers { ann, bob, cat, pause, request, resume, switch_to, tile }
+
+const low = Layer { id: 1, height: 180, bitrate: 150_000 }
+const medium = Layer { id: 2, height: 360, bitrate: 500_000 }
+const high = Layer { id: 3, height: 720, bitrate: 1_500_000 }
+
+// Ann's target is Bob's high layer, and there hasn't been a tick.
+fn new_call() -> Conference {
+  var call = Conference.new(keyframe_interval: 500)
+  for id in [ann, bob] { call.join(id) }
+  _ = call.report_layers(bob, [low, medium, high])
+  _ = call.report_tiles(ann, [tile(bob)])
+  estimate(edit call, 2_000_000)
+  call
+}
+
+fn call_after_one_request() -> Conference {
+  var call = new_call()
+  expect call.tick(0)
+    == [pause(bob, low), pause(bob, medium), resume(bob, high), request(bob, [high])]
+  call
+}
+
+fn call_after_two_requests() -> Conference {
+  var call = call_after_one_request()
+  expect call.tick(499) == []
+  expect call.tick(500) == [resume(bob, low), request(bob, [low, high])]
+  call
+}
+
+fn estimate(edit call: Conference, budget: Bitrate) {
+  expect call.report_bandwidth(ann, budget) == []
+}
+
+test "a viewer whose target isn't sent gets the cheapest layer until it is" {
+  var call = call_after_two_requests()
+  expect call.report_keyframe(bob, low.id) == [switch_to(ann, bob, low)]
+  expect call.target(ann, bob) == high
+  expect call.tick(1000) == [request(bob, [high])]
+  expect call.report_keyframe(bob, high.id) == [switch_to(ann, bob, high)]
+  expect call.tick(1040) == [pause(bob, low)]
+}
+
+test "a wobbling estimate doesn't keep a viewer on a layer that's too dear" {
+  var call = call_after_one_request()
+  expect call.report_keyframe(bob, high.id) == [switch_to(ann, bob, high)]
+  estimate(edit call, 510_000)
+  expect call.tick(1000) == [resume(bob, medium), request(bob, [medium])]
+  estimate(edit call, 490_000)
+  expect call.report_keyframe(bob, medium.id) == []
+  estimate(edit call, 510_000)
+  expect call.tick(1500) == [resume(bob, low), request(bob, [low, medium])]
+  estimate(edit call, 490_000)
+  expect call.report_keyframe(bob, medium.id) == []
+  expect call.report_keyframe(bob, low.id) == [switch_to(ann, bob, low)]
+  expect call.tick(1540) == [pause(bob, medium), pause(bob, high)]
+}
+
+test "nobody falls back after only one request" {
+  var call = new_call()
+  call.join(cat)
+  _ = call.report_tiles(cat, [tile(bob, 180)])
+  _ = call.report_bandwidth(cat, 2_000_000)
+  expect call.tick(0)
+    == [resume(bob, low), pause(bob, medium), resume(bob, high), request(bob, [low, high])]
+  expect call.report_keyframe(bob, low.id) == [switch_to(cat, bob, low)]
+  expect call.report_keyframe(bob, high.id) == [switch_to(ann, bob, high)]
+}
+
+test "a viewer who only waits to move up isn't stranded" {
+  var call = new_call()
+  estimate(edit call, 500_000)
+  expect call.tick(0)
+    == [pause(bob, low), resume(bob, medium), pause(bob, high), request(bob, [medium])]
+  expect call.report_keyframe(bob, medium.id) == [switch_to(ann, bob, medium)]
+  estimate(edit call, 2_000_000)
+  expect call.tick(500) == [resume(bob, high), request(bob, [high])]
+  expect call.tick(1000) == [request(bob, [high])] and call.tick(1500) == [request(bob, [high])]
+}
+
+test "the cheapest layer mends a lost picture, with no Switch for someone who is getting it" {
+  var call = call_after_two_requests()
+  expect call.report_keyframe(bob, low.id) == [switch_to(ann, bob, low)]
+  call.report_picture_loss(ann, bob)
+  expect call.tick(1000) == [request(bob, [high])]
+  expect call.tick(1500) == [request(bob, [low, high])]
+  expect call.report_keyframe(bob, low.id) == []
+  expect call.tick(2000) == [request(bob, [high])]
+}
+
+test "the count restarts once a viewer isn't stranded, even between ticks" {
+  var call = call_after_one_request()
+  estimate(edit call, 0)
+  estimate(edit call, 2_000_000)
+  expect call.tick(500) == [request(bob, [high])]
+  expect call.tick(1000) == [resume(bob, low), request(bob, [low, high])]
+}
+
+test "a viewer whose target comes first doesn't fall back" {
+  var call = call_after_two_requests()
+  expect call.report_keyframe(bob, high.id) == [switch_to(ann, bob, high)]
+  expect call.report_keyframe(bob, low.id) == []
+  expect call.tick(540) == [pause(bob, low)]
+}
