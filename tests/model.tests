@@ -36,6 +36,8 @@ data Model {
   spoke: List<u64> = [],
   // By viewer and sender.
   routes: Map<(u64, u64), Route> = Map(),
+  // How many requests have gone to the sender while the viewer stayed stranded, by the same key.
+  stranded_for: Map<(u64, u64), Int> = Map(),
 }
 
 data Candidate { sender: u64, is_pinned: Bool, upgrades: List<Layer>, got: List<Layer> = [] }
@@ -77,6 +79,26 @@ fn Model.target(self, viewer: u64, sender: u64) -> Layer? {
   (try candidates.first_where(candidate => candidate.sender == sender)).got.last()
 }
 
+fn Model.is_stranded(self, viewer: u64, sender: u64) -> Bool {
+  target = @target(viewer, sender) else return false
+  route = @routes.get((viewer, sender)) else return true
+  dearer = @members[sender].layers.filter(layer => layer.bitrate > target.bitrate)
+  route.is_broken or dearer.any(layer => layer.id == route.layer)
+}
+
+fn Model.restart_counts(edit self) {
+  for (viewer, sender) in @stranded_for.keys() {
+    if not @is_stranded(viewer, sender) { @stranded_for.swap_remove((viewer, sender)) }
+  }
+}
+
+// Whether a keyframe of this layer would do for the viewer.
+fn Model.wants(self, viewer: u64, sender: u64, layer: u32) -> Bool {
+  cheapest = @members[sender].layers.min_by(each => each.bitrate)
+  @target(viewer, sender)?.id == layer
+    or (cheapest?.id == layer and (@stranded_for.get((viewer, sender)) else 0) >= 2)
+}
+
 fn Model.stops(edit self) -> List<Instruction> {
   var stops = List<Instruction>()
   for (viewer, sender), route in copy @routes {
@@ -95,7 +117,7 @@ fn Model.keyframe(edit self, sender: u64, layer: u32) -> List<Instruction> {
   if @members[sender].told.get(layer) is some(:pause(_)) { return [] }
 
   var switches = List<Instruction>()
-  for viewer in @members.keys().filter(viewer => @target(viewer, sender)?.id == layer) {
+  for viewer in @members.keys().filter(viewer => @wants(viewer, sender, layer)) {
     if @routes.get((viewer, sender))?.layer != layer {
       switches.push(:switch_to(Switch { viewer, sender, layer }))
     }
@@ -109,11 +131,16 @@ fn Model.keyframe(edit self, sender: u64, layer: u32) -> List<Instruction> {
 fn Model.tick(edit self, sender: u64, now: u64) -> List<Instruction> {
   is_too_soon = @members[sender].asked_at is some(then)
     and -i128(@interval) < i128(now) - i128(then) < i128(@interval)
-  if not is_too_soon { @members[sender].unanswered = [] }
+  if not is_too_soon {
+    @members[sender].unanswered = []
+    for viewer in @members.keys().filter(viewer => @is_stranded(viewer, sender)) {
+      @stranded_for.increment((viewer, sender))
+    }
+  }
 
   var instructions = List<Instruction>(), awaited = List<u32>()
   for layer in @members[sender].layers.map(each => each.id) {
-    wanting = @members.keys().filter(viewer => @target(viewer, sender)?.id == layer)
+    wanting = @members.keys().filter(viewer => @wants(viewer, sender, layer))
     is_watched = @routes.any((key, route) => key.1 == sender and route.layer == layer)
     is_coming = @members[sender].unanswered.has(layer)
     is_needed = is_watched or is_coming or wanting.size > 0
@@ -226,6 +253,7 @@ pub fn expect_agreement(interval: u64, people: [u64], steps: [Step]) {
     } else {
       (actual, expected) = take_step(edit call, edit model, step)
       expect actual.size == expected.size and expected.all(each => actual.has(each))
+      model.restart_counts()
     }
 
     for viewer in people {
