@@ -1,21 +1,24 @@
 # Notes
 
 ## Open questions
-- **May a viewer start on a layer that has stopped being their target?** Here they may not. So if
-  the target changes between each request and its keyframe, the viewer stays on the dearer layer, or
-  without video, for as long as that goes on. An estimate that hovers around a layer's bitrate can
-  cause that. The same goes for a target that its camera lists but never sends. The alternative is
-  to take any layer's keyframe, if it's no dearer than the target, while they wait.
+- **What if a camera's cheapest layer changes between a second request and its answer?** The
+  cheapest layer goes by the latest list, so the answer is then for the wrong one. A stranded viewer
+  waits for a keyframe of the new one, which the next request names. Rule 7 leaves this case out.
+  The alternative is to take the layer that was asked for too, if it's no dearer than the target.
 
 ## Rules that must always hold
 1. **Budget.** The qualities chosen for me never total more than my bandwidth.
-2. **Safe switches.** My picture only changes to another layer on a keyframe of that layer.
+2. **Safe switches.** My picture only changes to another layer on a keyframe of that layer, and
+   never to one that's dearer than my target.
 3. **Pinned first.** Someone I pinned never loses quality to someone I didn't.
 4. **One request.** However many viewers need a keyframe from my camera at once, I'm asked once.
+   However many are stranded, I'm asked at most once in each interval.
 5. **Pauses.** Nobody pauses a layer that I'm watching or waiting for. At the next tick, a paused
    layer that I need is resumed, and one that nobody needs is paused. A pause waits, for at most the
    keyframe interval, for a keyframe that was requested.
 6. **No stuck picture.** While I wait for a keyframe, its sender keeps being asked for one.
+7. **Never stranded.** If Bob's camera answers requests for its cheapest layer, I'm never stranded
+   past its answer to the second request, however my target changes. README.md defines *stranded*.
 
 ## Other rules
 - A participant has one camera. A screen share joins as a participant of its own.
@@ -45,7 +48,14 @@
 - A viewer who starts to wait just after a request went to the sender, and isn't served by it, waits
   for the rest of the keyframe interval before the sender is asked again.
 - A picture loss is ignored, and not refused, if its sender has left or isn't being forwarded.
-- A lost picture during a switch is mended by the target's keyframe, not the old layer's.
+- A lost picture is mended by the target's keyframe, or by the cheapest layer's from the second
+  request on, with no Switch if that's the layer being forwarded. No other keyframe mends it.
+- The requests that go to a sender are counted for each viewer who stays stranded on them. A change
+  of target doesn't restart the count. Any call that leaves the viewer not stranded does.
+- "Cheapest" and "dearer" go by the sender's latest list of layers.
+- From the second request on, the cheapest layer is named in each request, is resumed before it, and
+  isn't paused while the viewer stays stranded. Before then, its keyframe does nothing for them,
+  unless it's their target.
 - A clock that goes back to a whole keyframe interval or more before a sender's last request counts
   as that interval having passed. If it goes back less far, the next request or a pause that's
   waiting can be delayed by that much.

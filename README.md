@@ -76,7 +76,17 @@ out of memory aborts the process.
 
 The layer that's chosen is the *target*. Targets change as soon as a report comes, but the old layer
 is forwarded until the target's next keyframe, so a viewer who is moving down is over budget until
-then. NOTES.md has the finer rules.
+then.
+
+A viewer is *stranded* on a sender while they have a target from them, and get no video, or have
+reported the picture lost, or are getting a layer that's dearer than the target. If they stay
+stranded until a second keyframe request, that one and each later one also names the sender's
+cheapest layer, and its keyframe switches them to it. They then go on waiting for their target. This
+has two limits:
+- A camera that doesn't send its cheapest layer either can't be helped.
+- Nor can a viewer who keeps losing their target altogether, since that restarts the count.
+
+NOTES.md has the finer rules.
 
 ## What's proved, and what's tested
 These are proved of a Conference's own calls, for all inputs and in any order:

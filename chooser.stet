@@ -302,6 +302,7 @@ export fn Conference.report_keyframe(
   if not found.has_layer(layer) { fail :unknown_layer }
   if not found.receive_keyframe(layer) { return [] }
 
+  is_cheapest = found.cheapest() == layer
   var switches = List<Instruction>()
   for id, edit viewer in @viewers {
     // The prover can do without this, but takes far longer.
@@ -320,7 +321,7 @@ export fn Conference.report_keyframe(
           and done.forwarded.get(other) != (old @viewers)[each].forwarded.get(other))
     }
 
-    if viewer.receive_keyframe(sender, layer) {
+    if viewer.receive_keyframe(sender, layer, is_cheapest) {
       switches.push(:switch_to(Switch { viewer: id, sender, layer }))
     }
   }
@@ -396,7 +397,7 @@ export fn Conference.tick(edit self, now: Milliseconds) -> List<Instruction> {
         and sender.changes_to(@senders[id], layer, to_pause))
   }
 
-  demand = @demand()
+  demand = @tick_viewers(now)
   var instructions = List<Instruction>()
   for _, edit sender in @senders {
     invariant every id: ParticipantId {
@@ -452,14 +453,14 @@ export fn Conference.forwarded(self, viewer: ParticipantId, sender: ParticipantI
   (try @viewers.get(viewer)).forwarded.get(sender)
 }
 
-fn Conference.demand(self) -> Demand {
+fn Conference.tick_viewers(edit self, now: Milliseconds) -> Demand {
   claim every sender: ParticipantId, layer: LayerId {
     result.needed.has((sender, layer)) == @is_needed(sender, layer)
       and result.awaited.has((sender, layer)) == @is_awaited(sender, layer)
   }
 
   var demand = Demand {}
-  for _, viewer in @viewers { viewer.add_demand(edit demand) }
+  for _, edit viewer in @viewers { viewer.tick(edit demand, @senders, now, @keyframe_interval) }
   demand
 }
 

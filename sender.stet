@@ -2,8 +2,8 @@
 
 import ./demand { Demand }
 import ./video {
-  Height, Instruction, KeyframeRequest, Layer, LayerId, Milliseconds, ParticipantId, Problem,
-  SenderLayer,
+  Bitrate, Height, Instruction, KeyframeRequest, Layer, LayerId, Milliseconds, ParticipantId,
+  Problem, SenderLayer,
 }
 
 const max_layers = 64
@@ -51,6 +51,12 @@ pub spec fn Sender.lists(self, id: LayerId) -> Bool {
 
 pub fn Sender.has_layer(self, id: LayerId) -> Bool { @layers.any(layer => layer.id == id) }
 
+pub fn Sender.cheapest(self) -> LayerId? { @layers.first()?.id }
+
+pub fn Sender.costs_more(self, id: LayerId, bitrate: Bitrate) -> Bool {
+  @layers.any(layer => layer.id == id and layer.bitrate > bitrate)
+}
+
 fn Sender.is_paused(self, id: LayerId) -> Bool { @paused.get(id) == true }
 
 pub fn Sender.set_layers(edit self, layers: [Layer]) fails Problem {
@@ -97,6 +103,13 @@ pub fn Sender.receive_keyframe(edit self, layer: LayerId) -> Bool {
 // Whether the last request is less than `interval` away from `now`, in either direction.
 pub spec fn Sender.was_asked_within(self, interval: Milliseconds, now: Milliseconds) -> Bool {
   @last_request_at is some(last) and last - interval < now < last + interval
+}
+
+// The distance is measured both ways, so that a clock that's set back can't block requests.
+pub fn Sender.is_too_soon(self, interval: Milliseconds, now: Milliseconds) -> Bool {
+  claim result == @was_asked_within(interval, now)
+
+  @last_request_at is some(last) and max(now, last) - min(now, last) < interval
 }
 
 // Whether a keyframe was requested on this layer less than `interval` from `now`, and hasn't come.
@@ -189,9 +202,7 @@ pub fn Sender.tick(
 
   claim demand.allows(result)
 
-  // The distance is measured both ways, so that a clock that's set back can't block requests.
-  is_too_soon = @last_request_at is some(last) and max(now, last) - min(now, last) < interval
-  if is_too_soon { return @update_pauses(demand) }
+  if @is_too_soon(interval, now) { return @update_pauses(demand) }
 
   @requested = @layers.map(layer => layer.id).filter(id => demand.awaited.has((@id, id)))
   var instructions = @update_pauses(demand)

@@ -2,7 +2,12 @@
 
 import ./demand { Demand }
 import ./targets { Senders, Targets, Tiles, choose_targets }
-import ./video { Bitrate, Instruction, LayerId, ParticipantId, Stop, Tile }
+import ./video { Bitrate, Instruction, LayerId, Milliseconds, ParticipantId, Stop, Tile }
+
+// A viewer is *stranded* on a sender while they have a target from them, and get no video, or a
+// picture that they've lost, or a layer that's dearer than the target. From the second keyframe
+// request on, they *fall back*, and will take the sender's cheapest layer too.
+pub type Requests = one | several
 
 pub type Viewer {
   pub readonly id: ParticipantId,
@@ -11,10 +16,12 @@ pub type Viewer {
   pub readonly tiles: Tiles = Map(),
   // The layer that the viewer should get from each sender. It leaves out those who get no share.
   pub readonly targets: Targets = Map(),
-  // The layer that the server is forwarding from each sender. It follows the target on a keyframe.
+  // The layer that the server is forwarding from each sender. It only changes on a keyframe.
   pub readonly forwarded: Map<ParticipantId, LayerId> = Map(),
   // The senders whose forwarded video the viewer can't decode until its next keyframe.
   pub readonly lost_pictures: Set<ParticipantId> = Set(),
+  // How many requests have gone to each sender while the viewer has stayed stranded on them.
+  pub readonly stranded_for: Map<ParticipantId, Requests> = Map(),
 }
   claim every pub method { @id == old @id }
   claim every pub method except [set_tiles] { identical(@tiles, old @tiles) }
@@ -189,7 +196,18 @@ pub fn Viewer.choose(edit self, senders: Senders) -> List<Instruction> {
     @lost_pictures.swap_remove(id)
   }
 
+  for id in @stranded_for.keys() {
+    if not @is_stranded(id, senders) { @stranded_for.swap_remove(id) }
+  }
+
   stopped.map(id => :stop(Stop { viewer: @id, sender: id }))
+}
+
+fn Viewer.is_stranded(self, sender: ParticipantId, senders: Senders) -> Bool {
+  target = @targets.get(sender) else return false
+  playing = @forwarded.get(sender) else return true
+  @lost_pictures.has(sender)
+    or (senders.get(sender) is some(found) and found.costs_more(playing, target.bitrate))
 }
 
 pub fn Viewer.lose_picture(edit self, sender: ParticipantId) {
@@ -199,12 +217,20 @@ pub fn Viewer.lose_picture(edit self, sender: ParticipantId) {
 }
 
 // Returns whether the viewer switches to this layer.
-pub fn Viewer.receive_keyframe(edit self, sender: ParticipantId, layer: LayerId) -> Bool {
+pub fn Viewer.receive_keyframe(
+  edit self,
+  sender: ParticipantId,
+  layer: LayerId,
+  is_cheapest: Bool,
+) -> Bool {
   claim @follows_keyframe(old self, sender, layer)
   claim result == (@forwarded.get(sender) != (old @forwarded).get(sender))
 
-  if @targets.get(sender)?.id != layer { return false }
+  target = @targets.get(sender) else return false
+  is_taken = layer == target.id or (is_cheapest and @stranded_for.get(sender) == :several)
+  if not is_taken { return false }
 
+  @stranded_for.swap_remove(sender)
   @lost_pictures.swap_remove(sender)
   @forwarded.put(sender, layer) != layer
 }
@@ -219,7 +245,15 @@ pub spec fn Viewer.awaits(self, sender: ParticipantId, layer: LayerId) -> Bool {
     and not (@forwarded.get(sender) == layer and not @lost_pictures.has(sender))
 }
 
-pub fn Viewer.add_demand(self, edit demand: Demand) {
+// Counts the requests that this tick will make, and adds the viewer's part of the demand. It's one
+// pass over the targets, since a second would double the time of a tick.
+pub fn Viewer.tick(
+  edit self,
+  edit demand: Demand,
+  senders: Senders,
+  now: Milliseconds,
+  interval: Milliseconds,
+) {
   claim every sender: ParticipantId, layer: LayerId {
     demand.needed.has((sender, layer))
       == ((old demand).needed.has((sender, layer)) or @needs(sender, layer))
@@ -243,8 +277,13 @@ pub fn Viewer.add_demand(self, edit demand: Demand) {
     }
 
     demand.needed.add((sender, target.id))
-    if @forwarded.get(sender) != target.id or @lost_pictures.has(sender) {
-      demand.awaited.add((sender, target.id))
+    if @forwarded.get(sender) == target.id and not @lost_pictures.has(sender) { continue }
+
+    // The target is awaited, so its sender will be asked unless it's too soon.
+    demand.awaited.add((sender, target.id))
+    is_asked = senders.get(sender) is some(found) and not found.is_too_soon(interval, now)
+    if is_asked and @is_stranded(sender, senders) {
+      @stranded_for[sender] = if @stranded_for.has(sender) { :several } else { :one }
     }
   }
 
@@ -257,5 +296,12 @@ pub fn Viewer.add_demand(self, edit demand: Demand) {
     }
 
     demand.needed.add((sender, playing))
+  }
+
+  for sender, requests in @stranded_for {
+    if requests == :several and senders.get(sender)?.cheapest() is some(cheapest) {
+      demand.needed.add((sender, cheapest))
+      demand.awaited.add((sender, cheapest))
+    }
   }
 }

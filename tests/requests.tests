@@ -39,7 +39,7 @@ test "a layer with no height is asked for like any other" {
 test "a request is repeated at each interval until its keyframe comes" {
   var call = call_where_ann_has(1500, [tile(bob)])
   expect tick(edit call, 1000) == [request(bob, [high])] and tick(edit call, 1499) == []
-  expect tick(edit call, 1500) == [request(bob, [high])]
+  expect tick(edit call, 1500) == [request(bob, [low, high])]
   _ = call.report_keyframe(bob, high.id)
   expect tick(edit call, 9000) == []
 }
@@ -69,7 +69,7 @@ test "a clock that goes back neither doubles a request nor blocks the next" {
   var call = call_where_ann_has(1500, [tile(bob)])
   latest = Milliseconds.max_value()
   expect tick(edit call, latest) == [request(bob, [high])] and tick(edit call, latest - 1) == []
-  expect tick(edit call, 0) == [request(bob, [high])]
+  expect tick(edit call, 0) == [request(bob, [low, high])]
 }
 
 test "viewers who lose the picture share one request, and aren't switched by its keyframe" {
@@ -87,7 +87,7 @@ test "a picture that's lost during a switch is mended by whichever layer ends up
   call.report_picture_loss(ann, bob)
   expect tick(edit call, 0) == [request(bob, [low])]
   _ = call.report_bandwidth(ann, 1500)
-  expect tick(edit call, 500) == [request(bob, [high])]
+  expect tick(edit call, 500) == [request(bob, [low, high])]
 }
 
 test "a loss of video that isn't being forwarded asks for nothing" {
