@@ -80,9 +80,9 @@ then.
 
 A viewer is *stranded* on a sender while they have a target from them, and get no video, or have
 reported the picture lost, or are getting a layer that's dearer than the target. If they stay
-stranded until a second keyframe request, that one and each later one also names the sender's
-cheapest layer, and its keyframe switches them to it. They then go on waiting for their target. This
-has two limits:
+stranded until a second keyframe request, they *fall back*: that request and each later one also
+names the sender's cheapest layer, and its keyframe switches them to it. They then go on waiting for
+their target. This has two limits:
 - A camera that doesn't send its cheapest layer either can't be helped.
 - Nor can a viewer who keeps losing their target altogether, since that restarts the count.
 
@@ -94,20 +94,22 @@ These are proved of a Conference's own calls, for all inputs and in any order:
   target is one of the layers last reported for its sender, at that bitrate, and one that its tile
   can use. What's forwarded during a switch isn't bounded.
 - **Safe switches.** Only `report_keyframe` returns a Switch. It's to that keyframe's layer, for a
-  viewer who has it as their target. All such viewers then get the layer, unless it's paused, when
-  nobody is switched.
+  viewer who has it as their target or is falling back to it, and it's never dearer than their
+  target. All such viewers then get the layer, unless it's paused, when nobody is switched.
 - **Pinned first.** Of the tiles last reported, no pinned one could have a better layer that it can
   use, even with all that the unpinned tiles got. Nor could any tile with what's left unspent.
   Someone is pinned if any of their tiles is, even a hidden one.
 - **One request.** A tick asks each sender for keyframes at most once, and never within the interval
   of their last request since they joined. That goes by the times that are passed to `tick`.
-- **Pauses.** After a tick, each layer that someone is getting or has as a target is resumed. Every
-  other layer is paused, though that can wait until the interval since its sender's last request has
-  passed. A Pause or a Resume is returned exactly when a layer's state changes.
+- **Pauses.** After a tick, each layer that someone is getting, has as a target or is falling back
+  to is resumed. Every other layer is paused, though that can wait until the interval since its
+  sender's last request has passed. A Pause or a Resume is returned exactly when a layer's state
+  changes.
 - **No stuck picture.** A viewer waits while they aren't getting their target, or have reported its
   picture lost. Once the interval has passed, a tick asks the sender for just the layers that
-  someone is waiting for. A tick and then the target's keyframe get the viewer that layer, if no
-  other report comes between them. The wait has no limit if the target keeps changing.
+  someone is waiting for or falling back to. A tick and then the target's keyframe get the viewer
+  that layer, if no other report comes between them. The wait for the target itself has no limit if
+  it keeps changing.
 - **Stops.** Video stops exactly when its viewer has no target from that sender, or its layer is
   withdrawn. A Stop or a Switch is returned exactly when `forwarded` changes.
 - **Refusals.** A call is refused exactly when it's for someone who isn't in the call, joins someone

@@ -79,6 +79,17 @@ pub type Conference {
       }
     }
   }
+  // **Never stranded.** Only a tick adds to a count of requests. It restarts as soon as a call
+  // leaves its viewer not stranded, and at no other time.
+  claim every method except [tick] {
+    every id, viewer in @viewers {
+      if (old @viewers).get(id) is some(before) {
+        viewer.counts_on_from(before, @senders)
+      } else {
+        viewer.stranded_for.is_empty()
+      }
+    }
+  }
   // **Pauses.** Only a tick changes what a listed layer was last told.
   claim every method except [tick] {
     every id, sender in @senders {
@@ -110,14 +121,25 @@ spec fn Conference.has_lost(self, viewer: ParticipantId, sender: ParticipantId) 
   @viewers.get(viewer) is some(found) and found.lost_pictures.has(sender)
 }
 
-// Whether anyone is getting this layer, or has it as a target.
+// Whether this layer is the viewer's target, or else the sender's cheapest, and they've stayed
+// stranded through two requests.
+spec fn Conference.would_take(
+  self,
+  viewer: ParticipantId,
+  sender: ParticipantId,
+  layer: LayerId,
+) -> Bool {
+  @viewers.get(viewer) is some(found) and found.takes(sender, layer, @senders)
+}
+
+// Whether anyone is getting this layer, has it as a target, or is falling back to it.
 spec fn Conference.is_needed(self, sender: ParticipantId, layer: LayerId) -> Bool {
-  any _, viewer in @viewers { viewer.needs(sender, layer) }
+  any _, viewer in @viewers { viewer.needs(sender, layer, @senders) }
 }
 
 // Whether anyone is waiting for this layer's next keyframe.
 spec fn Conference.is_awaited(self, sender: ParticipantId, layer: LayerId) -> Bool {
-  any _, viewer in @viewers { viewer.awaits(sender, layer) }
+  any _, viewer in @viewers { viewer.awaits(sender, layer, @senders) }
 }
 
 // A sender is asked for keyframes at most once in each `keyframe_interval`, and again after it if
@@ -264,14 +286,23 @@ export fn Conference.report_keyframe(
     @target(viewer, other) == (old self).target(viewer, other)
   }
 
-  // **Safe switches.** Each is to this keyframe's layer, for a viewer who has that as their target.
+  // **Safe switches.** Each is to this keyframe's layer, for a viewer who would take it.
   claim if succeeds {
     every instruction in result {
       instruction is :switch_to(to)
         and to.sender == sender
         and to.layer == layer
-        and @target(to.viewer, sender)?.id == layer
+        and (old self).would_take(to.viewer, sender, layer)
         and @forwarded(to.viewer, sender) == layer
+    }
+  }
+
+  // None is to a layer that's dearer than the viewer's target.
+  claim if succeeds {
+    every instruction in result {
+      if instruction is :switch_to(to) {
+        @viewers.get(to.viewer) is some(viewer) and viewer.can_afford(sender, layer, @senders)
+      }
     }
   }
 
@@ -286,15 +317,19 @@ export fn Conference.report_keyframe(
   // A keyframe on a paused layer may be the last frame that it sends, so it switches nobody.
   claim if succeeds and @senders[sender].paused.get(layer) == true { result.is_empty() }
 
-  // Unless it's paused, everyone who has it as their target gets it, and nobody is left waiting.
+  // Unless it's paused, everyone who would take it gets it, and nobody is left waiting.
   claim if succeeds and @senders[sender].paused.get(layer) != true {
-    not @is_awaited(sender, layer)
+    not @is_awaited(sender, layer) and every viewer: ParticipantId {
+      if (old self).would_take(viewer, sender, layer) {
+        @forwarded(viewer, sender) == layer and not @has_lost(viewer, sender)
+      }
+    }
   }
 
-  // **No stuck picture.** It only mends the pictures of those who have it as their target.
+  // **No stuck picture.** It only mends the pictures of those who would take it.
   claim every viewer: ParticipantId, other: ParticipantId {
     if (old self).has_lost(viewer, other) {
-      @has_lost(viewer, other) or (other == sender and @target(viewer, sender)?.id == layer)
+      @has_lost(viewer, other) or (other == sender and (old self).would_take(viewer, sender, layer))
     }
   }
 
@@ -302,31 +337,7 @@ export fn Conference.report_keyframe(
   if not found.has_layer(layer) { fail :unknown_layer }
   if not found.receive_keyframe(layer) { return [] }
 
-  is_cheapest = found.cheapest() == layer
-  var switches = List<Instruction>()
-  for id, edit viewer in @viewers {
-    // The prover can do without this, but takes far longer.
-    invariant every other, each in @viewers {
-      before = (old @viewers)[other]
-      if _rest.has(other) {
-        identical(each, before)
-      } else {
-        each.follows_keyframe(before, sender, layer)
-      }
-    }
-
-    invariant every each: ParticipantId, other: ParticipantId {
-      video.has_switch(switches, each, other)
-        == (@viewers.get(each) is some(done)
-          and done.forwarded.get(other) != (old @viewers)[each].forwarded.get(other))
-    }
-
-    if viewer.receive_keyframe(sender, layer, is_cheapest) {
-      switches.push(:switch_to(Switch { viewer: id, sender, layer }))
-    }
-  }
-
-  switches
+  switch_viewers(sender, layer, edit @viewers, @senders)
 }
 
 // Passes on a viewer's own request for a keyframe, such as an RTCP PLI, so that it's merged with
@@ -346,7 +357,10 @@ export fn Conference.report_picture_loss(edit self, viewer: ParticipantId, sende
 // few tens of milliseconds, with a steady clock's time in milliseconds.
 export fn Conference.tick(edit self, now: Milliseconds) -> List<Instruction> {
   claim terminates
-  claim identical(@viewers, old @viewers)
+  claim every id, viewer in @viewers {
+    viewer.follows_tick((old @viewers)[id], old @senders, now, @keyframe_interval)
+  }
+
   claim every instruction in result { instruction is not :switch_to(_) | :stop(_) }
 
   // **One request.** A sender is asked at most once, and never within the interval of the last
@@ -375,10 +389,10 @@ export fn Conference.tick(edit self, now: Milliseconds) -> List<Instruction> {
     }
   }
 
-  // **Pauses.** No layer is paused that someone is getting, or has as a target.
+  // **Pauses.** No layer is paused that someone is getting, has as a target, or is falling back to.
   claim every instruction in result {
     if instruction is :pause(which) {
-      every _, viewer in @viewers { not viewer.needs(which.sender, which.layer) }
+      every _, viewer in @viewers { not viewer.needs(which.sender, which.layer, @senders) }
     }
   }
 
@@ -397,7 +411,7 @@ export fn Conference.tick(edit self, now: Milliseconds) -> List<Instruction> {
         and sender.changes_to(@senders[id], layer, to_pause))
   }
 
-  demand = @tick_viewers(now)
+  demand = tick_viewers(edit @viewers, @senders, now, @keyframe_interval)
   var instructions = List<Instruction>()
   for _, edit sender in @senders {
     invariant every id: ParticipantId {
@@ -430,8 +444,20 @@ export fn Conference.tick(edit self, now: Milliseconds) -> List<Instruction> {
     }
 
     invariant demand.allows(instructions)
+    invariant every instruction in instructions { instruction is not :switch_to(_) | :stop(_) }
 
     instructions.append(sender.tick(demand, now, @keyframe_interval))
+  }
+
+  prove every id: ParticipantId { layers_of(@senders, id) == layers_of(old @senders, id) }
+  prove every _, viewer in @viewers {
+    every id, target in viewer.targets {
+      (old @senders).get(id) is some(sender) and sender.lists(target.id)
+    }
+  }
+
+  prove every id: ParticipantId, layer: LayerId {
+    demand.needed.has((id, layer)) == @is_needed(id, layer)
   }
 
   instructions
@@ -453,14 +479,112 @@ export fn Conference.forwarded(self, viewer: ParticipantId, sender: ParticipantI
   (try @viewers.get(viewer)).forwarded.get(sender)
 }
 
-fn Conference.tick_viewers(edit self, now: Milliseconds) -> Demand {
-  claim every sender: ParticipantId, layer: LayerId {
-    result.needed.has((sender, layer)) == @is_needed(sender, layer)
-      and result.awaited.has((sender, layer)) == @is_awaited(sender, layer)
+// Gives a keyframe to each viewer who would take it, and returns the switches.
+fn switch_viewers(
+  sender: ParticipantId,
+  layer: LayerId,
+  edit viewers: Viewers,
+  senders: Senders,
+) -> List<Instruction> {
+  proved require every _, viewer in viewers { viewer.is_up_to_date(senders) }
+  claim every id: ParticipantId { viewers.has(id) == (old viewers).has(id) }
+  claim every id, viewer in viewers {
+    viewer.is_up_to_date(senders)
+      and viewer.follows_keyframe((old viewers)[id], sender, layer, senders)
+      and viewer.counts_on_from((old viewers)[id], senders)
   }
 
+  claim every instruction in result {
+    instruction is :switch_to(to)
+      and to.sender == sender
+      and to.layer == layer
+      and (old viewers).get(to.viewer) is some(viewer)
+      and viewer.takes(sender, layer, senders)
+      and viewer.can_afford(sender, layer, senders)
+  }
+
+  claim every id: ParticipantId, other: ParticipantId {
+    video.has_switch(result, id, other)
+      == (viewers.get(id) is some(viewer)
+        and viewer.forwarded.get(other) != (old viewers)[id].forwarded.get(other))
+  }
+
+  var switches = List<Instruction>()
+  for id, edit viewer in viewers {
+    // The prover can do without this, but takes far longer.
+    invariant every other, each in viewers {
+      before = (old viewers)[other]
+      if _rest.has(other) {
+        identical(each, before)
+      } else {
+        each.is_up_to_date(senders)
+          and each.follows_keyframe(before, sender, layer, senders)
+          and each.counts_on_from(before, senders)
+      }
+    }
+
+    invariant every each: ParticipantId, other: ParticipantId {
+      video.has_switch(switches, each, other)
+        == (viewers.get(each) is some(done)
+          and done.forwarded.get(other) != (old viewers)[each].forwarded.get(other))
+    }
+
+    if viewer.receive_keyframe(sender, layer, senders) {
+      switches.push(:switch_to(Switch { viewer: id, sender, layer }))
+    }
+  }
+
+  switches
+}
+
+// Counts this tick's requests for the stranded, and returns what all the viewers then want.
+fn tick_viewers(
+  edit viewers: Viewers,
+  senders: Senders,
+  now: Milliseconds,
+  interval: Milliseconds,
+) -> Demand {
+  proved require every _, viewer in viewers { viewer.is_up_to_date(senders) }
+  claim every id: ParticipantId { viewers.has(id) == (old viewers).has(id) }
+  claim every id, viewer in viewers {
+    viewer.is_up_to_date(senders) and viewer.follows_tick((old viewers)[id], senders, now, interval)
+  }
+
+  claim every sender: ParticipantId, layer: LayerId {
+    result.needed.has((sender, layer))
+      == any _, viewer in viewers { viewer.needs(sender, layer, senders) }
+  }
+
+  claim every sender: ParticipantId, layer: LayerId {
+    result.awaited.has((sender, layer))
+      == any _, viewer in viewers { viewer.awaits(sender, layer, senders) }
+  }
+
+  claim every pair in result.awaited { result.needed.has(pair) }
+
   var demand = Demand {}
-  for _, edit viewer in @viewers { viewer.tick(edit demand, @senders, now, @keyframe_interval) }
+  for _, edit viewer in viewers {
+    invariant every id, each in viewers {
+      if _rest.has(id) {
+        identical(each, (old viewers)[id])
+      } else {
+        each.is_up_to_date(senders) and each.follows_tick((old viewers)[id], senders, now, interval)
+      }
+    }
+
+    invariant every sender: ParticipantId, layer: LayerId {
+      demand.needed.has((sender, layer))
+        == any id, each in viewers { not _rest.has(id) and each.needs(sender, layer, senders) }
+    }
+
+    invariant every sender: ParticipantId, layer: LayerId {
+      demand.awaited.has((sender, layer))
+        == any id, each in viewers { not _rest.has(id) and each.awaits(sender, layer, senders) }
+    }
+
+    viewer.tick(edit demand, senders, now, interval)
+  }
+
   demand
 }
 
@@ -481,6 +605,7 @@ fn choose_for_viewers_of(
     viewer.is_up_to_date(senders)
       and viewer.is_rechosen_from((old viewers)[id])
       and viewer.plays_on_from((old viewers)[id], senders)
+      and viewer.counts_on_from((old viewers)[id], senders)
   }
 
   claim video.are_all_stops(result)
@@ -498,6 +623,7 @@ fn choose_for_viewers_of(
         each.is_up_to_date(senders)
           and each.is_rechosen_from((old viewers)[id])
           and each.plays_on_from((old viewers)[id], senders)
+          and each.counts_on_from((old viewers)[id], senders)
       }
     }
 

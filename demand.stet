@@ -3,7 +3,7 @@
 import ./video { Instruction, LayerId, ParticipantId }
 
 pub data Demand {
-  // The layers that someone is getting, or has as a target.
+  // The layers that someone is getting, has as a target, or is falling back to.
   needed: Set<(ParticipantId, LayerId)> = Set(),
   // The layers whose next keyframe someone is waiting for.
   awaited: Set<(ParticipantId, LayerId)> = Set(),

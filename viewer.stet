@@ -51,12 +51,39 @@ pub spec fn Viewer.plays_on_from(self, before: Viewer, senders: Senders) -> Bool
   }
 }
 
-// Whether the targets suit the tiles and the budget, and the video that's forwarded may go on, with
-// the senders' layers as they are now.
+// Whether the targets suit the tiles and the budget, the video that's forwarded may go on, and only
+// the stranded have a count, with the senders' layers as they are now.
 pub spec fn Viewer.is_up_to_date(self, senders: Senders) -> Bool {
   targets.are_on_offer(@targets, @tiles, senders)
     and targets.serve_pinned_first(@targets, @budget, @tiles, senders)
-    and every sender, layer in @forwarded { @can_play(sender, layer, senders) }
+    and (every sender, layer in @forwarded { @can_play(sender, layer, senders) })
+    and every sender, _ in @stranded_for { @is_stranded_on(sender, senders) }
+}
+
+pub spec fn Viewer.is_stranded_on(self, sender: ParticipantId, senders: Senders) -> Bool {
+  @targets.get(sender) is some(target)
+    and (not @forwarded.has(sender)
+      or @lost_pictures.has(sender)
+      or any layer in targets.layers_of(senders, sender) {
+        @forwarded.get(sender) == layer.id and layer.bitrate > target.bitrate
+      })
+}
+
+// How many requests the viewer has stayed stranded through, up to 2.
+pub spec fn Viewer.requests(self, sender: ParticipantId) -> Int {
+  match @stranded_for.get(sender) {
+    none => 0
+    some(:one) => 1
+    some(:several) => 2
+  }
+}
+
+// Whether each count is as it was in `before` if the viewer is stranded, and has restarted if not.
+pub spec fn Viewer.counts_on_from(self, before: Viewer, senders: Senders) -> Bool {
+  every sender: ParticipantId {
+    @stranded_for.get(sender)
+      == if @is_stranded_on(sender, senders) { before.stranded_for.get(sender) } else { none }
+  }
 }
 
 // Whether `merged` has a tile for each sender that `reported` shows to this viewer, which is as
@@ -106,24 +133,27 @@ spec fn Viewer.is_told_by(self, instructions: [Instruction], before: Viewer) -> 
   }
 }
 
-// Whether this could be `before` after a keyframe, which only affects video that has it as a
-// target.
+// Whether this could be `before` after a keyframe, which only affects video that takes it.
 pub spec fn Viewer.follows_keyframe(
   self,
   before: Viewer,
   sender: ParticipantId,
   layer: LayerId,
+  senders: Senders,
 ) -> Bool {
   @id == before.id
     and @budget == before.budget
     and identical(@tiles, before.tiles)
     and identical(@targets, before.targets)
     and every other: ParticipantId {
-      if other == sender and before.targets.get(sender)?.id == layer {
-        @forwarded.get(other) == layer and not @lost_pictures.has(other)
+      if other == sender and before.takes(sender, layer, senders) {
+        @forwarded.get(other) == layer
+          and not @lost_pictures.has(other)
+          and not @stranded_for.has(other)
       } else {
         @forwarded.get(other) == before.forwarded.get(other)
           and @lost_pictures.has(other) == before.lost_pictures.has(other)
+          and @stranded_for.get(other) == before.stranded_for.get(other)
       }
     }
 }
@@ -133,6 +163,7 @@ pub fn Viewer.has_tile(self, sender: ParticipantId) -> Bool { @tiles.has(sender)
 pub fn Viewer.set_budget(edit self, budget: Bitrate, senders: Senders) -> List<Instruction> {
   claim @budget == budget and @is_up_to_date(senders) and video.are_all_stops(result)
   claim @plays_on_from(old self, senders) and @is_told_by(result, old self)
+  claim @counts_on_from(old self, senders)
 
   @targets.clear()
   @budget = budget
@@ -143,6 +174,7 @@ pub fn Viewer.set_budget(edit self, budget: Bitrate, senders: Senders) -> List<I
 pub fn Viewer.set_tiles(edit self, tiles: [Tile], senders: Senders) -> List<Instruction> {
   claim @is_up_to_date(senders) and video.are_all_stops(result)
   claim @plays_on_from(old self, senders) and @is_told_by(result, old self)
+  claim @counts_on_from(old self, senders)
   claim is_merge_of(@tiles, tiles, @id)
 
   @tiles.clear()
@@ -174,6 +206,7 @@ pub fn Viewer.set_tiles(edit self, tiles: [Tile], senders: Senders) -> List<Inst
 pub fn Viewer.choose(edit self, senders: Senders) -> List<Instruction> {
   claim @is_up_to_date(senders) and video.are_all_stops(result)
   claim @plays_on_from(old self, senders) and @is_told_by(result, old self)
+  claim @counts_on_from(old self, senders)
   claim @is_rechosen_from(old self)
 
   @targets = choose_targets(@budget, @tiles, senders)
@@ -196,14 +229,31 @@ pub fn Viewer.choose(edit self, senders: Senders) -> List<Instruction> {
     @lost_pictures.swap_remove(id)
   }
 
-  for id in @stranded_for.keys() {
-    if not @is_stranded(id, senders) { @stranded_for.swap_remove(id) }
-  }
-
+  @restart_counts(senders)
   stopped.map(id => :stop(Stop { viewer: @id, sender: id }))
 }
 
+fn Viewer.restart_counts(edit self, senders: Senders) {
+  claim @counts_on_from(old self, senders)
+
+  counted = @stranded_for.keys()
+  for at, id in counted {
+    invariant every sender: ParticipantId {
+      @stranded_for.get(sender)
+        == if counted[..at].has(sender) and not @is_stranded_on(sender, senders) {
+          none
+        } else {
+          (old @stranded_for).get(sender)
+        }
+    }
+
+    if not @is_stranded(id, senders) { @stranded_for.swap_remove(id) }
+  }
+}
+
 fn Viewer.is_stranded(self, sender: ParticipantId, senders: Senders) -> Bool {
+  claim result == @is_stranded_on(sender, senders)
+
   target = @targets.get(sender) else return false
   playing = @forwarded.get(sender) else return true
   @lost_pictures.has(sender)
@@ -216,33 +266,96 @@ pub fn Viewer.lose_picture(edit self, sender: ParticipantId) {
   if @forwarded.has(sender) { @lost_pictures.add(sender) }
 }
 
+// Whether this layer is no dearer than the viewer's target.
+pub spec fn Viewer.can_afford(
+  self,
+  sender: ParticipantId,
+  layer: LayerId,
+  senders: Senders,
+) -> Bool {
+  @targets.get(sender) is some(target) and any each in targets.layers_of(senders, sender) {
+    each.id == layer and each.bitrate <= target.bitrate
+  }
+}
+
 // Returns whether the viewer switches to this layer.
 pub fn Viewer.receive_keyframe(
   edit self,
   sender: ParticipantId,
   layer: LayerId,
-  is_cheapest: Bool,
+  senders: Senders,
 ) -> Bool {
-  claim @follows_keyframe(old self, sender, layer)
+  proved require @is_up_to_date(senders)
+  claim @follows_keyframe(old self, sender, layer, senders)
+  claim @is_up_to_date(senders) and @counts_on_from(old self, senders)
+  claim not result or @can_afford(sender, layer, senders)
   claim result == (@forwarded.get(sender) != (old @forwarded).get(sender))
 
   target = @targets.get(sender) else return false
-  is_taken = layer == target.id or (is_cheapest and @stranded_for.get(sender) == :several)
-  if not is_taken { return false }
+  is_fallback = @stranded_for.get(sender) == :several and senders.get(sender)?.cheapest() == layer
+  if layer != target.id and not is_fallback { return false }
 
   @stranded_for.swap_remove(sender)
   @lost_pictures.swap_remove(sender)
   @forwarded.put(sender, layer) != layer
 }
 
-pub spec fn Viewer.needs(self, sender: ParticipantId, layer: LayerId) -> Bool {
-  @targets.get(sender)?.id == layer or @forwarded.get(sender) == layer
+pub spec fn Viewer.falls_back_to(
+  self,
+  sender: ParticipantId,
+  layer: LayerId,
+  senders: Senders,
+) -> Bool {
+  @requests(sender) == 2 and targets.layers_of(senders, sender).first()?.id == layer
+}
+
+// Whether a keyframe of this layer would start the viewer on it.
+pub spec fn Viewer.takes(self, sender: ParticipantId, layer: LayerId, senders: Senders) -> Bool {
+  @targets.get(sender)?.id == layer or @falls_back_to(sender, layer, senders)
+}
+
+pub spec fn Viewer.needs(self, sender: ParticipantId, layer: LayerId, senders: Senders) -> Bool {
+  @takes(sender, layer, senders) or @forwarded.get(sender) == layer
 }
 
 // Whether the viewer has this layer as a target, and can't watch it until its next keyframe.
-pub spec fn Viewer.awaits(self, sender: ParticipantId, layer: LayerId) -> Bool {
+spec fn Viewer.awaits_target(self, sender: ParticipantId, layer: LayerId) -> Bool {
   @targets.get(sender)?.id == layer
     and not (@forwarded.get(sender) == layer and not @lost_pictures.has(sender))
+}
+
+pub spec fn Viewer.awaits(self, sender: ParticipantId, layer: LayerId, senders: Senders) -> Bool {
+  @awaits_target(sender, layer) or @falls_back_to(sender, layer, senders)
+}
+
+// What the viewer's count for this sender should be after a tick.
+pub spec fn Viewer.requests_after_tick(
+  self,
+  sender: ParticipantId,
+  senders: Senders,
+  now: Milliseconds,
+  interval: Milliseconds,
+) -> Int {
+  is_asked = senders.get(sender) is some(found) and not found.was_asked_within(interval, now)
+  if is_asked and @is_stranded_on(sender, senders) {
+    min(@requests(sender) + 1, 2)
+  } else {
+    @requests(sender)
+  }
+}
+
+// Whether this could be `before` after a tick, which only changes the counts.
+pub spec fn Viewer.follows_tick(
+  self,
+  before: Viewer,
+  senders: Senders,
+  now: Milliseconds,
+  interval: Milliseconds,
+) -> Bool {
+  identical(self, Viewer { ..before, stranded_for: @stranded_for })
+    and every sender: ParticipantId {
+      @requests(sender) == before.requests_after_tick(sender, senders, now, interval)
+    }
 }
 
 // Counts the requests that this tick will make, and adds the viewer's part of the demand. It's one
@@ -254,14 +367,16 @@ pub fn Viewer.tick(
   now: Milliseconds,
   interval: Milliseconds,
 ) {
+  proved require targets.are_on_offer(@targets, @tiles, senders)
+  claim @follows_tick(old self, senders, now, interval)
   claim every sender: ParticipantId, layer: LayerId {
     demand.needed.has((sender, layer))
-      == ((old demand).needed.has((sender, layer)) or @needs(sender, layer))
+      == ((old demand).needed.has((sender, layer)) or @needs(sender, layer, senders))
   }
 
   claim every sender: ParticipantId, layer: LayerId {
     demand.awaited.has((sender, layer))
-      == ((old demand).awaited.has((sender, layer)) or @awaits(sender, layer))
+      == ((old demand).awaited.has((sender, layer)) or @awaits(sender, layer, senders))
   }
 
   for sender, target in @targets {
@@ -273,7 +388,17 @@ pub fn Viewer.tick(
 
     invariant every id: ParticipantId, layer: LayerId {
       demand.awaited.has((id, layer))
-        == ((old demand).awaited.has((id, layer)) or (not _rest.has(id) and @awaits(id, layer)))
+        == ((old demand).awaited.has((id, layer))
+          or (not _rest.has(id) and @awaits_target(id, layer)))
+    }
+
+    invariant every id: ParticipantId {
+      @requests(id)
+        == if _rest.has(id) {
+          (old self).requests(id)
+        } else {
+          (old self).requests_after_tick(id, senders, now, interval)
+        }
     }
 
     demand.needed.add((sender, target.id))
@@ -298,7 +423,24 @@ pub fn Viewer.tick(
     demand.needed.add((sender, playing))
   }
 
+  @add_fallbacks(edit demand, senders)
+}
+
+fn Viewer.add_fallbacks(self, edit demand: Demand, senders: Senders) {
+  claim every sender: ParticipantId, layer: LayerId {
+    is_added = @falls_back_to(sender, layer, senders)
+    demand.needed.has((sender, layer)) == ((old demand).needed.has((sender, layer)) or is_added)
+      and demand.awaited.has((sender, layer))
+        == ((old demand).awaited.has((sender, layer)) or is_added)
+  }
+
   for sender, requests in @stranded_for {
+    invariant every id: ParticipantId, layer: LayerId {
+      is_added = not _rest.has(id) and @falls_back_to(id, layer, senders)
+      demand.needed.has((id, layer)) == ((old demand).needed.has((id, layer)) or is_added)
+        and demand.awaited.has((id, layer)) == ((old demand).awaited.has((id, layer)) or is_added)
+    }
+
     if requests == :several and senders.get(sender)?.cheapest() is some(cheapest) {
       demand.needed.add((sender, cheapest))
       demand.awaited.add((sender, cheapest))
