@@ -110,6 +110,10 @@ These are proved of a Conference's own calls, for all inputs and in any order:
   someone is waiting for or falling back to. A tick and then the target's keyframe get the viewer
   that layer, if no other report comes between them. The wait for the target itself has no limit if
   it keeps changing.
+- **Never stranded.** If a viewer stays stranded through two requests, the second names the sender's
+  cheapest layer, and that layer's keyframe ends the stranding. Any calls may come before or between
+  those, so long as the same layer stays the cheapest from the second request to its keyframe.
+  Nobody falls back any sooner, and the count restarts exactly when a call leaves them not stranded.
 - **Stops.** Video stops exactly when its viewer has no target from that sender, or its layer is
   withdrawn. A Stop or a Switch is returned exactly when `forwarded` changes.
 - **Refusals.** A call is refused exactly when it's for someone who isn't in the call, joins someone
@@ -121,15 +125,16 @@ These are proved of a Conference's own calls, for all inputs and in any order:
   run time, and would abort the server at 2^56.
 
 These are only tested, by examples and against [a plain model](tests/model.tests). The model is run
-on [ordinary calls](tests/ordinary_calls.tests), and on [extreme ones](tests/extreme_calls.tests)
-with values at their limits, bad lists of layers and a clock that goes back.
+on [ordinary calls](tests/ordinary_calls.tests), on [unsteady ones](tests/unsteady_calls.tests) that
+strand their viewers, and on [extreme ones](tests/extreme_calls.tests) with values at their limits,
+bad lists of layers and a clock that goes back.
 - How the pinned tiles share among themselves, and the unpinned: the turns, and speakers first.
 - That a pause waits for a requested keyframe, and for nothing else within the interval.
 - That a picture only counts as lost once that's reported.
 - Which Problem any other refusal names.
 - That no Stop, Switch, Pause or Resume is repeated in one list.
 
-That a Resume comes before its layer's request is only tested by an example. Drawn layouts
+That a Resume comes before its layer's request is only tested by examples. Drawn layouts
 [test](tests/pins.tests) that those who are pinned get just what they would with nobody else shown.
 
 The proofs end at the C interface, and the C++ class is only tested. test/hosts.sh also runs long

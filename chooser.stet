@@ -121,6 +121,23 @@ spec fn Conference.has_lost(self, viewer: ParticipantId, sender: ParticipantId) 
   @viewers.get(viewer) is some(found) and found.lost_pictures.has(sender)
 }
 
+pub spec fn Conference.is_stranded(self, viewer: ParticipantId, sender: ParticipantId) -> Bool {
+  @viewers.get(viewer) is some(found) and found.is_stranded_on(sender, @senders)
+}
+
+// How many requests have gone to the sender while the viewer stayed stranded, up to 2.
+pub spec fn Conference.requests(self, viewer: ParticipantId, sender: ParticipantId) -> Int {
+  if @viewers.get(viewer) is some(found) { found.requests(sender) } else { 0 }
+}
+
+pub spec fn Conference.is_cheapest(self, sender: ParticipantId, layer: LayerId) -> Bool {
+  layers_of(@senders, sender).first()?.id == layer
+}
+
+pub spec fn Conference.is_paused(self, sender: ParticipantId, layer: LayerId) -> Bool {
+  @senders.get(sender)?.paused.get(layer) == true
+}
+
 // Whether this layer is the viewer's target, or else the sender's cheapest, and they've stayed
 // stranded through two requests.
 spec fn Conference.would_take(
@@ -326,6 +343,15 @@ export fn Conference.report_keyframe(
     }
   }
 
+  // **Never stranded.** After two requests, the cheapest layer's keyframe is all that it takes.
+  claim every viewer: ParticipantId {
+    if (old self).requests(viewer, sender) == 2
+        and (old self).is_cheapest(sender, layer)
+        and not (old self).is_paused(sender, layer) {
+      succeeds and not @is_stranded(viewer, sender)
+    }
+  }
+
   // **No stuck picture.** It only mends the pictures of those who would take it.
   claim every viewer: ParticipantId, other: ParticipantId {
     if (old self).has_lost(viewer, other) {
@@ -389,6 +415,21 @@ export fn Conference.tick(edit self, now: Milliseconds) -> List<Instruction> {
     }
   }
 
+  // **Never stranded.** Each request counts for those who are stranded on its sender. From the
+  // second on, it names the cheapest layer, and that isn't paused.
+  claim every viewer: ParticipantId, sender: ParticipantId {
+    before = (old self).requests(viewer, sender)
+    is_counted = (old self).is_stranded(viewer, sender) and video.count_requests(result, sender) > 0
+    @requests(viewer, sender) == if is_counted { min(before + 1, 2) } else { before }
+  }
+
+  claim every viewer: ParticipantId, sender: ParticipantId, layer: LayerId {
+    if @requests(viewer, sender) == 2 and @is_cheapest(sender, layer) {
+      not @is_paused(sender, layer)
+        and (video.count_requests(result, sender) == 0 or video.asks_for(result, sender, layer))
+    }
+  }
+
   // **Pauses.** No layer is paused that someone is getting, has as a target, or is falling back to.
   claim every instruction in result {
     if instruction is :pause(which) {
@@ -415,7 +456,10 @@ export fn Conference.tick(edit self, now: Milliseconds) -> List<Instruction> {
   var instructions = List<Instruction>()
   for _, edit sender in @senders {
     invariant every id: ParticipantId {
-      video.count_requests(instructions, id) <= if _rest.has(id) { 0 } else { 1 }
+      is_asked = not _rest.has(id)
+        and (old @senders).get(id) is some(before)
+        and before.is_request_due(demand, now, @keyframe_interval)
+      video.count_requests(instructions, id) == if is_asked { 1 } else { 0 }
     }
 
     invariant every id, before in old @senders {
@@ -458,6 +502,30 @@ export fn Conference.tick(edit self, now: Milliseconds) -> List<Instruction> {
 
   prove every id: ParticipantId, layer: LayerId {
     demand.needed.has((id, layer)) == @is_needed(id, layer)
+  }
+
+  prove every viewer: ParticipantId, sender: ParticipantId {
+    if (old self).is_stranded(viewer, sender) {
+      (old @senders).get(sender) is some(before)
+        and any layer in before.layers { demand.awaited.has((sender, layer.id)) }
+    }
+  }
+
+  prove every viewer: ParticipantId, sender: ParticipantId {
+    if (old self).is_stranded(viewer, sender) {
+      (old @senders).get(sender) is some(before)
+        and (video.count_requests(instructions, sender) > 0)
+          == not before.was_asked_within(@keyframe_interval, now)
+    }
+  }
+
+  prove every viewer: ParticipantId, sender: ParticipantId {
+    @requests(viewer, sender)
+      == if (old @viewers).get(viewer) is some(before) {
+        before.requests_after_tick(sender, old @senders, now, @keyframe_interval)
+      } else {
+        0
+      }
   }
 
   instructions
@@ -561,6 +629,7 @@ fn tick_viewers(
   }
 
   claim every pair in result.awaited { result.needed.has(pair) }
+  claim every _, viewer in old viewers { viewer.is_heard_in(result, senders) }
 
   var demand = Demand {}
   for _, edit viewer in viewers {
@@ -581,6 +650,8 @@ fn tick_viewers(
       demand.awaited.has((sender, layer))
         == any id, each in viewers { not _rest.has(id) and each.awaits(sender, layer, senders) }
     }
+
+    invariant every id, each in old viewers { _rest.has(id) or each.is_heard_in(demand, senders) }
 
     viewer.tick(edit demand, senders, now, interval)
   }

@@ -143,7 +143,7 @@ pub spec fn Sender.keeps_interval(
   }
 }
 
-spec fn Sender.is_request_due(
+pub spec fn Sender.is_request_due(
   self,
   demand: Demand,
   now: Milliseconds,

@@ -328,6 +328,13 @@ pub spec fn Viewer.awaits(self, sender: ParticipantId, layer: LayerId, senders: 
   @awaits_target(sender, layer) or @falls_back_to(sender, layer, senders)
 }
 
+// Whether the viewer's target is awaited wherever they're stranded.
+pub spec fn Viewer.is_heard_in(self, demand: Demand, senders: Senders) -> Bool {
+  every sender, target in @targets {
+    not @is_stranded_on(sender, senders) or demand.awaited.has((sender, target.id))
+  }
+}
+
 // What the viewer's count for this sender should be after a tick.
 pub spec fn Viewer.requests_after_tick(
   self,
@@ -369,6 +376,7 @@ pub fn Viewer.tick(
 ) {
   proved require targets.are_on_offer(@targets, @tiles, senders)
   claim @follows_tick(old self, senders, now, interval)
+  claim (old self).is_heard_in(demand, senders)
   claim every sender: ParticipantId, layer: LayerId {
     demand.needed.has((sender, layer))
       == ((old demand).needed.has((sender, layer)) or @needs(sender, layer, senders))
