@@ -140,8 +140,9 @@ That a Resume comes before its layer's request is only tested by examples. Drawn
 The proofs end at the C interface, and the C++ class is only tested. test/hosts.sh also runs long
 random calls through the demo's server, and checks that every frame that a viewer gets can be
 decoded. Its cameras only make a keyframe when asked, and within the interval. With other cameras, a
-viewer can be started just before a gap (see NOTES.md). Nothing checks that your own server ticks
-and carries out the instructions.
+viewer can be started just before a gap, which a reported picture loss mends (see NOTES.md). It also
+checks that a viewer gets video in time when their estimate wobbles, or their target is never sent.
+Nothing checks that your own server ticks and carries out the instructions.
 
 ## Speed
 hosts/cpp/scale_test.cpp times a call in which everyone sends three layers and watches 49 tiles.
@@ -152,3 +153,6 @@ These times varied by up to a factor of two between runs.
 | 50 | 5 µs | 3 µs | 70 µs | 0.1 ms |
 | 1,000 | 4 µs | 6 µs | 2 ms | 4 ms |
 | 10,000 | 4 µs | 130 µs | 13 ms | 35 ms |
+
+Speech takes about twice as long if that speaker lists the full 64 layers, and a tick half as long
+again if everyone is stranded on them.

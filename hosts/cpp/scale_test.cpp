@@ -66,5 +66,19 @@ int main(int argc, char **argv) {
     return call.report_speaking(presenter, at % 2 == 0);
   });
 
+  // The presenter lists the most layers allowed, all new, and never sends a keyframe.
+  std::vector<Layer> longest;
+  for (LayerId id = 1; id <= 64; id++) longest.push_back({100 + id, 180, 1000 * id});
+  EXPECT(call.report_layers(presenter, longest).size() == people - 1);
+  measure("report_speaking, 64 layers", 20, [&](uint64_t at) {
+    return call.report_speaking(presenter, at % 2 == 0);
+  });
+  measure("tick, everyone stranded", 20, [&](uint64_t at) {
+    return call.tick(Clock::now() + (at + 1) * 500ms);
+  });
+  EXPECT(measure("report_keyframe, fallback", 1, [&](uint64_t) {
+    return call.report_keyframe(presenter, longest[0].id);
+  }) == people - 1);
+
   EXPECT(measure("leave", people, [&](ParticipantId id) { return call.leave(id); }) == switches);
 }

@@ -4,6 +4,7 @@
 
 #include <deque>
 #include <map>
+#include <set>
 
 #include "conference.hpp"
 
@@ -104,6 +105,9 @@ class Server {
     }
   }
 
+  // Drops this layer's frames from now on, as a poor uplink would.
+  void starve(ParticipantId sender, LayerId layer) { starved_.emplace(sender, layer); }
+
   // Runs for one frame's time, and returns the frames that were forwarded.
   std::vector<Delivery> step() {
     now += frame_time;
@@ -118,6 +122,8 @@ class Server {
 
  private:
   void forward(const Frame &frame, std::vector<Delivery> &deliveries) {
+    if (starved_.count({frame.sender, frame.layer})) return;
+
     // The report comes first, so that those who switch get the keyframe itself.
     if (frame.is_keyframe) carry_out(conference.report_keyframe(frame.sender, frame.layer));
     for (auto [viewer, layer] : routes_[frame.sender]) {
@@ -127,6 +133,7 @@ class Server {
 
   std::map<ParticipantId, std::map<ParticipantId, LayerId>> routes_;  // By sender, then viewer.
   std::map<ParticipantId, Camera> cameras_;
+  std::set<std::pair<ParticipantId, LayerId>> starved_;
 };
 
 }  // namespace simulation

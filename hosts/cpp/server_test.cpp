@@ -115,8 +115,56 @@ class Trial {
   int switches_ = 0;
 };
 
+constexpr ParticipantId ann = 0, bob = 1;
+
+// Two requests and an answer take no longer than this, wherever the interval stands.
+constexpr auto longest_stranding =
+    2 * (Server::keyframe_interval + Server::frame_time) + Server::delay_to_camera;
+
+void show_bob_to_ann(Server &server) {
+  server.join(ann, {});
+  server.join(bob, camera);
+  server.carry_out(server.conference.report_tiles(ann, {{bob, 720, false}}));
+}
+
+// Runs for a minute at these estimates, and expects Ann to be sent every frame of a layer that
+// costs at most `most` once she can no longer be stranded.
+template <class Estimate>
+void expect_video_within(Server &server, uint32_t most, Estimate estimate) {
+  for (Time start = server.now; server.now < start + 60s;) {
+    server.carry_out(server.conference.report_bandwidth(ann, estimate(server.now - start)));
+    std::vector<Delivery> deliveries = server.step();
+    if (server.now < start + longest_stranding) continue;
+
+    // On a move up, the old layer's last frame comes in the same step as the new one's keyframe.
+    EXPECT(deliveries.size() == 1 || (deliveries.size() == 2 && deliveries[1].frame.is_keyframe));
+    for (const Delivery &each : deliveries) EXPECT(camera[each.frame.layer].bitrate <= most);
+  }
+}
+
+void test_a_layer_that_is_never_sent() {
+  Server server;
+  show_bob_to_ann(server);
+  server.starve(bob, camera[2].id);
+  expect_video_within(server, camera[0].bitrate, [](auto) { return 2'000'000; });
+}
+
+// The estimate crosses a layer's bitrate twice in the time from one request to the next.
+void test_a_wobbling_estimate(std::chrono::milliseconds phase, bool has_video) {
+  Server server;
+  show_bob_to_ann(server);
+  if (has_video) expect_video_within(server, camera[2].bitrate, [](auto) { return 2'000'000; });
+  expect_video_within(server, camera[1].bitrate, [&](auto elapsed) {
+    return (elapsed + phase) / 260ms % 2 == 0 ? 490'000 : 510'000;
+  });
+}
+
 }  // namespace
 
 int main() {
+  test_a_layer_that_is_never_sent();
+  for (auto phase = 0ms; phase < 520ms; phase += Server::frame_time) {
+    for (bool has_video : {false, true}) test_a_wobbling_estimate(phase, has_video);
+  }
   for (unsigned seed = 0; seed < 20; seed++) Trial(seed).run();
 }
