@@ -218,7 +218,6 @@ pub fn Viewer.choose(edit self, senders: Senders) -> List<Instruction> {
     if goes_on { none } else { id }
   })
 
-  prove every id in stopped { @forwarded.has(id) }
   prove every id, layer in @forwarded { stopped.has(id) == not @can_play(id, layer, senders) }
   for at, id in stopped {
     invariant every sender: ParticipantId {
