@@ -106,3 +106,21 @@ test "a viewer whose target comes first doesn't fall back" {
   expect call.report_keyframe(bob, low.id) == []
   expect call.tick(540) == [pause(bob, low)]
 }
+
+test "the cheapest layer goes by the latest list, and starts nobody while it's paused" {
+  var call = call_after_two_requests()
+  expect call.report_layers(bob, [medium, high]) == []
+  expect call.report_keyframe(bob, medium.id) == []
+  expect call.tick(540) == [resume(bob, medium)]
+  expect call.tick(1000) == [request(bob, [medium, high])]
+  expect call.report_keyframe(bob, medium.id) == [switch_to(ann, bob, medium)]
+}
+
+test "an answer on a layer that's no longer the cheapest starts nobody" {
+  tiny = Layer { id: 4, height: 90, bitrate: 50_000 }
+  var call = call_after_two_requests()
+  expect call.report_layers(bob, [tiny, low, medium, high]) == []
+  expect call.report_keyframe(bob, low.id) == []
+  expect call.tick(1000) == [resume(bob, tiny), pause(bob, low), request(bob, [tiny, high])]
+  expect call.report_keyframe(bob, tiny.id) == [switch_to(ann, bob, tiny)]
+}
