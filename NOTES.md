@@ -3,8 +3,9 @@
 ## Open questions
 - **What if a camera's cheapest layer changes between a second request and its answer?** The
   cheapest layer goes by the latest list, so the answer is then for the wrong one. A stranded viewer
-  waits for a keyframe of the new one, which the next request names. Rule 7 leaves this case out.
-  The alternative is to take the layer that was asked for too, if it's no dearer than the target.
+  waits for a keyframe of the new one, which the next request names. So rule 7 takes one more
+  request there, for each such change. The alternative is to take the layer that was asked for too,
+  if it's no dearer than the target.
 
 ## Rules that must always hold
 1. **Budget.** The qualities chosen for me never total more than my bandwidth.

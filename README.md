@@ -75,7 +75,7 @@ out of memory aborts the process.
    recently, and then the rest, in the order of the tiles.
 
 The layer that's chosen is the *target*. Targets change as soon as a report comes, but the old layer
-is forwarded until the target's next keyframe, so a viewer who is moving down is over budget until
+is forwarded until a keyframe switches the viewer, so one who is moving down is over budget until
 then.
 
 A viewer is *stranded* on a sender while they have a target from them, and get no video, or have
@@ -140,9 +140,9 @@ That a Resume comes before its layer's request is only tested by examples. Drawn
 The proofs end at the C interface, and the C++ class is only tested. test/hosts.sh also runs long
 random calls through the demo's server, and checks that every frame that a viewer gets can be
 decoded. Its cameras only make a keyframe when asked, and within the interval. With other cameras, a
-viewer can be started just before a gap, which a reported picture loss mends (see NOTES.md). It also
-checks that a viewer gets video in time when their estimate wobbles, or their target is never sent.
-Nothing checks that your own server ticks and carries out the instructions.
+viewer can be started just before a gap, which a reported picture loss mends (see NOTES.md). The
+script also checks that a viewer gets video in time when their estimate wobbles, or their target is
+never sent. Nothing checks that your own server ticks and carries out the instructions.
 
 ## Speed
 hosts/cpp/scale_test.cpp times a call in which everyone sends three layers and watches 49 tiles.

@@ -6,7 +6,8 @@ import ./video { Bitrate, Instruction, LayerId, Milliseconds, ParticipantId, Sto
 
 // A viewer is *stranded* on a sender while they have a target from them, and get no video, or a
 // picture that they've lost, or a layer that's dearer than the target. From the second keyframe
-// request on, they *fall back*, and will take the sender's cheapest layer too.
+// request on, they *fall back*, and will take the sender's cheapest layer too. Later requests
+// change nothing, so the count stops there.
 pub type Requests = one | several
 
 pub type Viewer {
