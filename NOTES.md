@@ -1,11 +1,7 @@
 # Notes
 
 ## Open questions
-- **What if a camera's cheapest layer changes between a second request and its answer?** The
-  cheapest layer goes by the latest list, so the answer is then for the wrong one. A stranded viewer
-  waits for a keyframe of the new one, which the next request names. So rule 7 takes one more
-  request there, for each such change. The alternative is to take the layer that was asked for too,
-  if it's no dearer than the target.
+None.
 
 ## Rules that must always hold
 1. **Budget.** The qualities chosen for me never total more than my bandwidth.
@@ -54,6 +50,8 @@
 - The requests that go to a sender are counted for each viewer who stays stranded on them. A change
   of target doesn't restart the count. Any call that leaves the viewer not stranded does.
 - "Cheapest" and "dearer" go by the sender's latest list of layers.
+- If the cheapest layer changes between a second request and its answer, a stranded viewer waits one
+  more request, which names the new one. So rule 7 takes one more request for each such change.
 - From the second request on, the cheapest layer is named in each request, is resumed before it, and
   isn't paused while the viewer stays stranded. Before then, its keyframe does nothing for them,
   unless it's their target.
