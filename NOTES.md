@@ -4,7 +4,7 @@
 None.
 
 ## Rules that must always hold
-1. **Budget.** The qualities chosen for me never total more than my bandwidth.
+1. **Budget.** The qualities chosen for me never total more than my budget, or my last estimate.
 2. **Safe switches.** My picture only changes to another layer on a keyframe of that layer, and
    never to one that's dearer than my target.
 3. **Pinned first.** Someone I pinned never loses quality to someone I didn't.
@@ -16,12 +16,24 @@ None.
 6. **No stuck picture.** While I wait for a keyframe, its sender keeps being asked for one.
 7. **Never stranded.** If Bob's camera answers requests for its cheapest layer, I'm never stranded
    past its answer to the second request, however my target changes. README.md defines *stranded*.
+8. **Steady.** With a hold, after my first setback, my budget only rises at a tick, and never above
+   any estimate that stood for me during the hold before that tick.
+9. **Recovery.** If my estimate stays at or above some level, my budget reaches that level by the
+   time two trials have ended. README.md defines *hold*, *setback* and *trial*.
 
 ## Other rules
 - A participant has one camera. A screen share joins as a participant of its own.
 - A participant starts with a budget of 0, so they get no video until there's an estimate.
-- The budget is the last estimate, with no headroom and no smoothing. The server takes off what
-  audio and retransmissions need before it reports one.
+- With no hold, or one of 0, the budget is the last estimate. There's never any headroom, so the
+  server takes off what audio and retransmissions need before it reports one.
+- The C++ class throws std::invalid_argument for a negative keyframe interval or hold. The plain C
+  calls take them as uint64_t.
+- Reports carry no time, so a setback or a trial's start is dated by the next tick. If a later
+  tick's time is before that date, it becomes the date.
+- A tick first forgets setbacks, then ends trials, and then pauses, resumes, requests and counts for
+  the stranded by the new targets. Its Stops come first in its list.
+- A setback goes by the total of the targets just before the estimate, and not by the budget or by
+  what's forwarded. An estimate that equals that total isn't one.
 - What's forwarded may exceed the budget during a move down. The dearer layer plays until a cheaper
   one's keyframe comes, and the picture is never frozen.
 - "Pinned first" goes all the way, and reserves nothing for the unpinned. A pinned tile gets the
@@ -59,3 +71,4 @@ None.
   as that interval having passed. If it goes back less far, the next request or a pause that's
   waiting can be delayed by that much.
 - Someone who leaves and joins again is a new sender, and can be asked for a keyframe at once.
+  They're a new viewer too, who has had no setback.
