@@ -531,6 +531,14 @@ export fn Conference.tick(edit self, now: Milliseconds) -> List<Instruction> {
   instructions
 }
 
+// Returns the bits per second that a viewer's targets are chosen from, if they're in the call.
+export fn Conference.budget(self, viewer: ParticipantId) -> Bitrate? {
+  claim terminates
+  claim result == if @has(viewer) { @viewers[viewer].budget } else { none }
+
+  @viewers.get(viewer)?.budget
+}
+
 // Returns the layer that's been chosen for a viewer from a sender, if there is one.
 export fn Conference.target(self, viewer: ParticipantId, sender: ParticipantId) -> Layer? {
   claim terminates

@@ -257,6 +257,7 @@ pub fn expect_agreement(interval: u64, people: [u64], steps: [Step]) {
     }
 
     for viewer in people {
+      expect call.budget(viewer).map(budget => Int(budget)) == model.members.get(viewer)?.budget
       for sender in people {
         expect call.target(viewer, sender) == model.target(viewer, sender)
         expect call.forwarded(viewer, sender) == model.routes.get((viewer, sender))?.layer

@@ -103,6 +103,11 @@ class Conference {
     return take(chooser_Conference_tick(&handle_, time.count()));
   }
 
+  std::optional<uint32_t> budget(ParticipantId viewer) const {
+    auto found = chooser_Conference_budget(&handle_, viewer);
+    return found.is_some ? std::optional(found.value) : std::nullopt;
+  }
+
   std::optional<Layer> target(ParticipantId viewer, ParticipantId sender) const {
     auto found = chooser_Conference_target(&handle_, viewer, sender);
     return found.is_some ? std::optional(found.value) : std::nullopt;

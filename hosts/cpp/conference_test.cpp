@@ -60,6 +60,13 @@ void test_empty_lists() {
   EXPECT(call.report_layers(ann, {}).empty() && call.report_tiles(ann, {}).empty());
 }
 
+void test_budget() {
+  Conference call(500ms);
+  call.join(ann);
+  EXPECT(call.budget(ann) == 0u && !call.budget(stranger));
+  EXPECT(call.report_bandwidth(ann, UINT32_MAX).empty() && call.budget(ann) == UINT32_MAX);
+}
+
 // Returns the bitrate that Ann is given of Bob's layers, at this estimate of her bandwidth.
 int64_t bitrate_at(int64_t estimate, const std::vector<Layer> &layers) {
   Conference call(500ms);
@@ -123,6 +130,7 @@ void test_refusals() {
 int main() {
   test_instructions();
   test_empty_lists();
+  test_budget();
   test_any_estimate_buys_the_best_layer_that_fits();
   test_estimates_out_of_range();
   test_refusals();
