@@ -17,6 +17,7 @@ type Viewers = Map<ParticipantId, Viewer>
 // One call. Each participant is both a sender and a viewer.
 pub type Conference {
   keyframe_interval: Milliseconds,
+  hold: Milliseconds,
   senders: Senders = Map(),
   viewers: Viewers = Map(),
   // How many times anyone has started or stopped speaking.
@@ -32,9 +33,11 @@ pub type Conference {
   claim every method {
     if fails { identical(self, old self) }
   }
-  // **Budget.** Each Viewer keeps within its budget, and only a new estimate changes that.
+  // **Budget.** Each Viewer keeps within its estimate, and only a report changes that.
   claim every method except [report_bandwidth] {
-    every id, viewer in @viewers { viewer.budget == ((old @viewers).get(id)?.budget else 0) }
+    every id, viewer in @viewers {
+      viewer.bandwidth.estimate == ((old @viewers).get(id)?.bandwidth.estimate else 0)
+    }
   }
   // **Budget** and **Pinned first** hold of the layers that were last reported, and not older ones.
   claim every _, viewer in @viewers { viewer.is_up_to_date(@senders) }
@@ -164,8 +167,20 @@ spec fn Conference.is_awaited(self, sender: ParticipantId, layer: LayerId) -> Bo
 export fn Conference.new(keyframe_interval: Milliseconds) -> Conference {
   claim terminates
   claim result.keyframe_interval == keyframe_interval and result.viewers.is_empty()
+  claim result.hold == 0
 
-  Conference { keyframe_interval }
+  Conference.with_hold(keyframe_interval, 0)
+}
+
+// Like `new`, but once a viewer's estimate has been below the total of their targets, their budget
+// only rises when higher estimates have lasted for at least `hold`. It's in milliseconds, and 2,000
+// suits most calls. A hold of 0 is the same as none.
+export fn Conference.with_hold(keyframe_interval: Milliseconds, hold: Milliseconds) -> Conference {
+  claim terminates
+  claim result.keyframe_interval == keyframe_interval and result.viewers.is_empty()
+  claim result.hold == hold
+
+  Conference { keyframe_interval, hold }
 }
 
 // Adds a participant, who starts with no camera, no tiles and no bandwidth.
@@ -177,7 +192,7 @@ export fn Conference.join(edit self, id: ParticipantId) fails Problem {
 
   if @viewers.has(id) { fail :already_joined }
   @senders[id] = Sender.new(id)
-  @viewers[id] = Viewer.new(id)
+  @viewers[id] = Viewer.new(id, @hold)
 }
 
 // Removes a participant, and gives the bandwidth that their video used to others.
@@ -234,21 +249,23 @@ export fn Conference.report_layers(
   choose_for_viewers_of(sender, edit @viewers, @senders)
 }
 
-// Sets a viewer's budget, which is the bits per second that are available for video.
+// Reports an estimate of the bits per second that are available for a viewer's video. It becomes
+// their budget at once, unless it's a rise that the hold delays.
 export fn Conference.report_bandwidth(
   edit self,
   viewer: ParticipantId,
-  budget: Bitrate,
+  estimate: Bitrate,
 ) -> List<Instruction> fails Problem {
   claim terminates
   claim succeeds == @has(viewer)
   claim if succeeds { @are_stops_since(old self, result) }
   claim every id, each in @viewers {
-    each.budget == if id == viewer { budget } else { (old @viewers)[id].budget }
+    each.bandwidth.estimate
+      == if id == viewer { estimate } else { (old @viewers)[id].bandwidth.estimate }
   }
 
   edit found = @viewers.get(viewer) else fail :unknown_participant
-  found.set_budget(budget, @senders)
+  found.set_estimate(estimate, @senders)
 }
 
 // Replaces a viewer's tiles. A tile may show someone who hasn't joined yet.
@@ -379,8 +396,9 @@ export fn Conference.report_picture_loss(edit self, viewer: ParticipantId, sende
   found.lose_picture(sender)
 }
 
-// Returns the instructions for senders that the reports since the last tick call for. Call it every
-// few tens of milliseconds, with a steady clock's time in milliseconds.
+// Raises the budgets whose trials have ended, and returns any Stops that follow from that, and then
+// the instructions for senders. Call it every few tens of milliseconds, with a steady clock's time
+// in milliseconds.
 export fn Conference.tick(edit self, now: Milliseconds) -> List<Instruction> {
   claim terminates
   claim every id, viewer in @viewers {
@@ -452,6 +470,7 @@ export fn Conference.tick(edit self, now: Milliseconds) -> List<Instruction> {
         and sender.changes_to(@senders[id], layer, to_pause))
   }
 
+  stops = update_budgets(edit @viewers, @senders, now)
   demand = tick_viewers(edit @viewers, @senders, now, @keyframe_interval)
   var instructions = List<Instruction>()
   for _, edit sender in @senders {
@@ -528,15 +547,15 @@ export fn Conference.tick(edit self, now: Milliseconds) -> List<Instruction> {
       }
   }
 
-  instructions
+  stops + instructions
 }
 
 // Returns the bits per second that a viewer's targets are chosen from, if they're in the call.
 export fn Conference.budget(self, viewer: ParticipantId) -> Bitrate? {
   claim terminates
-  claim result == if @has(viewer) { @viewers[viewer].budget } else { none }
+  claim result == if @has(viewer) { @viewers[viewer].bandwidth.budget } else { none }
 
-  @viewers.get(viewer)?.budget
+  @viewers.get(viewer)?.bandwidth.budget
 }
 
 // Returns the layer that's been chosen for a viewer from a sender, if there is one.
@@ -611,6 +630,14 @@ fn switch_viewers(
   }
 
   switches
+}
+
+// Ends the trials that have lasted, and returns the Stops that the new targets call for.
+fn update_budgets(edit viewers: Viewers, senders: Senders, now: Milliseconds) -> List<Instruction> {
+  var stops = List<Instruction>()
+  for _, edit viewer in viewers { stops.append(viewer.update_budget(senders, now)) }
+
+  stops
 }
 
 // Counts this tick's requests for the stranded, and returns what all the viewers then want.

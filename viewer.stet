@@ -1,5 +1,6 @@
 // What one participant is watching, the layers chosen for them, and the layers that they get now.
 
+import ./bandwidth { Bandwidth }
 import ./demand { Demand }
 import ./targets { Senders, Targets, Tiles, choose_targets }
 import ./video { Bitrate, Instruction, LayerId, Milliseconds, ParticipantId, Stop, Tile }
@@ -12,7 +13,7 @@ pub type Requests = one | several
 
 pub type Viewer {
   pub readonly id: ParticipantId,
-  pub readonly budget: Bitrate = 0,
+  pub readonly bandwidth: Bandwidth,
   // One visible tile for each sender, in the order that the viewer listed them.
   pub readonly tiles: Tiles = Map(),
   // The layer that the viewer should get from each sender. It leaves out those who get no share.
@@ -27,8 +28,8 @@ pub type Viewer {
   claim every pub method { @id == old @id }
   claim every pub method except [set_tiles] { identical(@tiles, old @tiles) }
   // **Budget.**
-  claim @targets.values().sum(layer => layer.bitrate) <= @budget
-  claim every pub method except [set_budget] { @budget == old @budget }
+  claim @targets.values().sum(layer => layer.bitrate) <= @bandwidth.budget
+  claim every pub method except [set_estimate, update_budget] { @bandwidth == old @bandwidth }
   // **Safe switches.** Without a keyframe, video can only go on as it was, or stop.
   claim every pub method except [receive_keyframe] {
     every sender, layer in @forwarded { (old @forwarded).get(sender) == layer }
@@ -38,7 +39,9 @@ pub type Viewer {
     every sender in old @lost_pictures { @lost_pictures.has(sender) or not @forwarded.has(sender) }
   }
 
-pub fn Viewer.new(id: ParticipantId) -> Viewer { Viewer { id } }
+pub fn Viewer.new(id: ParticipantId, hold: Milliseconds) -> Viewer {
+  Viewer { id, bandwidth: Bandwidth.new(hold) }
+}
 
 // Video goes on for as long as there's a target from its sender, and its layer isn't withdrawn.
 pub spec fn Viewer.can_play(self, sender: ParticipantId, layer: LayerId, senders: Senders) -> Bool {
@@ -56,7 +59,7 @@ pub spec fn Viewer.plays_on_from(self, before: Viewer, senders: Senders) -> Bool
 // the stranded have a count, with the senders' layers as they are now.
 pub spec fn Viewer.is_up_to_date(self, senders: Senders) -> Bool {
   targets.are_on_offer(@targets, @tiles, senders)
-    and targets.serve_pinned_first(@targets, @budget, @tiles, senders)
+    and targets.serve_pinned_first(@targets, @bandwidth.budget, @tiles, senders)
     and (every sender, layer in @forwarded { @can_play(sender, layer, senders) })
     and every sender, _ in @stranded_for { @is_stranded_on(sender, senders) }
 }
@@ -114,7 +117,7 @@ spec fn has_pin(tiles: [Tile], sender: ParticipantId) -> Bool {
 // Whether this could be `before` with its targets chosen again, which can only stop video.
 pub spec fn Viewer.is_rechosen_from(self, before: Viewer) -> Bool {
   @id == before.id
-    and @budget == before.budget
+    and @bandwidth == before.bandwidth
     and identical(@tiles, before.tiles)
     and (every sender, layer in @forwarded { before.forwarded.get(sender) == layer })
     and every sender in before.lost_pictures {
@@ -143,7 +146,7 @@ pub spec fn Viewer.follows_keyframe(
   senders: Senders,
 ) -> Bool {
   @id == before.id
-    and @budget == before.budget
+    and @bandwidth == before.bandwidth
     and identical(@tiles, before.tiles)
     and identical(@targets, before.targets)
     and every other: ParticipantId {
@@ -161,13 +164,21 @@ pub spec fn Viewer.follows_keyframe(
 
 pub fn Viewer.has_tile(self, sender: ParticipantId) -> Bool { @tiles.has(sender) }
 
-pub fn Viewer.set_budget(edit self, budget: Bitrate, senders: Senders) -> List<Instruction> {
-  claim @budget == budget and @is_up_to_date(senders) and video.are_all_stops(result)
+pub fn Viewer.set_estimate(edit self, estimate: Bitrate, senders: Senders) -> List<Instruction> {
+  claim @bandwidth.estimate == estimate and @is_up_to_date(senders) and video.are_all_stops(result)
   claim @plays_on_from(old self, senders) and @is_told_by(result, old self)
   claim @counts_on_from(old self, senders)
 
+  is_setback = estimate < @targets.values().sum(layer => layer.bitrate)
   @targets.clear()
-  @budget = budget
+  @bandwidth.report(estimate, is_setback)
+  @choose(senders)
+}
+
+// Begins a tick. If that ends a trial, it chooses the targets from the new budget.
+pub fn Viewer.update_budget(edit self, senders: Senders, now: Milliseconds) -> List<Instruction> {
+  if not @bandwidth.tick(now) { return [] }
+
   @choose(senders)
 }
 
@@ -210,7 +221,7 @@ pub fn Viewer.choose(edit self, senders: Senders) -> List<Instruction> {
   claim @counts_on_from(old self, senders)
   claim @is_rechosen_from(old self)
 
-  @targets = choose_targets(@budget, @tiles, senders)
+  @targets = choose_targets(@bandwidth.budget, @tiles, senders)
 
   // Stopping needs no keyframe. Nor can a withdrawn layer be kept until its replacement's keyframe,
   // since a new stream might take its id.

@@ -1,0 +1,130 @@
+// How a hold keeps a viewer's budget from following every rise in their estimate.
+
+import ../chooser { Conference }
+import ../video { Bitrate, Layer, Milliseconds }
+import ./helpers { ann, bob, cat, dan, pause, pin, request, resume, stop, switch_to, tile }
+
+const low = Layer { id: 1, height: 180, bitrate: 150_000 }
+const medium = Layer { id: 2, height: 360, bitrate: 500_000 }
+const high = Layer { id: 3, height: 720, bitrate: 1_500_000 }
+
+// Ann is getting Bob's high layer, and has had no setback.
+fn new_call(hold: Milliseconds = 2000) -> Conference {
+  var call = Conference.with_hold(keyframe_interval: 500, hold: hold)
+  for id in [ann, bob] { call.join(id) }
+  _ = call.report_layers(bob, [low, medium, high])
+  _ = call.report_tiles(ann, [tile(bob)])
+  estimates(edit call, [2_000_000])
+  _ = call.tick(0)
+  expect call.report_keyframe(bob, high.id) == [switch_to(ann, bob, high)]
+  call
+}
+
+fn estimates(edit call: Conference, bitrates: [Bitrate]) {
+  for bitrate in bitrates { expect call.report_bandwidth(ann, bitrate) == [] }
+}
+
+fn dip(edit call: Conference) { estimates(edit call, [600_000, 2_000_000]) }
+
+// Ann's budget comes back from a dip at the last of these ticks, and no sooner.
+fn dip_and_recover(edit call: Conference, ticks: [Milliseconds]) {
+  dip(edit call)
+  for now in ticks {
+    expect call.budget(ann) == 600_000
+    _ = call.tick(now)
+  }
+
+  expect call.budget(ann) == 2_000_000
+}
+
+test "a budget rises at once until the first setback" {
+  var call = new_call()
+  call.join(cat)
+  _ = call.report_tiles(cat, [tile(bob)])
+  rises: List<(Bitrate, Layer)> = [(200_000, low), (600_000, medium), (2_000_000, high)]
+  for (estimate, target) in rises {
+    _ = call.report_bandwidth(cat, estimate)
+    expect call.target(cat, bob) == target
+  }
+
+  expect call.report_bandwidth(cat, 1_500_000) == [] and call.budget(cat) == 1_500_000
+  expect call.report_bandwidth(cat, 2_000_000) == [] and call.budget(cat) == 2_000_000
+  expect call.budget(dan) is none
+}
+
+test "with no hold, the budget is the last estimate" {
+  var call = new_call(hold: 0)
+  dip(edit call)
+  expect call.target(ann, bob) == high and call.budget(ann) == 2_000_000
+}
+
+test "quality falls at once, and comes back after the hold" {
+  var call = new_call()
+  estimates(edit call, [600_000])
+  expect call.target(ann, bob) == medium
+  expect call.tick(1000) == [resume(bob, medium), request(bob, [medium])]
+  expect call.report_keyframe(bob, medium.id) == [switch_to(ann, bob, medium)]
+  estimates(edit call, [2_000_000])
+  expect call.budget(ann) == 600_000
+  expect call.tick(1040) == [pause(bob, high)]
+  expect call.tick(3039) == []
+  expect call.tick(3040) == [resume(bob, high), request(bob, [high])]
+  expect call.budget(ann) == 2_000_000
+}
+
+test "an estimate that falls back to the budget cancels a trial" {
+  var call = new_call()
+  estimates(edit call, [490_000])
+  _ = call.tick(1000)
+  expect call.report_keyframe(bob, low.id) == [switch_to(ann, bob, low)]
+  estimates(edit call, [510_000])
+  _ = call.tick(1250)
+  estimates(edit call, [490_000, 510_000])
+  _ = call.tick(1500)
+  expect call.tick(3250) == [] and call.budget(ann) == 490_000
+  expect call.tick(3500) == [resume(bob, medium), request(bob, [medium])]
+  expect call.budget(ann) == 510_000
+}
+
+test "a trial raises the budget to its lowest estimate, and a higher one starts another" {
+  var call = new_call()
+  estimates(edit call, [600_000, 200_000, 2_000_000])
+  _ = call.tick(1000)
+  estimates(edit call, [600_000, 1_800_000])
+  expect call.tick(3000) == [resume(bob, medium), request(bob, [low, medium])]
+  expect call.budget(ann) == 600_000
+  _ = call.tick(4999)
+  expect call.budget(ann) == 600_000
+  expect call.tick(5000) == [] and call.budget(ann) == 1_800_000
+}
+
+test "a tick stops a tile whose share a pin can now use" {
+  var call = new_call()
+  call.join(cat)
+  _ = call.report_layers(cat, [low, medium, high])
+  estimates(edit call, [1_400_000])
+  expect call.report_tiles(ann, [pin(bob), tile(cat, 180)]) == []
+  expect call.target(ann, bob) == medium and call.target(ann, cat) == low
+  _ = call.tick(1000)
+  expect call.report_keyframe(bob, medium.id) == [switch_to(ann, bob, medium)]
+  expect call.report_keyframe(cat, low.id) == [switch_to(ann, cat, low)]
+  estimates(edit call, [1_500_000])
+  _ = call.tick(2000)
+  expect call.tick(4000)
+    == [stop(ann, cat), resume(bob, high), request(bob, [high]), pause(cat, low)]
+}
+
+test "a clock that goes back dates a trial again" {
+  var call = new_call()
+  dip_and_recover(edit call, [10_000, 5000, 6999, 7000])
+}
+
+test "someone who leaves and joins again has had no setback" {
+  var call = new_call()
+  dip(edit call)
+  _ = call.leave(ann)
+  call.join(ann)
+  expect call.budget(ann) == 0
+  estimates(edit call, [2_000_000])
+  expect call.budget(ann) == 2_000_000
+}
