@@ -3,8 +3,20 @@
 
 import ./video { Bitrate, Milliseconds }
 
-// A run of estimates that are all above the budget. Reports carry no time, so it has no date until
-// the next tick.
+const max_holds_to_wait = 4
+const holds_to_forget = 30
+
+// An estimate that was below the total of the viewer's targets. Reports carry no time, so it has no
+// date until the next tick.
+pub data Setback {
+  // How long a trial has to last until this is forgotten.
+  holds_to_wait: u8,
+  date: Milliseconds? = none,
+  // Whether the end of a trial has changed the viewer's targets since.
+  has_recovered: Bool = false,
+} where 1 <= holds_to_wait <= max_holds_to_wait
+
+// A run of estimates that are all above the budget. It's dated as a setback is.
 pub data Trial { lowest: Bitrate, date: Milliseconds? = none }
 
 pub type Bandwidth {
@@ -13,14 +25,21 @@ pub type Bandwidth {
   pub readonly budget: Bitrate = 0,
   // Whether a rise needs a trial. With a hold, that's so from the first setback on.
   pub readonly needs_trials: Bool = false,
+  // The latest one, until it's forgotten.
+  pub readonly setback: Setback? = none,
   pub readonly trial: Trial? = none,
 }
 
 pub fn Bandwidth.new(hold: Milliseconds) -> Bandwidth { Bandwidth { hold } }
 
-// A setback is an estimate below the total of the viewer's targets.
+fn Bandwidth.holds_to_wait(self) -> u8 { @setback?.holds_to_wait else 1 }
+
 pub fn Bandwidth.report(edit self, estimate: Bitrate, is_setback: Bool) {
-  if is_setback and @hold > 0 { @needs_trials = true }
+  if is_setback and @hold > 0 {
+    factor: u8 = if @setback?.has_recovered == true { 2 } else { 1 }
+    @setback = Setback { holds_to_wait: min(factor * @holds_to_wait(), max_holds_to_wait) }
+    @needs_trials = true
+  }
 
   @estimate = estimate
   if estimate <= @budget or not @needs_trials {
@@ -33,14 +52,25 @@ pub fn Bandwidth.report(edit self, estimate: Bitrate, is_setback: Bool) {
   }
 }
 
-// Returns whether a trial has ended, which raises the budget.
-pub fn Bandwidth.tick(edit self, now: Milliseconds) -> Bool {
+// Forgets an old setback, and returns whether a trial then ends, which raises the budget.
+pub fn Bandwidth.tick(edit self, now: Milliseconds, has_targets: Bool) -> Bool {
+  if edit @setback is some(setback)
+      and age(edit setback.date, now) >= holds_to_forget * i128(@hold) {
+    @setback = none
+  }
+
+  wait = i128(@hold) * if has_targets { @holds_to_wait() } else { 1 }
   edit trial = @trial else return false
-  if age(edit trial.date, now) < @hold { return false }
+  if age(edit trial.date, now) < wait { return false }
 
   @budget = trial.lowest
   @trial = if @estimate > @budget { Trial { lowest: @estimate, date: now } } else { none }
   true
+}
+
+// Call it when the end of a trial has changed the viewer's targets.
+pub fn Bandwidth.note_recovery(edit self) {
+  if edit @setback is some(setback) { setback.has_recovered = true }
 }
 
 // Returns the time since `date`, which first becomes `now` if it's missing, or is later than that.

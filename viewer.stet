@@ -177,9 +177,12 @@ pub fn Viewer.set_estimate(edit self, estimate: Bitrate, senders: Senders) -> Li
 
 // Begins a tick. If that ends a trial, it chooses the targets from the new budget.
 pub fn Viewer.update_budget(edit self, senders: Senders, now: Milliseconds) -> List<Instruction> {
-  if not @bandwidth.tick(now) { return [] }
+  if not @bandwidth.tick(now, has_targets: not @targets.is_empty()) { return [] }
 
-  @choose(senders)
+  before = @targets
+  stops = @choose(senders)
+  if @targets != before { @bandwidth.note_recovery() }
+  stops
 }
 
 // A sender who is in several tiles is only forwarded once, so those tiles are merged.

@@ -37,6 +37,15 @@ fn dip_and_recover(edit call: Conference, ticks: [Milliseconds]) {
   expect call.budget(ann) == 2_000_000
 }
 
+// Ann's wait is two holds, from a setback that's dated 4000, and her estimate is still 600,000.
+fn call_with_a_doubled_wait() -> Conference {
+  var call = new_call()
+  dip_and_recover(edit call, [1000, 3000])
+  estimates(edit call, [600_000])
+  _ = call.tick(4000)
+  call
+}
+
 test "a budget rises at once until the first setback" {
   var call = new_call()
   call.join(cat)
@@ -127,4 +136,62 @@ test "someone who leaves and joins again has had no setback" {
   expect call.budget(ann) == 0
   estimates(edit call, [2_000_000])
   expect call.budget(ann) == 2_000_000
+}
+
+test "each setback after a recovery doubles the wait, up to four holds, until it's forgotten" {
+  var call = new_call()
+  dip_and_recover(edit call, [1000, 3000])
+  dip_and_recover(edit call, [4000, 7999, 8000])
+  dip_and_recover(edit call, [9000, 16_999, 17_000])
+  dip_and_recover(edit call, [18_000, 25_999, 26_000])
+  _ = call.tick(78_000)
+  dip_and_recover(edit call, [79_000, 80_999, 81_000])
+}
+
+test "a viewer with no target only waits for the hold, though their wait stays as it was" {
+  var call = new_call()
+  dip_and_recover(edit call, [1000, 3000])
+  expect call.report_bandwidth(ann, 0) == [stop(ann, bob)]
+  estimates(edit call, [2_000_000])
+  _ = call.tick(4000)
+  _ = call.tick(5999)
+  expect call.target(ann, bob) is none
+  expect call.tick(6000) == [resume(bob, high), request(bob, [high])]
+  expect call.budget(ann) == 2_000_000
+  dip_and_recover(edit call, [7000, 14_999, 15_000])
+}
+
+test "a trial that changes no target doesn't lead to a longer wait" {
+  var call = new_call()
+  estimates(edit call, [600_000, 700_000])
+  _ = call.tick(1000)
+  _ = call.tick(3000)
+  expect call.budget(ann) == 700_000
+  estimates(edit call, [200_000, 2_000_000])
+  _ = call.tick(4000)
+  _ = call.tick(6000)
+  expect call.budget(ann) == 2_000_000
+}
+
+test "a tick forgets a setback after 30 holds, before it looks at the trial" {
+  var call = call_with_a_doubled_wait()
+
+  // Her estimate is 600,000 already, so this dip isn't a setback.
+  dip_and_recover(edit call, [61_000, 63_999, 64_000])
+}
+
+test "a clock that goes back dates a setback again" {
+  var call = call_with_a_doubled_wait()
+  _ = call.tick(100)
+  dip_and_recover(edit call, [58_000, 60_099, 60_100])
+}
+
+test "the longest hold ends, and twice that never does" {
+  longest = Milliseconds.max_value()
+  var call = new_call(hold: longest)
+  dip_and_recover(edit call, [0, longest - 1, longest])
+  dip(edit call)
+  _ = call.tick(0)
+  _ = call.tick(longest)
+  expect call.budget(ann) == 600_000
 }
