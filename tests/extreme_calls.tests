@@ -16,6 +16,7 @@ const layer_ids: [u32; 4] = [0, 1 << 16, 1 << 31, top32]
 const heights: [u32; 4] = [0, 1, top32 - 1, top32]
 const bitrates: [u32; 4] = [1, 1 << 31, top32 - 1, top32]
 const intervals: [u64; 4] = [0, 2, 1 << 32, top64]
+const holds: [u64; 4] = [1, 1 << 32, 1 << 63, top64]
 
 data LayerPicks { id: Pick, height: Pick, bitrate: Pick }
 data TilePicks { sender: Pick, height: Pick, is_pinned: Bool }
@@ -104,6 +105,7 @@ fn opening() -> List<Event> {
 
 test "the library agrees with the model at the limits" (
   pick: Pick,
+  hold_pick: Pick,
   has_video_started: Bool,
   events: List<Event>,
 ) {
@@ -118,4 +120,5 @@ test "the library agrees with the model at the limits" (
   var now: u64 = 0
   steps = (all + events).map(event => event.step(interval, edit now))
   model.expect_agreement(interval, people, steps)
+  model.expect_agreement(interval, people, steps, holds[hold_pick])
 }

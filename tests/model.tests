@@ -19,6 +19,14 @@ pub type Step =
 data Member {
   layers: List<Layer> = [],
   budget: Int = 0,
+  wait: i128,
+  has_had_setback: Bool = false,
+  // The times of the ticks since the latest setback, until it's forgotten.
+  setback_ticks: List<u64>? = none,
+  has_trial_changed_targets: Bool = false,
+  // All the estimates and ticks of the trial, if one is running.
+  trial_estimates: List<u32> = [],
+  trial_ticks: List<u64> = [],
   tiles: List<Tile> = [],
   // The last pause or resume of each layer.
   told: Map<u32, Instruction> = Map(),
@@ -30,6 +38,7 @@ data Route { layer: u32, is_broken: Bool = false }
 
 data Model {
   interval: u64,
+  hold: i128,
   members: Map<u64, Member> = Map(),
   // Those who are speaking, earliest first, and then those who have, latest first.
   speaking: List<u64> = [],
@@ -77,6 +86,60 @@ fn Model.target(self, viewer: u64, sender: u64) -> Layer? {
   }
 
   (try candidates.first_where(candidate => candidate.sender == sender)).got.last()
+}
+
+fn Model.targets(self, viewer: u64) -> List<Layer?> {
+  @members.keys().map(sender => @target(viewer, sender))
+}
+
+fn Model.estimate(edit self, viewer: u64, estimate: u32) {
+  total = @targets(viewer).sum(target => Int(target?.bitrate else 0))
+  edit member = @members[viewer]
+  if estimate < total {
+    if member.setback_ticks is not none and member.has_trial_changed_targets {
+      member.wait = min(2 * member.wait, 4 * @hold)
+    }
+
+    member.has_had_setback = true
+    member.setback_ticks = List<u64>()
+    member.has_trial_changed_targets = false
+  }
+
+  if @hold > 0 and member.has_had_setback and estimate > member.budget {
+    member.trial_estimates.push(estimate)
+  } else {
+    member.budget = estimate
+    member.trial_estimates = []
+    member.trial_ticks = []
+  }
+}
+
+// The time from the earliest of these ticks to the last of them.
+fn time_through(ticks: [u64]) -> i128 { ticks[ticks.size - 1] - ticks.sorted()[0] }
+
+fn Model.forget_setback(edit self, viewer: u64, now: u64) {
+  edit member = @members[viewer]
+  edit ticks = member.setback_ticks else return
+  ticks.push(now)
+  if time_through(ticks) >= 30 * @hold {
+    member.setback_ticks = none
+    member.wait = @hold
+  }
+}
+
+fn Model.end_trial(edit self, viewer: u64, now: u64) {
+  estimates = @members[viewer].trial_estimates
+  last = estimates.last() else return
+  before = @targets(viewer)
+  edit member = @members[viewer]
+  member.trial_ticks.push(now)
+  is_dark = before.all(target => target is none)
+  if time_through(member.trial_ticks) < (if is_dark { @hold } else { member.wait }) { return }
+
+  member.budget = estimates.sorted()[0]
+  member.trial_estimates = if last > member.budget { [last] } else { [] }
+  member.trial_ticks = if last > member.budget { [now] } else { [] }
+  if @targets(viewer) != before { @members[viewer].has_trial_changed_targets = true }
 }
 
 fn Model.is_stranded(self, viewer: u64, sender: u64) -> Bool {
@@ -128,7 +191,15 @@ fn Model.keyframe(edit self, sender: u64, layer: u32) -> List<Instruction> {
   switches
 }
 
-fn Model.tick(edit self, sender: u64, now: u64) -> List<Instruction> {
+fn Model.tick(edit self, now: u64) -> List<Instruction> {
+  for viewer in @members.keys() { @forget_setback(viewer, now) }
+  for viewer in @members.keys() { @end_trial(viewer, now) }
+  stops = @stops()
+  @restart_counts()
+  stops + @members.keys().flat_map(sender => @tick_sender(sender, now))
+}
+
+fn Model.tick_sender(edit self, sender: u64, now: u64) -> List<Instruction> {
   is_too_soon = @members[sender].asked_at is some(then)
     and -i128(@interval) < i128(now) - i128(then) < i128(@interval)
   if not is_too_soon {
@@ -171,7 +242,7 @@ fn take_step(
   match step {
     :join(id) => {
       call.join(id)
-      model.members[id] = Member {}
+      model.members[id] = Member { wait: model.hold }
     }
     :leave(id) => {
       actual = call.leave(id)
@@ -184,9 +255,9 @@ fn take_step(
       model.members[id].layers = layers
       model.members[id].told.retain((layer, _) => layers.any(each => each.id == layer))
     }
-    :bandwidth(id, budget) => {
-      actual = call.report_bandwidth(id, budget)
-      model.members[id].budget = budget
+    :bandwidth(id, estimate) => {
+      actual = call.report_bandwidth(id, estimate)
+      model.estimate(id, estimate)
     }
     :tiles(id, tiles) => {
       actual = call.report_tiles(id, tiles)
@@ -209,7 +280,7 @@ fn take_step(
       call.report_picture_loss(viewer, sender)
       if edit model.routes.get((viewer, sender)) is some(route) { route.is_broken = true }
     }
-    :tick(now) => return (call.tick(now), model.members.keys().flat_map(id => model.tick(id, now)))
+    :tick(now) => return (call.tick(now), model.tick(now))
   }
 
   (actual, model.stops())
@@ -245,14 +316,15 @@ fn Model.refusal(self, step: Step) -> Problem? {
 }
 
 // Takes the steps in a new call, and after each, compares what any two of `people` get.
-pub fn expect_agreement(interval: u64, people: [u64], steps: [Step]) {
-  var call = Conference.new(interval), model = Model { interval }
+pub fn expect_agreement(interval: u64, people: [u64], steps: [Step], hold: u64 = 0) {
+  var call = Conference.with_hold(interval, hold), model = Model { interval, hold }
   for step in steps {
     if model.refusal(step) is some(problem) {
       expect take_step(edit call, edit model, step) fails refused and refused == problem
     } else {
       (actual, expected) = take_step(edit call, edit model, step)
       expect actual.size == expected.size and expected.all(each => actual.has(each))
+      expect actual.map(each => each is not :stop(_)).is_sorted()  // The Stops come first.
       model.restart_counts()
     }
 

@@ -74,4 +74,5 @@ test "the library agrees with the model" (events: List<Event>) {
   var now: u64 = 0
   steps = (opening() + events).map(event => event.step(edit now))
   model.expect_agreement(interval: 100, people: [0, 1, 2, 3], steps: steps)
+  model.expect_agreement(interval: 100, people: [0, 1, 2, 3], steps: steps, hold: 10)
 }

@@ -8,6 +8,7 @@ import ./helpers { ann, bob, cat, high, low, medium, tile }
 import ./model { Step }
 
 const interval: u64 = 500
+const holds: [u64; 2] = [0, interval / 2]
 const viewers: [ParticipantId; 2] = [ann, cat]
 
 type Who = Int where 0 <= it < 2
@@ -128,10 +129,8 @@ fn Observer.send_keyframe(edit self, id: LayerId) {
   }
 }
 
-test "nobody is stranded past the answer to a second request, or switched above their target" (
-  rounds: List<Round>,
-) {
-  var seen = Observer { call: Conference.new(interval) }, now: u64 = 0
+fn observe(rounds: [Round], hold: u64) {
+  var seen = Observer { call: Conference.with_hold(interval, hold) }, now: u64 = 0
   for step in opening() { seen.take_step(step) }
   for round in rounds {
     for step in round.steps(edit now) { seen.take_step(step) }
@@ -143,6 +142,12 @@ test "nobody is stranded past the answer to a second request, or switched above 
   }
 }
 
+test "nobody is stranded past the answer to a second request, or switched above their target" (
+  rounds: List<Round>,
+) {
+  for hold in holds { observe(rounds, hold) }
+}
+
 test "the library agrees with the model on unsteady calls" (rounds: List<Round>) {
   var steps = opening(), now: u64 = 0
   for round in rounds {
@@ -150,5 +155,7 @@ test "the library agrees with the model on unsteady calls" (rounds: List<Round>)
     if round.is_answered { steps.push(:keyframe(bob, low.id)) }
   }
 
-  model.expect_agreement(interval, people: [ann, bob, cat], steps: steps)
+  for hold in holds {
+    model.expect_agreement(interval, people: [ann, bob, cat], steps: steps, hold: hold)
+  }
 }
