@@ -58,9 +58,11 @@ class Refused : public std::runtime_error {
 // calling the next.
 class Conference {
  public:
-  explicit Conference(std::chrono::milliseconds keyframe_interval) {
+  explicit Conference(std::chrono::milliseconds keyframe_interval,
+                      std::chrono::milliseconds hold = std::chrono::milliseconds::zero()) {
     if (keyframe_interval.count() < 0) throw std::invalid_argument("the interval is negative");
-    chooser_Conference_new(keyframe_interval.count(), &handle_);
+    if (hold.count() < 0) throw std::invalid_argument("the hold is negative");
+    chooser_Conference_with_hold(keyframe_interval.count(), hold.count(), &handle_);
   }
   ~Conference() { chooser_drop_Conference(&handle_); }
   Conference(const Conference &) = delete;
@@ -78,8 +80,8 @@ class Conference {
 
   // An estimate can be below 0 once audio is taken off it, and then it buys no video.
   [[nodiscard]] Instructions report_bandwidth(ParticipantId viewer, int64_t bits_per_second) {
-    auto budget = static_cast<uint32_t>(std::clamp<int64_t>(bits_per_second, 0, UINT32_MAX));
-    return take(chooser_Conference_report_bandwidth(&handle_, viewer, budget));
+    auto estimate = static_cast<uint32_t>(std::clamp<int64_t>(bits_per_second, 0, UINT32_MAX));
+    return take(chooser_Conference_report_bandwidth(&handle_, viewer, estimate));
   }
 
   [[nodiscard]] Instructions report_tiles(ParticipantId viewer, const std::vector<Tile> &tiles) {

@@ -67,6 +67,44 @@ void test_budget() {
   EXPECT(call.report_bandwidth(ann, UINT32_MAX).empty() && call.budget(ann) == UINT32_MAX);
 }
 
+void test_hold() {
+  Conference call(500ms, 2000ms);
+  call.join(ann);
+  call.join(bob);
+  EXPECT(call.report_layers(bob, {low, high}).empty());
+  EXPECT(call.report_tiles(ann, {{bob, 720, false}}).empty());
+  for (int64_t estimate : {2'000'000, 600'000, 2'000'000}) {
+    EXPECT(call.report_bandwidth(ann, estimate).empty());
+  }
+
+  for (auto elapsed : {0ms, 1999ms, 2000ms}) {
+    EXPECT(call.budget(ann) == 600'000u);
+    (void)call.tick(start + elapsed);
+  }
+  EXPECT(call.budget(ann) == 2'000'000u);
+}
+
+bool is_invalid(std::chrono::milliseconds interval, std::chrono::milliseconds hold) {
+  try {
+    Conference call(interval, hold);
+    return false;
+  } catch (const std::invalid_argument &) {
+    return true;
+  }
+}
+
+void test_negative_times() {
+  EXPECT(is_invalid(-1ms, 0ms) && is_invalid(0ms, -1ms) && !is_invalid(0ms, 0ms));
+}
+
+// The class doesn't use this call, but servers in plain C do.
+void test_plain_c_needs_no_hold() {
+  chooser_Conference call;
+  chooser_Conference_new(500, &call);
+  EXPECT(!chooser_Conference_budget(&call, ann).is_some);
+  chooser_drop_Conference(&call);
+}
+
 // Returns the bitrate that Ann is given of Bob's layers, at this estimate of her bandwidth.
 int64_t bitrate_at(int64_t estimate, const std::vector<Layer> &layers) {
   Conference call(500ms);
@@ -131,6 +169,9 @@ int main() {
   test_instructions();
   test_empty_lists();
   test_budget();
+  test_hold();
+  test_negative_times();
+  test_plain_c_needs_no_hold();
   test_any_estimate_buys_the_best_layer_that_fits();
   test_estimates_out_of_range();
   test_refusals();

@@ -75,10 +75,12 @@ class Server {
  public:
   static constexpr auto frame_time = 40ms, delay_to_camera = 120ms, keyframe_interval = 500ms;
 
-  Conference conference{keyframe_interval};
+  Conference conference;
   Time now;
   // Every instruction so far, for the caller to look at.
   std::vector<std::pair<Time, Instruction>> log;
+
+  Server(std::chrono::milliseconds hold = 0ms) : conference(keyframe_interval, hold) {}
 
   void join(ParticipantId id, const std::vector<Layer> &layers) {
     conference.join(id);

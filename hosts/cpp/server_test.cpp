@@ -13,9 +13,10 @@ namespace {
 constexpr ParticipantId people = 8;
 const std::vector<Layer> camera = {{0, 180, 150'000}, {1, 360, 500'000}, {2, 720, 1'500'000}};
 
-class Trial {
+class RandomCall {
  public:
-  explicit Trial(unsigned seed) : random_(seed) {
+  RandomCall(unsigned seed, std::chrono::milliseconds hold)
+      : hold_(hold), server_(hold), random_(seed) {
     for (ParticipantId id = 0; id < people; id++) server_.join(id, camera);
   }
 
@@ -38,8 +39,8 @@ class Trial {
     ParticipantId id = below(people);
     uint32_t kind = below(20);
     if (kind < 8) {
-      budgets_[id] = below(4'000'000);
-      server_.carry_out(call.report_bandwidth(id, budgets_[id]));
+      estimates_[id] = below(4'000'000);
+      server_.carry_out(call.report_bandwidth(id, estimates_[id]));
     } else if (kind < 13) {
       std::vector<Tile> tiles(below(people));
       for (Tile &tile : tiles) tile = {below(people), below(900), below(5) == 0};
@@ -51,7 +52,7 @@ class Trial {
     } else {
       server_.leave(id);
       server_.join(id, camera);
-      budgets_[id] = 0;
+      estimates_[id] = 0;
       check_log();
       last_request_.erase(id);
     }
@@ -72,7 +73,8 @@ class Trial {
       for (ParticipantId sender = 0; sender < people; sender++) {
         if (auto target = server_.conference.target(viewer, sender)) total += target->bitrate;
       }
-      EXPECT(total <= budgets_[viewer]);
+      uint32_t budget = server_.conference.budget(viewer).value();
+      EXPECT(total <= budget && budget <= estimates_[viewer]);
     }
     return deliveries;
   }
@@ -89,12 +91,14 @@ class Trial {
     server_.log.clear();
   }
 
-  // After a quiet second, each viewer gets exactly their targets, and the instructions cease.
+  // After two of the longest trials and a second more, all quiet, each viewer's budget is their
+  // estimate, they get exactly their targets, and the instructions cease.
   void expect_to_settle() {
-    for (Time end = server_.now + 1s; server_.now < end;) step();
+    for (Time end = server_.now + 8 * hold_ + 1s; server_.now < end;) step();
 
     size_t targets = 0;
     for (ParticipantId viewer = 0; viewer < people; viewer++) {
+      EXPECT(server_.conference.budget(viewer) == estimates_[viewer]);
       for (ParticipantId sender = 0; sender < people; sender++) {
         targets += server_.conference.target(viewer, sender).has_value();
       }
@@ -107,9 +111,10 @@ class Trial {
     }
   }
 
+  std::chrono::milliseconds hold_;
   Server server_;
   std::mt19937 random_;
-  uint32_t budgets_[people] = {};
+  uint32_t estimates_[people] = {};
   std::map<std::pair<ParticipantId, ParticipantId>, std::optional<Frame>> last_frame_;
   std::map<ParticipantId, Time> last_request_;
   int switches_ = 0;
@@ -150,8 +155,9 @@ void test_a_layer_that_is_never_sent() {
 }
 
 // The estimate crosses a layer's bitrate twice in the time from one request to the next.
-void test_a_wobbling_estimate(std::chrono::milliseconds phase, bool has_video) {
-  Server server;
+void test_a_wobbling_estimate(std::chrono::milliseconds phase, bool has_video,
+                              std::chrono::milliseconds hold) {
+  Server server(hold);
   show_bob_to_ann(server);
   if (has_video) expect_video_within(server, camera[2].bitrate, [](auto) { return 2'000'000; });
   expect_video_within(server, camera[1].bitrate, [&](auto elapsed) {
@@ -163,8 +169,10 @@ void test_a_wobbling_estimate(std::chrono::milliseconds phase, bool has_video) {
 
 int main() {
   test_a_layer_that_is_never_sent();
-  for (auto phase = 0ms; phase < 520ms; phase += Server::frame_time) {
-    for (bool has_video : {false, true}) test_a_wobbling_estimate(phase, has_video);
+  for (auto hold : {0ms, 200ms, 2000ms}) {
+    for (auto phase = 0ms; phase < 520ms; phase += Server::frame_time) {
+      for (bool has_video : {false, true}) test_a_wobbling_estimate(phase, has_video, hold);
+    }
+    for (unsigned seed = 0; seed < 20; seed++) RandomCall(seed, hold).run();
   }
-  for (unsigned seed = 0; seed < 20; seed++) Trial(seed).run();
 }
