@@ -13,6 +13,7 @@ run() {
 
 run conference_test
 run server_test
+run wobble_test
 run scale_test
 run demo > dist/demo.txt
 diff hosts/cpp/demo.txt dist/demo.txt
