@@ -31,7 +31,7 @@ int main(int argc, char **argv) {
   const uint64_t people = argc > 1 ? std::stoull(argv[1]) : 1000;
   EXPECT(people > tiles_each);
 
-  Conference call(500ms);
+  Conference call(500ms, 2000ms);
   measure("join, with layers", people, [&](ParticipantId id) {
     call.join(id);
     return call.report_layers(id, camera);
@@ -65,6 +65,18 @@ int main(int argc, char **argv) {
   measure("report_speaking, presenter", 20, [&](uint64_t at) {
     return call.report_speaking(presenter, at % 2 == 0);
   });
+
+  // Everyone has a setback that stops no tile, and all of their trials end at the same tick.
+  for (ParticipantId id = 0; id < people; id++) {
+    EXPECT(call.report_bandwidth(id, 20'000'000).empty());
+    EXPECT(call.report_bandwidth(id, 9'000'000).empty());
+    EXPECT(call.report_bandwidth(id, 10'000'000 + id % 8 * 1'000'000).empty());
+  }
+  const auto trials_end = Clock::now();
+  (void)call.tick(trials_end - 2000ms);
+  EXPECT(call.budget(presenter) == 9'000'000u);
+  measure("tick, every trial ends", 1, [&](uint64_t) { return call.tick(trials_end); });
+  EXPECT(call.budget(presenter) == 10'000'000u);
 
   // The presenter lists the most layers allowed, all new, and never sends a keyframe.
   std::vector<Layer> longest;
