@@ -29,6 +29,14 @@ pub type Bandwidth {
   pub readonly setback: Setback? = none,
   pub readonly trial: Trial? = none,
 }
+  // **Budget.** It's the last estimate, or else it's lower, and a trial is running to raise it.
+  claim if @trial is some(trial) {
+    @budget < trial.lowest <= @estimate
+  } else {
+    @budget == @estimate
+  }
+  claim if @needs_trials { @hold > 0 } else { @trial is none }
+  claim every pub method { @hold == old @hold }
 
 pub fn Bandwidth.new(hold: Milliseconds) -> Bandwidth { Bandwidth { hold } }
 

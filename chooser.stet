@@ -39,6 +39,8 @@ pub type Conference {
       viewer.bandwidth.estimate == ((old @viewers).get(id)?.bandwidth.estimate else 0)
     }
   }
+  claim every _, viewer in @viewers { viewer.bandwidth.hold == @hold }
+  claim every method { @hold == old @hold }
   // **Budget** and **Pinned first** hold of the layers that were last reported, and not older ones.
   claim every _, viewer in @viewers { viewer.is_up_to_date(@senders) }
   claim every method except [report_layers] {
@@ -110,10 +112,14 @@ spec fn Conference.forwards_as(self, before: Conference) -> Bool {
   }
 }
 
-// Whether the instructions are all Stops, for just the video that has ended since `before`. A
-// server that carries them out then forwards what `forwarded` says.
 spec fn Conference.are_stops_since(self, before: Conference, instructions: [Instruction]) -> Bool {
-  video.are_all_stops(instructions) and every viewer: ParticipantId, sender: ParticipantId {
+  video.are_all_stops(instructions) and @has_stops_since(before, instructions)
+}
+
+// Whether there are Stops for just the video that has ended since `before`. A server that carries
+// them out then forwards what `forwarded` says.
+spec fn Conference.has_stops_since(self, before: Conference, instructions: [Instruction]) -> Bool {
+  every viewer: ParticipantId, sender: ParticipantId {
     video.has_stop(instructions, viewer, sender)
       == (before.forwarded(viewer, sender) is not none and @forwarded(viewer, sender) is none)
   }
@@ -401,11 +407,15 @@ export fn Conference.report_picture_loss(edit self, viewer: ParticipantId, sende
 // in milliseconds.
 export fn Conference.tick(edit self, now: Milliseconds) -> List<Instruction> {
   claim terminates
+
+  // Only a higher budget changes a viewer's targets, or stops their video.
   claim every id, viewer in @viewers {
-    viewer.follows_tick((old @viewers)[id], old @senders, now, @keyframe_interval)
+    before = (old @viewers)[id]
+    viewer.bandwidth.budget > before.bandwidth.budget or viewer.has_same_video_as(before)
   }
 
-  claim every instruction in result { instruction is not :switch_to(_) | :stop(_) }
+  claim @has_stops_since(old self, result) and video.are_stops_first(result)
+  claim every instruction in result { instruction is not :switch_to(_) }
 
   // **One request.** A sender is asked at most once, and never within the interval of the last
   // time.
@@ -433,12 +443,12 @@ export fn Conference.tick(edit self, now: Milliseconds) -> List<Instruction> {
     }
   }
 
-  // **Never stranded.** Each request counts for those who are stranded on its sender. From the
-  // second on, it names the cheapest layer, and that isn't paused.
+  // **Never stranded.** Each request counts for those who are stranded on its sender, by their
+  // new targets. From the second on, it names the cheapest layer, and that isn't paused.
   claim every viewer: ParticipantId, sender: ParticipantId {
     before = (old self).requests(viewer, sender)
-    is_counted = (old self).is_stranded(viewer, sender) and video.count_requests(result, sender) > 0
-    @requests(viewer, sender) == if is_counted { min(before + 1, 2) } else { before }
+    counted = if video.count_requests(result, sender) > 0 { min(before + 1, 2) } else { before }
+    @requests(viewer, sender) == if @is_stranded(viewer, sender) { counted } else { 0 }
   }
 
   claim every viewer: ParticipantId, sender: ParticipantId, layer: LayerId {
@@ -471,47 +481,9 @@ export fn Conference.tick(edit self, now: Milliseconds) -> List<Instruction> {
   }
 
   stops = update_budgets(edit @viewers, @senders, now)
+  spec updated = self
   demand = tick_viewers(edit @viewers, @senders, now, @keyframe_interval)
-  var instructions = List<Instruction>()
-  for _, edit sender in @senders {
-    invariant every id: ParticipantId {
-      is_asked = not _rest.has(id)
-        and (old @senders).get(id) is some(before)
-        and before.is_request_due(demand, now, @keyframe_interval)
-      video.count_requests(instructions, id) == if is_asked { 1 } else { 0 }
-    }
-
-    invariant every id, before in old @senders {
-      before.keeps_interval(@senders[id], instructions, @keyframe_interval, now)
-    }
-
-    invariant every id: ParticipantId, layer: LayerId {
-      video.asks_for(instructions, id, layer)
-        == (not _rest.has(id)
-          and (old @senders).get(id) is some(before)
-          and before.should_ask_for(layer, demand, now, @keyframe_interval))
-    }
-
-    invariant every id, before in old @senders {
-      _rest.has(id) or every layer in before.layers {
-        @senders[id].paused.get(layer.id)
-          == not (demand.needed.has((id, layer.id))
-            or before.owes_keyframe(layer.id, @keyframe_interval, now))
-      }
-    }
-
-    invariant every id: ParticipantId, layer: LayerId, to_pause: Bool {
-      video.tells(instructions, id, layer, to_pause)
-        == ((old @senders).get(id) is some(before)
-          and before.changes_to(@senders[id], layer, to_pause))
-    }
-
-    invariant demand.allows(instructions)
-    invariant every instruction in instructions { instruction is not :switch_to(_) | :stop(_) }
-
-    instructions.append(sender.tick(demand, now, @keyframe_interval))
-  }
-
+  instructions = tick_senders(edit @senders, demand, now, @keyframe_interval)
   prove every id: ParticipantId { layers_of(@senders, id) == layers_of(old @senders, id) }
   prove every _, viewer in @viewers {
     every id, target in viewer.targets {
@@ -523,15 +495,21 @@ export fn Conference.tick(edit self, now: Milliseconds) -> List<Instruction> {
     demand.needed.has((id, layer)) == @is_needed(id, layer)
   }
 
+  prove every _, viewer in updated.viewers {
+    every id, target in viewer.targets {
+      (old @senders).get(id) is some(sender) and sender.lists(target.id)
+    }
+  }
+
   prove every viewer: ParticipantId, sender: ParticipantId {
-    if (old self).is_stranded(viewer, sender) {
+    if updated.is_stranded(viewer, sender) {
       (old @senders).get(sender) is some(before)
         and any layer in before.layers { demand.awaited.has((sender, layer.id)) }
     }
   }
 
   prove every viewer: ParticipantId, sender: ParticipantId {
-    if (old self).is_stranded(viewer, sender) {
+    if updated.is_stranded(viewer, sender) {
       (old @senders).get(sender) is some(before)
         and (video.count_requests(instructions, sender) > 0)
           == not before.was_asked_within(@keyframe_interval, now)
@@ -540,13 +518,37 @@ export fn Conference.tick(edit self, now: Milliseconds) -> List<Instruction> {
 
   prove every viewer: ParticipantId, sender: ParticipantId {
     @requests(viewer, sender)
-      == if (old @viewers).get(viewer) is some(before) {
+      == if updated.viewers.get(viewer) is some(before) {
         before.requests_after_tick(sender, old @senders, now, @keyframe_interval)
       } else {
         0
       }
   }
 
+  prove every viewer: ParticipantId, sender: ParticipantId {
+    @is_stranded(viewer, sender) == updated.is_stranded(viewer, sender)
+  }
+
+  prove every id, viewer in @viewers {
+    before = (old @viewers)[id]
+    viewer.bandwidth.estimate == before.bandwidth.estimate and identical(viewer.tiles, before.tiles)
+  }
+
+  prove every id, viewer in @viewers { viewer.plays_on_from((old @viewers)[id], old @senders) }
+  prove every id, viewer in @viewers { viewer.plays_on_from((old @viewers)[id], @senders) }
+  prove every id, viewer in @viewers { viewer.only_stops_since((old @viewers)[id]) }
+  prove every viewer: ParticipantId, sender: ParticipantId {
+    @forwarded(viewer, sender) is none
+      or @forwarded(viewer, sender) == (old self).forwarded(viewer, sender)
+  }
+
+  prove every viewer: ParticipantId, sender: ParticipantId {
+    if (old self).has_lost(viewer, sender) {
+      @has_lost(viewer, sender) or @forwarded(viewer, sender) is none
+    }
+  }
+
+  proof video.stops_go_in_front(stops, instructions)
   stops + instructions
 }
 
@@ -554,6 +556,7 @@ export fn Conference.tick(edit self, now: Milliseconds) -> List<Instruction> {
 export fn Conference.budget(self, viewer: ParticipantId) -> Bitrate? {
   claim terminates
   claim result == if @has(viewer) { @viewers[viewer].bandwidth.budget } else { none }
+  claim if @has(viewer) and @hold == 0 { result == @viewers[viewer].bandwidth.estimate }
 
   @viewers.get(viewer)?.bandwidth.budget
 }
@@ -634,8 +637,35 @@ fn switch_viewers(
 
 // Ends the trials that have lasted, and returns the Stops that the new targets call for.
 fn update_budgets(edit viewers: Viewers, senders: Senders, now: Milliseconds) -> List<Instruction> {
+  proved require every id, viewer in viewers { viewer.id == id and viewer.is_up_to_date(senders) }
+  claim every id: ParticipantId { viewers.has(id) == (old viewers).has(id) }
+  claim every id, viewer in viewers {
+    viewer.is_up_to_date(senders) and viewer.follows_update((old viewers)[id], senders)
+  }
+
+  claim video.are_all_stops(result)
+  claim every id: ParticipantId, other: ParticipantId {
+    video.has_stop(result, id, other)
+      == (viewers.get(id) is some(viewer) and viewer.has_dropped(other, (old viewers)[id]))
+  }
+
   var stops = List<Instruction>()
-  for _, edit viewer in viewers { stops.append(viewer.update_budget(senders, now)) }
+  for _, edit viewer in viewers {
+    invariant every id, each in viewers {
+      if _rest.has(id) {
+        identical(each, (old viewers)[id])
+      } else {
+        each.is_up_to_date(senders) and each.follows_update((old viewers)[id], senders)
+      }
+    }
+
+    invariant every id: ParticipantId, other: ParticipantId {
+      video.has_stop(stops, id, other)
+        == (viewers.get(id) is some(each) and each.has_dropped(other, (old viewers)[id]))
+    }
+
+    stops.append(viewer.update_budget(senders, now))
+  }
 
   stops
 }
@@ -692,6 +722,94 @@ fn tick_viewers(
   }
 
   demand
+}
+
+// Returns the pauses, resumes and requests that the demand calls for.
+fn tick_senders(
+  edit senders: Senders,
+  demand: Demand,
+  now: Milliseconds,
+  interval: Milliseconds,
+) -> List<Instruction> {
+  proved require every id, sender in senders { sender.id == id }
+  proved require every pair in demand.awaited { demand.needed.has(pair) }
+  claim every id: ParticipantId { senders.has(id) == (old senders).has(id) }
+  claim every id, sender in senders {
+    sender.id == id and sender.layers == (old senders)[id].layers
+  }
+
+  claim every id: ParticipantId {
+    is_asked =
+      (old senders).get(id) is some(before) and before.is_request_due(demand, now, interval)
+    video.count_requests(result, id) == if is_asked { 1 } else { 0 }
+  }
+
+  claim every id, before in old senders {
+    before.keeps_interval(senders[id], result, interval, now)
+  }
+
+  claim every id: ParticipantId, layer: LayerId {
+    video.asks_for(result, id, layer)
+      == ((old senders).get(id) is some(before)
+        and before.should_ask_for(layer, demand, now, interval))
+  }
+
+  claim every id, before in old senders {
+    every layer in before.layers {
+      senders[id].paused.get(layer.id)
+        == not (demand.needed.has((id, layer.id)) or before.owes_keyframe(layer.id, interval, now))
+    }
+  }
+
+  claim every id: ParticipantId, layer: LayerId, to_pause: Bool {
+    video.tells(result, id, layer, to_pause)
+      == ((old senders).get(id) is some(before) and before.changes_to(senders[id], layer, to_pause))
+  }
+
+  claim demand.allows(result)
+  claim every instruction in result { instruction is not :switch_to(_) | :stop(_) }
+
+  var instructions = List<Instruction>()
+  for _, edit sender in senders {
+    invariant every id: ParticipantId {
+      is_asked = not _rest.has(id)
+        and (old senders).get(id) is some(before)
+        and before.is_request_due(demand, now, interval)
+      video.count_requests(instructions, id) == if is_asked { 1 } else { 0 }
+    }
+
+    invariant every id, before in old senders {
+      before.keeps_interval(senders[id], instructions, interval, now)
+    }
+
+    invariant every id: ParticipantId, layer: LayerId {
+      video.asks_for(instructions, id, layer)
+        == (not _rest.has(id)
+          and (old senders).get(id) is some(before)
+          and before.should_ask_for(layer, demand, now, interval))
+    }
+
+    invariant every id, before in old senders {
+      _rest.has(id) or every layer in before.layers {
+        senders[id].paused.get(layer.id)
+          == not (demand.needed.has((id, layer.id))
+            or before.owes_keyframe(layer.id, interval, now))
+      }
+    }
+
+    invariant every id: ParticipantId, layer: LayerId, to_pause: Bool {
+      video.tells(instructions, id, layer, to_pause)
+        == ((old senders).get(id) is some(before)
+          and before.changes_to(senders[id], layer, to_pause))
+    }
+
+    invariant demand.allows(instructions)
+    invariant every instruction in instructions { instruction is not :switch_to(_) | :stop(_) }
+
+    instructions.append(sender.tick(demand, now, interval))
+  }
+
+  instructions
 }
 
 // Brings the viewers up to date after a change to one sender. It isn't a method, since a

@@ -3,8 +3,8 @@
 import ./chooser { Conference }
 import ./video { Bitrate, Layer, LayerId, Milliseconds, ParticipantId, Tile }
 
-// **No stuck picture.** Whatever was paused before, a tick and then a keyframe of the target are
-// all that it takes for a viewer to get that layer.
+// **No stuck picture.** Whatever was paused before, a tick and then a keyframe of the target that
+// it leaves are all that it takes for a viewer to get that layer.
 pub fn target_plays_after_its_keyframe(
   take call: Conference,
   viewer: ParticipantId,
@@ -13,9 +13,9 @@ pub fn target_plays_after_its_keyframe(
 ) -> Bool {
   claim succeeds and result
 
-  target = call.target(viewer, sender) else return true
   _ = call.tick(now)
-  prove call.target(viewer, sender) == target and not call.is_paused(sender, target.id)
+  target = call.target(viewer, sender) else return true
+  prove not call.is_paused(sender, target.id)
   _ = call.report_keyframe(sender, target.id)
   call.forwarded(viewer, sender) == target.id
 }
@@ -47,9 +47,8 @@ pub fn second_answer_ends_stranding(
 ) -> ProofOnly<Bool> {
   claim result
 
-  spec was_stranded = call.is_stranded(viewer, sender)
   first = call.tick(first_at)
-  spec var has_waited = was_stranded and video.count_requests(first, sender) > 0
+  spec var has_waited = call.is_stranded(viewer, sender) and video.count_requests(first, sender) > 0
   for step in between {
     invariant not has_waited
       or (call.is_stranded(viewer, sender) and call.requests(viewer, sender) >= 1)
@@ -59,6 +58,7 @@ pub fn second_answer_ends_stranding(
   }
 
   second = call.tick(second_at)
+  spec has_waited = has_waited and call.is_stranded(viewer, sender)
   spec is_second =
     has_waited and video.count_requests(second, sender) > 0 and call.is_cheapest(sender, layer)
   spec var is_owed = is_second
@@ -91,6 +91,7 @@ fn take_step(edit call: Conference, step: Step) {
     if (old call).requests(viewer, sender) == 2
         and (old call).is_cheapest(sender, layer)
         and not (old call).is_paused(sender, layer)
+        and call.is_stranded(viewer, sender)
         and call.is_cheapest(sender, layer) {
       not call.is_paused(sender, layer)
     }
@@ -101,7 +102,7 @@ fn take_step(edit call: Conference, step: Step) {
       :join(id) => call.join(id)
       :leave(id) => _ = call.leave(id)
       :layers(id, layers) => _ = call.report_layers(id, layers)
-      :bandwidth(id, budget) => _ = call.report_bandwidth(id, budget)
+      :bandwidth(id, estimate) => _ = call.report_bandwidth(id, estimate)
       :tiles(id, tiles) => _ = call.report_tiles(id, tiles)
       :speaking(id, is_speaking) => _ = call.report_speaking(id, is_speaking)
       :keyframe(id, layer) => _ = call.report_keyframe(id, layer)

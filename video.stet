@@ -71,6 +71,12 @@ pub spec fn are_all_stops(instructions: [Instruction]) -> Bool {
   every instruction in instructions { instruction is :stop(_) }
 }
 
+pub spec fn are_stops_first(instructions: [Instruction]) -> Bool {
+  every at in 1..instructions.size {
+    if instructions[at] is :stop(_) { instructions[at - 1] is :stop(_) }
+  }
+}
+
 pub spec fn has_stop(
   instructions: [Instruction],
   viewer: ParticipantId,
@@ -114,6 +120,27 @@ pub spec fn tells(
       :resume(which) => not to_pause and which.sender == sender and which.layer == layer
       else => false
     }
+  }
+}
+
+// Putting Stops in front of the instructions for senders changes what neither of them says.
+pub proof fn stops_go_in_front(stops: [Instruction], rest: [Instruction]) {
+  require are_all_stops(stops), every instruction in rest { instruction is not :stop(_) }
+  claim are_stops_first(stops + rest)
+  claim every viewer: ParticipantId, sender: ParticipantId {
+    has_stop(stops + rest, viewer, sender) == has_stop(stops, viewer, sender)
+  }
+
+  claim every sender: ParticipantId {
+    count_requests(stops + rest, sender) == count_requests(rest, sender)
+  }
+
+  claim every sender: ParticipantId, layer: LayerId {
+    asks_for(stops + rest, sender, layer) == asks_for(rest, sender, layer)
+  }
+
+  claim every sender: ParticipantId, layer: LayerId, to_pause: Bool {
+    tells(stops + rest, sender, layer, to_pause) == tells(rest, sender, layer, to_pause)
   }
 }
 

@@ -25,7 +25,7 @@ pub type Viewer {
   // How many requests have gone to each sender while the viewer has stayed stranded on them.
   pub readonly stranded_for: Map<ParticipantId, Requests> = Map(),
 }
-  claim every pub method { @id == old @id }
+  claim every pub method { @id == old @id and @bandwidth.hold == old @bandwidth.hold }
   claim every pub method except [set_tiles] { identical(@tiles, old @tiles) }
   // **Budget.**
   claim @targets.values().sum(layer => layer.bitrate) <= @bandwidth.budget
@@ -116,8 +116,11 @@ spec fn has_pin(tiles: [Tile], sender: ParticipantId) -> Bool {
 
 // Whether this could be `before` with its targets chosen again, which can only stop video.
 pub spec fn Viewer.is_rechosen_from(self, before: Viewer) -> Bool {
+  @bandwidth == before.bandwidth and @only_stops_since(before)
+}
+
+pub spec fn Viewer.only_stops_since(self, before: Viewer) -> Bool {
   @id == before.id
-    and @bandwidth == before.bandwidth
     and identical(@tiles, before.tiles)
     and (every sender, layer in @forwarded { before.forwarded.get(sender) == layer })
     and every sender in before.lost_pictures {
@@ -169,14 +172,34 @@ pub fn Viewer.set_estimate(edit self, estimate: Bitrate, senders: Senders) -> Li
   claim @plays_on_from(old self, senders) and @is_told_by(result, old self)
   claim @counts_on_from(old self, senders)
 
-  is_setback = estimate < @targets.values().sum(layer => layer.bitrate)
+  is_setback = estimate < @targets.values().sum(layer => i128(layer.bitrate))
   @targets.clear()
   @bandwidth.report(estimate, is_setback)
   @choose(senders)
 }
 
+pub spec fn Viewer.has_same_video_as(self, before: Viewer) -> Bool {
+  identical(@targets, before.targets)
+    and identical(@forwarded, before.forwarded)
+    and identical(@lost_pictures, before.lost_pictures)
+}
+
+// Whether this could be `before` once a tick has updated its budget.
+pub spec fn Viewer.follows_update(self, before: Viewer, senders: Senders) -> Bool {
+  @bandwidth.hold == before.bandwidth.hold
+    and @bandwidth.estimate == before.bandwidth.estimate
+    and (@bandwidth.budget > before.bandwidth.budget or @has_same_video_as(before))
+    and @only_stops_since(before)
+    and @plays_on_from(before, senders)
+    and @counts_on_from(before, senders)
+}
+
 // Begins a tick. If that ends a trial, it chooses the targets from the new budget.
 pub fn Viewer.update_budget(edit self, senders: Senders, now: Milliseconds) -> List<Instruction> {
+  proved require @is_up_to_date(senders)
+  claim @is_up_to_date(senders) and video.are_all_stops(result)
+  claim @follows_update(old self, senders) and @is_told_by(result, old self)
+
   if not @bandwidth.tick(now, has_targets: not @targets.is_empty()) { return [] }
 
   before = @targets
@@ -365,7 +388,7 @@ pub spec fn Viewer.requests_after_tick(
   }
 }
 
-// Whether this could be `before` after a tick, which only changes the counts.
+// Whether this could be `before` after the rest of a tick, which only changes the counts.
 pub spec fn Viewer.follows_tick(
   self,
   before: Viewer,
