@@ -42,7 +42,24 @@ pub fn Bandwidth.new(hold: Milliseconds) -> Bandwidth { Bandwidth { hold } }
 
 fn Bandwidth.holds_to_wait(self) -> u8 { @setback?.holds_to_wait else 1 }
 
+// Whether this could be `before` after an estimate. That becomes the budget, or else it starts a
+// trial or joins the one that's running.
+pub spec fn Bandwidth.follows_report(self, before: Bandwidth, estimate: Bitrate) -> Bool {
+  if @hold != before.hold or @estimate != estimate { return false }
+  if before.needs_trials and not @needs_trials { return false }
+  if estimate <= before.budget or not before.needs_trials { return @budget == estimate }
+
+  @budget == before.budget
+    and @trial is some(trial)
+    and trial.lowest == min(before.trial?.lowest else estimate, estimate)
+    and trial.date == before.trial?.date
+}
+
 pub fn Bandwidth.report(edit self, estimate: Bitrate, is_setback: Bool) {
+  proved require not is_setback or estimate < @budget
+  claim @follows_report(old self, estimate)
+  claim @needs_trials == (old @needs_trials or (is_setback and @hold > 0))
+
   if is_setback and @hold > 0 {
     factor: u8 = if @setback?.has_recovered == true { 2 } else { 1 }
     @setback = Setback { holds_to_wait: min(factor * @holds_to_wait(), max_holds_to_wait) }
@@ -60,8 +77,27 @@ pub fn Bandwidth.report(edit self, estimate: Bitrate, is_setback: Bool) {
   }
 }
 
+// Whether this could be `before` after a tick. A trial ends no sooner than one hold after its date,
+// and no later than four.
+pub spec fn Bandwidth.follows_tick(self, before: Bandwidth, now: Milliseconds) -> Bool {
+  if @hold != before.hold or @estimate != before.estimate { return false }
+  if @needs_trials != before.needs_trials { return false }
+
+  trial = before.trial else return @budget == before.budget
+  date = min(trial.date else now, now)
+  if @budget == before.budget {
+    now - date < 4 * @hold and @trial?.lowest == trial.lowest and @trial?.date == date
+  } else {
+    now - date >= @hold
+      and @budget == trial.lowest
+      and (@trial is none or (@trial?.lowest == @estimate and @trial?.date == now))
+  }
+}
+
 // Forgets an old setback, and returns whether a trial then ends, which raises the budget.
 pub fn Bandwidth.tick(edit self, now: Milliseconds, has_targets: Bool) -> Bool {
+  claim @follows_tick(old self, now) and result == (@budget > old @budget)
+
   if edit @setback is some(setback)
       and age(edit setback.date, now) >= holds_to_forget * i128(@hold) {
     @setback = none

@@ -4,6 +4,7 @@
 // export claims that it terminates.
 must only panic explicitly
 
+import ./bandwidth { Bandwidth }
 import ./demand { Demand }
 import ./sender { Sender }
 import ./targets { Senders, layers_of }
@@ -37,6 +38,13 @@ pub type Conference {
   claim every method except [report_bandwidth] {
     every id, viewer in @viewers {
       viewer.bandwidth.estimate == ((old @viewers).get(id)?.bandwidth.estimate else 0)
+    }
+  }
+  // **Steady.** Only an estimate or a tick changes a budget or a trial, and a newcomer starts
+  // afresh.
+  claim every method except [report_bandwidth, tick] {
+    every id, viewer in @viewers {
+      viewer.bandwidth == ((old @viewers).get(id)?.bandwidth else Bandwidth.new(@hold))
     }
   }
   claim every _, viewer in @viewers { viewer.bandwidth.hold == @hold }
@@ -123,6 +131,14 @@ spec fn Conference.has_stops_since(self, before: Conference, instructions: [Inst
     video.has_stop(instructions, viewer, sender)
       == (before.forwarded(viewer, sender) is not none and @forwarded(viewer, sender) is none)
   }
+}
+
+pub spec fn Conference.bandwidth(self, viewer: ParticipantId) -> Bandwidth? {
+  @viewers.get(viewer)?.bandwidth
+}
+
+pub spec fn Conference.is_setback(self, viewer: ParticipantId, estimate: Bitrate) -> Bool {
+  @viewers.get(viewer) is some(found) and estimate < targets.total_bitrate(found.targets)
 }
 
 // Whether the viewer has reported that they can't decode what they're getting from the sender.
@@ -266,8 +282,12 @@ export fn Conference.report_bandwidth(
   claim succeeds == @has(viewer)
   claim if succeeds { @are_stops_since(old self, result) }
   claim every id, each in @viewers {
-    each.bandwidth.estimate
-      == if id == viewer { estimate } else { (old @viewers)[id].bandwidth.estimate }
+    before = (old @viewers)[id]
+    if id == viewer {
+      each.follows_estimate(before, estimate)
+    } else {
+      each.bandwidth == before.bandwidth
+    }
   }
 
   edit found = @viewers.get(viewer) else fail :unknown_participant
@@ -407,6 +427,9 @@ export fn Conference.report_picture_loss(edit self, viewer: ParticipantId, sende
 // in milliseconds.
 export fn Conference.tick(edit self, now: Milliseconds) -> List<Instruction> {
   claim terminates
+  claim every id, viewer in @viewers {
+    viewer.bandwidth.follows_tick((old @viewers)[id].bandwidth, now)
+  }
 
   // Only a higher budget changes a viewer's targets, or stops their video.
   claim every id, viewer in @viewers {
@@ -640,7 +663,7 @@ fn update_budgets(edit viewers: Viewers, senders: Senders, now: Milliseconds) ->
   proved require every id, viewer in viewers { viewer.id == id and viewer.is_up_to_date(senders) }
   claim every id: ParticipantId { viewers.has(id) == (old viewers).has(id) }
   claim every id, viewer in viewers {
-    viewer.is_up_to_date(senders) and viewer.follows_update((old viewers)[id], senders)
+    viewer.is_up_to_date(senders) and viewer.follows_update((old viewers)[id], senders, now)
   }
 
   claim video.are_all_stops(result)
@@ -655,7 +678,7 @@ fn update_budgets(edit viewers: Viewers, senders: Senders, now: Milliseconds) ->
       if _rest.has(id) {
         identical(each, (old viewers)[id])
       } else {
-        each.is_up_to_date(senders) and each.follows_update((old viewers)[id], senders)
+        each.is_up_to_date(senders) and each.follows_update((old viewers)[id], senders, now)
       }
     }
 

@@ -1,5 +1,6 @@
 // Rules about several calls in a row. Each holds for any Conference, whatever led up to it.
 
+import ./bandwidth { Bandwidth }
 import ./chooser { Conference }
 import ./video { Bitrate, Layer, LayerId, Milliseconds, ParticipantId, Tile }
 
@@ -79,6 +80,74 @@ pub fn second_answer_ends_stranding(
   )
 }
 
+// **Steady.** With a hold, and at any time after a setback, the budget only rises at a tick. Nor
+// does it rise above an estimate that stood less than a hold before: here, the one that stands
+// between the `earlier` steps and the `later` ones, whose ticks are all within a hold of `since`.
+pub fn budget_waits_for_the_hold(
+  take call: Conference,
+  viewer: ParticipantId,
+  setback: Bitrate,
+  earlier: [Step],
+  since: Milliseconds,
+  later: [Step],
+) -> ProofOnly<Bool> {
+  proved require call.bandwidth(viewer) is some(found) and found.hold > 0
+  proved require call.is_setback(viewer, setback)
+  proved require stays(viewer, earlier) and stays(viewer, later)
+  proved require every step in later {
+    if step is :tick(now) { since <= now < since + (call.bandwidth(viewer)?.hold else 0) }
+  }
+
+  claim succeeds and result
+
+  spec hold = call.bandwidth(viewer)?.hold else 0
+  _ = call.report_bandwidth(viewer, setback)
+  spec var only_rose_at_ticks = true
+  for step in earlier {
+    invariant call.bandwidth(viewer) is some(found) and found.needs_trials and found.hold == hold
+    invariant only_rose_at_ticks
+
+    before = call.budget(viewer) else 0
+    take_step(edit call, step)
+    after = call.budget(viewer) else 0
+    spec only_rose_at_ticks = only_rose_at_ticks and (after <= before or step is :tick(_))
+  }
+
+  spec stood = call.bandwidth(viewer)?.estimate else 0
+  for step in later {
+    // A trial that could take the budget any higher began too late to have ended.
+    invariant call.bandwidth(viewer) is some(found)
+      and found.needs_trials
+      and found.hold == hold
+      and found.budget <= stood
+      and if found.trial is some(trial) {
+        trial.lowest <= stood or (trial.date else since) >= since
+      }
+
+    take_step(edit call, step)
+  }
+
+  budget = call.budget(viewer)
+  proof_only(only_rose_at_ticks and budget is some(bitrate) and bitrate <= stood)
+}
+
+spec fn stays(viewer: ParticipantId, steps: [Step]) -> Bool {
+  every step in steps { not step.is_leave_of(viewer) }
+}
+
+spec fn Step.is_leave_of(self, viewer: ParticipantId) -> Bool {
+  self is :leave(id) and id == viewer
+}
+
+// Whether this step could take a viewer's bandwidth from `before` to `after`.
+spec fn Step.leads(self, viewer: ParticipantId, before: Bandwidth, after: Bandwidth) -> Bool {
+  match self {
+    :bandwidth(id, estimate) if id == viewer => after.follows_report(before, estimate)
+    :tick(now) => after.follows_tick(before, now)
+    else => after == before
+  }
+}
+
 // A step that's refused is passed over, as a server would.
 fn take_step(edit call: Conference, step: Step) {
   claim every viewer: ParticipantId, sender: ParticipantId {
@@ -94,6 +163,12 @@ fn take_step(edit call: Conference, step: Step) {
         and call.is_stranded(viewer, sender)
         and call.is_cheapest(sender, layer) {
       not call.is_paused(sender, layer)
+    }
+  }
+
+  claim every viewer: ParticipantId {
+    if (old call).bandwidth(viewer) is some(before) and not step.is_leave_of(viewer) {
+      call.bandwidth(viewer) is some(after) and step.leads(viewer, before, after)
     }
   }
 

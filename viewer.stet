@@ -28,7 +28,7 @@ pub type Viewer {
   claim every pub method { @id == old @id and @bandwidth.hold == old @bandwidth.hold }
   claim every pub method except [set_tiles] { identical(@tiles, old @tiles) }
   // **Budget.**
-  claim @targets.values().sum(layer => layer.bitrate) <= @bandwidth.budget
+  claim @targets.values().sum(layer => layer.bitrate) <= @bandwidth.budget <= @bandwidth.estimate
   claim every pub method except [set_estimate, update_budget] { @bandwidth == old @bandwidth }
   // **Safe switches.** Without a keyframe, video can only go on as it was, or stop.
   claim every pub method except [receive_keyframe] {
@@ -167,8 +167,17 @@ pub spec fn Viewer.follows_keyframe(
 
 pub fn Viewer.has_tile(self, sender: ParticipantId) -> Bool { @tiles.has(sender) }
 
+// Whether the bandwidth is that of `before` after this estimate, which may be their first setback.
+pub spec fn Viewer.follows_estimate(self, before: Viewer, estimate: Bitrate) -> Bool {
+  is_setback = estimate < targets.total_bitrate(before.targets)
+  @bandwidth.follows_report(before.bandwidth, estimate)
+    and @bandwidth.needs_trials
+      == (before.bandwidth.needs_trials or (is_setback and @bandwidth.hold > 0))
+}
+
 pub fn Viewer.set_estimate(edit self, estimate: Bitrate, senders: Senders) -> List<Instruction> {
-  claim @bandwidth.estimate == estimate and @is_up_to_date(senders) and video.are_all_stops(result)
+  claim @follows_estimate(old self, estimate)
+  claim @is_up_to_date(senders) and video.are_all_stops(result)
   claim @plays_on_from(old self, senders) and @is_told_by(result, old self)
   claim @counts_on_from(old self, senders)
 
@@ -185,9 +194,13 @@ pub spec fn Viewer.has_same_video_as(self, before: Viewer) -> Bool {
 }
 
 // Whether this could be `before` once a tick has updated its budget.
-pub spec fn Viewer.follows_update(self, before: Viewer, senders: Senders) -> Bool {
-  @bandwidth.hold == before.bandwidth.hold
-    and @bandwidth.estimate == before.bandwidth.estimate
+pub spec fn Viewer.follows_update(
+  self,
+  before: Viewer,
+  senders: Senders,
+  now: Milliseconds,
+) -> Bool {
+  @bandwidth.follows_tick(before.bandwidth, now)
     and (@bandwidth.budget > before.bandwidth.budget or @has_same_video_as(before))
     and @only_stops_since(before)
     and @plays_on_from(before, senders)
@@ -198,7 +211,7 @@ pub spec fn Viewer.follows_update(self, before: Viewer, senders: Senders) -> Boo
 pub fn Viewer.update_budget(edit self, senders: Senders, now: Milliseconds) -> List<Instruction> {
   proved require @is_up_to_date(senders)
   claim @is_up_to_date(senders) and video.are_all_stops(result)
-  claim @follows_update(old self, senders) and @is_told_by(result, old self)
+  claim @follows_update(old self, senders, now) and @is_told_by(result, old self)
 
   if not @bandwidth.tick(now, has_targets: not @targets.is_empty()) { return [] }
 
