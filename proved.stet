@@ -131,6 +131,95 @@ pub fn budget_waits_for_the_hold(
   proof_only(only_rose_at_ticks and budget is some(bitrate) and bitrate <= stood)
 }
 
+// **Recovery.** While the estimate stays at or above a level, the budget has reached it once two
+// trials have ended. A trial ends exactly when a tick raises the budget.
+pub fn two_trials_reach_the_level(
+  take call: Conference,
+  viewer: ParticipantId,
+  level: Bitrate,
+  steps: [Step],
+) -> ProofOnly<Bool> {
+  proved require call.bandwidth(viewer) is some(found) and found.estimate >= level
+  proved require stays_above(viewer, level, steps)
+  claim result
+
+  spec var trials = 0
+  for step in steps {
+    invariant call.bandwidth(viewer) is some(found)
+      and found.estimate >= level
+      and (trials <= 0 or is_on_course(found, level))
+      and (trials <= 1 or found.budget >= level)
+
+    before = call.budget(viewer) else 0
+    take_step(edit call, step)
+    after = call.budget(viewer) else 0
+    spec trials += if step is :tick(_) and after > before { 1 } else { 0 }
+  }
+
+  budget = call.budget(viewer) else 0
+  proof_only(trials < 2 or budget >= level)
+}
+
+// Nor can those trials go on for ever. Three ticks that are four holds apart are enough, whatever
+// comes between them.
+pub fn eight_holds_reach_the_level(
+  take call: Conference,
+  viewer: ParticipantId,
+  level: Bitrate,
+  first_at: Milliseconds,
+  earlier: [Step],
+  second_at: Milliseconds,
+  later: [Step],
+  third_at: Milliseconds,
+) -> Bool {
+  proved require call.bandwidth(viewer) is some(found)
+    and found.estimate >= level
+    and second_at >= first_at + 4 * found.hold
+    and third_at >= second_at + 4 * found.hold
+  proved require stays_above(viewer, level, earlier) and stays_above(viewer, level, later)
+  claim result
+
+  spec hold = call.bandwidth(viewer)?.hold else 0
+  take_step(edit call, :tick(first_at))
+  for step in earlier {
+    invariant call.bandwidth(viewer) is some(found)
+      and found.hold == hold
+      and found.estimate >= level
+      and (is_on_course(found, level) or is_dated_by(found, first_at))
+
+    take_step(edit call, step)
+  }
+
+  take_step(edit call, :tick(second_at))
+  for step in later {
+    invariant call.bandwidth(viewer) is some(found)
+      and found.hold == hold
+      and found.estimate >= level
+      and (found.budget >= level or (is_on_course(found, level) and is_dated_by(found, second_at)))
+
+    take_step(edit call, step)
+  }
+
+  take_step(edit call, :tick(third_at))
+  call.budget(viewer) is some(budget) and budget >= level
+}
+
+// Whether the budget has reached the level, or will when the trial ends.
+spec fn is_on_course(bandwidth: Bandwidth, level: Bitrate) -> Bool {
+  (bandwidth.trial?.lowest else bandwidth.budget) >= level
+}
+
+spec fn is_dated_by(bandwidth: Bandwidth, time: Milliseconds) -> Bool {
+  bandwidth.trial?.date is some(date) and date <= time
+}
+
+// Whether the viewer stays in the call, and has no estimate below the level.
+spec fn stays_above(viewer: ParticipantId, level: Bitrate, steps: [Step]) -> Bool {
+  stays(viewer, steps) and every step in steps {
+    if step is :bandwidth(id, estimate) and id == viewer { estimate >= level }
+  }
+}
+
 spec fn stays(viewer: ParticipantId, steps: [Step]) -> Bool {
   every step in steps { not step.is_leave_of(viewer) }
 }
