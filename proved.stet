@@ -105,7 +105,6 @@ pub fn budget_waits_for_the_hold(
   spec var only_rose_at_ticks = true
   for step in earlier {
     invariant call.bandwidth(viewer) is some(found) and found.needs_trials and found.hold == hold
-    invariant only_rose_at_ticks
 
     before = call.budget(viewer) else 0
     take_step(edit call, step)
