@@ -226,6 +226,16 @@ export fn Conference.leave(edit self, id: ParticipantId) -> List<Instruction> fa
 
   var leaver = @viewers.swap_remove(id) else fail :unknown_participant
   @senders.swap_remove(id)
+
+  // The prover can do without this, but takes far longer.
+  prove every _, viewer in @viewers {
+    viewer.tiles.has(id) or every other, _ in viewer.tiles {
+      identical(@senders.get(other), (old @senders).get(other))
+    }
+  }
+
+  prove every _, viewer in @viewers { viewer.tiles.has(id) or viewer.is_up_to_date(@senders) }
+
   own = leaver.set_tiles([], @senders)
   prove every viewer: ParticipantId, sender: ParticipantId {
     video.has_stop(own, viewer, sender)
