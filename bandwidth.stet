@@ -38,7 +38,11 @@ pub type Bandwidth {
   claim if @needs_trials { @hold > 0 } else { @trial is none }
   claim every pub method { @hold == old @hold }
 
-pub fn Bandwidth.new(hold: Milliseconds) -> Bandwidth { Bandwidth { hold } }
+pub fn Bandwidth.new(hold: Milliseconds) -> Bandwidth {
+  claim result.hold == hold and result.budget == 0 and not result.needs_trials
+
+  Bandwidth { hold }
+}
 
 fn Bandwidth.holds_to_wait(self) -> u8 { @setback?.holds_to_wait else 1 }
 
