@@ -36,7 +36,8 @@ void carry_out(const Instructions &instructions) {
 
 int main() {
   const ParticipantId ann = 1, bob = 2;
-  Conference call(500ms);  // The least time between keyframe requests to one sender.
+  // The least time between keyframe requests to one sender, and the hold, which is optional.
+  Conference call(500ms, 2000ms);
   call.join(ann);
   call.join(bob);
 
@@ -60,12 +61,12 @@ int main() {
 | `report_speaking` | Someone starts or stops speaking | Stop |
 | `report_picture_loss` | A viewer asks for a keyframe, as with an RTCP PLI | |
 | `report_keyframe` | A keyframe arrives, *before* its first packet is forwarded | Switch |
-| `tick` | Every few tens of milliseconds | Pause, Resume, KeyframeRequest |
+| `tick` | Every few tens of milliseconds | Stop, and then Pause, Resume, KeyframeRequest |
 
-`target` returns the layer that's been chosen for a viewer, and `forwarded` the one that they get
-now. Use a Conference from one thread at a time, and carry out each call's instructions, in order,
-before the next call. A call that the library refuses throws `Refused`, and changes nothing. Running
-out of memory aborts the process.
+`target` returns the layer that's been chosen for a viewer, `forwarded` the one that they get now,
+and `budget` the bandwidth that their layers are chosen from. Use a Conference from one thread at a
+time, and carry out each call's instructions, in order, before the next call. A call that the
+library refuses throws `Refused`, and changes nothing. Running out of memory aborts the process.
 
 ## How it chooses
 1. A tile can use its sender's layers up to the first height that fills it.
@@ -86,18 +87,54 @@ their target. This has two limits:
 - A camera that doesn't send its cheapest layer either can't be helped.
 - Nor can a viewer who keeps losing their target altogether, since that restarts the count.
 
+## Keep pictures steady
+With no *hold*, or one of 0, a viewer's budget is their last estimate, so their targets follow its
+every twitch. With one, quality still falls at once, but only comes back when the bandwidth has
+lasted. **We recommend a hold of 2,000 ms.** In plain C, pass it to `chooser_Conference_with_hold`.
+
+This is what each person sees when everyone watches everyone else, and each estimate wobbles by up
+to 5% four times a second. [wobble_test.cpp](hosts/cpp/wobble_test.cpp) counts it over ten minutes.
+
+| Call | Hold | Switches a minute | Tiles that go dark a minute | Video received |
+|-|-:|-:|-:|-:|
+| 6 people, 2.5 Mbit/s | none | 59.0 | 0.0 | 2.33 Mbit/s |
+| 6 people, 2.5 Mbit/s | 2,000 | 0.1 | 0.0 | 2.15 Mbit/s |
+| 9 people, 1.05 Mbit/s | none | 47.0 | 47.0 | 0.94 Mbit/s |
+| 9 people, 1.05 Mbit/s | 2,000 | 0.0 | 0.0 | 0.90 Mbit/s |
+
+- An estimate at or below the budget becomes the budget at once. So does a higher one, until the
+  viewer's first *setback*, which is an estimate below the total of their targets.
+- After that, an estimate above the budget starts a *trial*, unless one is running, and one at or
+  below the budget cancels it.
+- A trial ends at the first tick by which it has lasted for the viewer's *wait*, and its lowest
+  estimate becomes the budget. If the last estimate is higher still, another trial starts.
+- The wait starts as the hold. A setback doubles it, up to four holds, if the end of a trial has
+  changed the viewer's targets since their previous setback, and that one isn't forgotten.
+- The latest setback is *forgotten* after 30 holds, and the wait is then the hold again. Rises still
+  need trials.
+- A viewer who has no target at all when a tick comes only has to have waited for the hold.
+
+Changes of tiles, pins, speech and layers still act at once. A higher budget can let a pin take
+another tile's share, so with a hold, a tick can return Stops.
+
 NOTES.md has the finer rules.
 
 ## What's proved, and what's tested
 These are proved of a Conference's own calls, for all inputs and in any order:
-- **Budget.** A viewer's targets never total more than the bandwidth last reported for them. Each
-  target is one of the layers last reported for its sender, at that bitrate, and one that its tile
-  can use. What's forwarded during a switch isn't bounded.
+- **Budget.** A viewer's targets never total more than their budget. That's never above their last
+  estimate, and with no hold, it equals it. Each target is one of the layers last reported for its
+  sender, at that bitrate, and one that its tile can use. What's forwarded during a switch isn't
+  bounded.
+- **Steady.** With a hold, after a viewer's first setback, their budget only rises at a tick, and
+  never above an estimate that stood for them during the hold before it. That goes by the times that
+  are passed to `tick`. Until that setback, each estimate becomes the budget at once.
+- **Recovery.** If a viewer's estimate stays at or above some level, their budget reaches it by the
+  time two trials have ended. Three ticks that are four holds apart are always enough.
 - **Safe switches.** Only `report_keyframe` returns a Switch. It's to that keyframe's layer, for a
   viewer who has it as their target or is falling back to it, and it's never dearer than their
   target. All such viewers then get the layer, unless it's paused, when nobody is switched.
 - **Pinned first.** Of the tiles last reported, no pinned one could have a better layer that it can
-  use, even with all that the unpinned tiles got. Nor could any tile with what's left unspent.
+  use, even with all that the unpinned tiles got. Nor could any tile with what's left of the budget.
   Someone is pinned if any of their tiles is, even a hidden one.
 - **One request.** A tick asks each sender for keyframes at most once, and never within the interval
   of their last request since they joined. That goes by the times that are passed to `tick`.
@@ -107,15 +144,16 @@ These are proved of a Conference's own calls, for all inputs and in any order:
   changes.
 - **No stuck picture.** A viewer waits while they aren't getting their target, or have reported its
   picture lost. Once the interval has passed, a tick asks the sender for just the layers that
-  someone is waiting for or falling back to. A tick and then the target's keyframe get the viewer
-  that layer, if no other report comes between them. The wait for the target itself has no limit if
-  it keeps changing.
+  someone is waiting for or falling back to. A tick, and then a keyframe of the target that it
+  leaves, get the viewer that layer, if no other report comes between them. The wait for the target
+  itself has no limit if it keeps changing.
 - **Never stranded.** If a viewer stays stranded through two requests, the second names the sender's
   cheapest layer, and that layer's keyframe ends the stranding. Any calls may come before or between
   those, so long as the same layer stays the cheapest from the second request to its keyframe.
   Nobody falls back any sooner, and the count restarts exactly when a call leaves them not stranded.
 - **Stops.** Video stops exactly when its viewer has no target from that sender, or its layer is
-  withdrawn. A Stop or a Switch is returned exactly when `forwarded` changes.
+  withdrawn. A Stop or a Switch is returned exactly when `forwarded` changes. A tick only changes
+  the targets or stops the video of a viewer whose budget it raises, and its Stops come first.
 - **Refusals.** A call is refused exactly when it's for someone who isn't in the call, joins someone
   twice, reports a bad list of layers, or reports a keyframe on an unlisted one. It then changes
   nothing. No camera has more than 64 layers, and a longer list from someone in the call is refused
@@ -127,7 +165,10 @@ These are proved of a Conference's own calls, for all inputs and in any order:
 These are only tested, by examples and against [a plain model](tests/model.tests). The model is run
 on [ordinary calls](tests/ordinary_calls.tests), on [unsteady ones](tests/unsteady_calls.tests) that
 strand their viewers, and on [extreme ones](tests/extreme_calls.tests) with values at their limits,
-bad lists of layers and a clock that goes back.
+bad lists of layers and a clock that goes back. Each runs with and without a hold, and
+[wobbling ones](tests/wobbling_calls.tests) have one setback and trial after another.
+- How long a trial lasts, between one hold and four: the doubling of the wait, forgetting a setback,
+  and the shorter wait of a viewer who has no target.
 - How the pinned tiles share among themselves, and the unpinned: the turns, and speakers first.
 - That a pause waits for a requested keyframe, and for nothing else within the interval.
 - That a picture only counts as lost once that's reported.
@@ -155,4 +196,5 @@ These times varied by up to a factor of two between runs.
 | 10,000 | 4 µs | 130 µs | 13 ms | 35 ms |
 
 Speech takes about twice as long if that speaker lists the full 64 layers, and a tick half as long
-again if everyone is stranded on them.
+again if everyone is stranded on them. A tick that ends everyone's trial at once takes about four
+times as long as one that ends none.
