@@ -1,7 +1,11 @@
 # Notes
 
 ## Open questions
-None.
+- **Should a pin keep its place when someone else speaks?** The ticket for video limits gives the
+  places to speakers first, and doesn't mention pins. Read that way, someone I pinned could lose all
+  their video to someone I didn't, which rule 3 forbids. So the pinned get places first, and the
+  ticket's order holds among them and among the rest. The cost is that a viewer whose pins fill
+  their places doesn't see an unpinned speaker. The other answer needs an exception to rule 3.
 
 ## Rules that must always hold
 1. **Budget.** The qualities chosen for me never total more than my budget, or my last estimate.
@@ -20,6 +24,10 @@ None.
    any estimate that stood for me during the hold before that tick.
 9. **Recovery.** If my estimate stays at or above some level, my budget reaches that level by the
    time two trials have ended. README.md defines *hold*, *setback* and *trial*.
+10. **Video limit.** I never have targets from, or get video from, more senders than my limit.
+11. **No wasted place.** None of my places stays empty while what's left of my budget would buy
+    video from another person whom I show. README.md defines *place*.
+12. **No limit, no effect.** While I have no limit, my layers are chosen as if there were no places.
 
 ## Other rules
 - A participant has one camera. A screen share joins as a participant of its own.
@@ -38,6 +46,12 @@ None.
   one's keyframe comes, and the picture is never frozen.
 - "Pinned first" goes all the way, and reserves nothing for the unpinned. A pinned tile gets the
   best layer that it can use, even if everyone else then gets no video.
+- An unpinned sender's turn for a place comes after the pinned have taken all that they can use, so
+  places can stay empty while a pin has the whole budget.
+- A place isn't kept for whoever has it. Places are given afresh whenever targets are chosen, so a
+  higher budget can give one to a sender who was passed over, and stop someone later in the order.
+- The C++ class throws std::invalid_argument for a video limit below 0 or above 2^32 - 1. The plain
+  C call takes a uint32_t.
 - The C++ class counts an estimate below 0 as 0, and one above 2^32 - 1 bits per second as that. The
   plain C call takes a uint32_t, so its caller has to do the same.
 - A tile of height 0, or of the viewer's own camera, gets no video, even if it's pinned.
@@ -71,4 +85,4 @@ None.
   as that interval having passed. If it goes back less far, the next request or a pause that's
   waiting can be delayed by that much.
 - Someone who leaves and joins again is a new sender, and can be asked for a keyframe at once.
-  They're a new viewer too, who has had no setback.
+  They're a new viewer too, who has had no setback and has no video limit.
