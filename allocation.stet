@@ -1,6 +1,6 @@
 // Divides one viewer's budget among the people that they watch.
 
-import ./video { Bitrate, Layer, ParticipantId }
+import ./video { Bitrate, Layer, ParticipantId, Places }
 
 // One sender's part of a viewer's budget.
 pub data Share {
@@ -39,7 +39,8 @@ spec fn levels_left(shares: [Share]) -> Int { shares.sum(share => share.layers.s
 
 // Sets the level of each share, which starts at 0. The pinned shares take all that they can use,
 // and the others divide the rest. Each group goes by priority, and then by its order in the list.
-pub fn divide(budget: Bitrate, edit shares: [Share]) {
+// If there's a limit, its places go in that same order, to the shares that can afford any video.
+pub fn divide(budget: Bitrate, edit shares: [Share], limit: Places? = none) {
   proved require every share in shares { share.level == 0 }
 
   // **Budget.** It's never exceeded, and what's left of it couldn't raise any share.
@@ -65,8 +66,9 @@ pub fn divide(budget: Bitrate, edit shares: [Share]) {
   }
 
   shares.sort_with((a, b) => a.priority > b.priority)
-  left = raise_group(edit shares, true, budget)
-  _ = raise_group(edit shares, false, left)
+  var places = limit
+  left = raise_group(edit shares, true, budget, edit places)
+  _ = raise_group(edit shares, false, left, edit places)
 }
 
 // Whether only the levels of one group's shares differ.
@@ -79,7 +81,7 @@ spec fn is_same_outside_group(before: [Share], after: [Share], is_pinned: Bool) 
 
 // Raises the pinned shares, or else the others, and returns what's left of `available`. Each round
 // offers every share one step, so nobody gets a second layer at the cost of another's first.
-fn raise_group(edit shares: [Share], is_pinned: Bool, available: Int) -> Int {
+fn raise_group(edit shares: [Share], is_pinned: Bool, available: Int, edit places: Places?) -> Int {
   proved require 0 <= available and total_cost(shares) + available <= Bitrate.max_value()
   claim result >= 0
   claim total_cost(shares) + result == total_cost(old shares) + available
@@ -104,7 +106,7 @@ fn raise_group(edit shares: [Share], is_pinned: Bool, available: Int) -> Int {
         if done.is_pinned == is_pinned { done.is_stuck(left) }
       }
 
-      if share.is_pinned == is_pinned and share.raise(edit left) { has_raised = true }
+      if share.is_pinned == is_pinned and share.raise(edit left, edit places) { has_raised = true }
     }
 
     if not has_raised { return left }
@@ -112,12 +114,18 @@ fn raise_group(edit shares: [Share], is_pinned: Bool, available: Int) -> Int {
 }
 
 // Moves up a level and takes the difference from `left`, if there's a level and `left` covers it.
-fn Share.raise(edit self, edit left: Int) -> Bool {
+// If places are limited, the first level takes one of those too.
+fn Share.raise(edit self, edit left: Int, edit places: Places?) -> Bool {
   proved require 0 <= left <= Bitrate.max_value()
 
   next = @layers.get(@level) else return false
   step = Int(next.bitrate) - (@chosen()?.bitrate else 0)
   if step > left { return false }
+
+  if @level == 0 and edit places is some(free) {
+    if free == 0 { return false }
+    free -= 1
+  }
 
   left -= step
   @level += 1

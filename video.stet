@@ -14,6 +14,9 @@ pub type Height = u32
 
 pub type Milliseconds = u64
 
+// A number of senders that a viewer may get video from. Each one who has a target fills a place.
+pub type Places = u32
+
 // One of the versions that a camera sends. Its height is in pixels, and its bitrate in bits per
 // second.
 pub data Layer { id: LayerId, height: Height, bitrate: Bitrate }
