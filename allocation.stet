@@ -40,7 +40,7 @@ spec fn levels_left(shares: [Share]) -> Int { shares.sum(share => share.layers.s
 // Sets the level of each share, which starts at 0. The pinned shares take all that they can use,
 // and the others divide the rest. Each group goes by priority, and then by its order in the list.
 // If there's a limit, its places go in that same order, to the shares that can afford any video.
-pub fn divide(budget: Bitrate, edit shares: [Share], limit: Places? = none) {
+pub fn divide(budget: Bitrate, edit shares: [Share], limit: Places?) {
   proved require every share in shares { share.level == 0 }
 
   // **Budget.** It's never exceeded, and what's left of it couldn't raise any share.

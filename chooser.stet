@@ -9,7 +9,7 @@ import ./demand { Demand }
 import ./sender { Sender }
 import ./targets { Senders, layers_of }
 import ./video {
-  Bitrate, Instruction, Layer, LayerId, Milliseconds, ParticipantId, Problem, Switch, Tile,
+  Bitrate, Instruction, Layer, LayerId, Milliseconds, ParticipantId, Places, Problem, Switch, Tile,
 }
 import ./viewer { Viewer, is_merge_of }
 
@@ -205,7 +205,7 @@ export fn Conference.with_hold(keyframe_interval: Milliseconds, hold: Millisecon
   Conference { keyframe_interval, hold }
 }
 
-// Adds a participant, who starts with no camera, no tiles and no bandwidth.
+// Adds a participant, who starts with no camera, no tiles, no bandwidth and no video limit.
 export fn Conference.join(edit self, id: ParticipantId) fails Problem {
   claim terminates
   claim succeeds == not (old self).has(id)
@@ -323,6 +323,25 @@ export fn Conference.report_tiles(
 
   edit found = @viewers.get(viewer) else fail :unknown_participant
   found.set_tiles(tiles, @senders)
+}
+
+// Limits how many senders a viewer gets video from, or with no value, lifts the limit. It acts at
+// once, even with a hold. A limit of 0 means no video.
+export fn Conference.set_video_limit(
+  edit self,
+  viewer: ParticipantId,
+  limit: Places?,
+) -> List<Instruction> fails Problem {
+  claim terminates
+  claim succeeds == @has(viewer)
+  claim if not @has(viewer) { fails :unknown_participant }
+  claim if succeeds { @are_stops_since(old self, result) }
+  claim every id, each in @viewers {
+    each.video_limit == if id == viewer { limit } else { (old @viewers)[id].video_limit }
+  }
+
+  edit found = @viewers.get(viewer) else fail :unknown_participant
+  found.set_video_limit(limit, @senders)
 }
 
 // Says whether someone is speaking. Repeating the last report changes nothing.

@@ -2,7 +2,7 @@
 
 import ./allocation { Share }
 import ./sender { Sender }
-import ./video { Bitrate, Height, Layer, ParticipantId, Tile }
+import ./video { Bitrate, Height, Layer, ParticipantId, Places, Tile }
 
 pub type Senders = Map<ParticipantId, Sender>
 
@@ -55,13 +55,13 @@ spec fn cannot_rise(tile_height: Height, bitrate: Int, spare: Int, layers: [Laye
   }
 }
 
-pub fn choose_targets(budget: Bitrate, tiles: Tiles, senders: Senders) -> Targets {
+pub fn choose_targets(budget: Bitrate, limit: Places?, tiles: Tiles, senders: Senders) -> Targets {
   claim total_bitrate(result) <= budget
   claim are_on_offer(result, tiles, senders)
   claim serve_pinned_first(result, budget, tiles, senders)
 
   var shares = shares_for(tiles, senders)
-  allocation.divide(budget, edit shares)
+  allocation.divide(budget, edit shares, limit)
   prove every share in shares { is_for_a_tile(share, tiles, senders) }
   prove every id, _ in tiles {
     not senders.has(id) or any share in shares { share.sender == id }

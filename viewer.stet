@@ -3,7 +3,7 @@
 import ./bandwidth { Bandwidth }
 import ./demand { Demand }
 import ./targets { Senders, Targets, Tiles, choose_targets }
-import ./video { Bitrate, Instruction, LayerId, Milliseconds, ParticipantId, Stop, Tile }
+import ./video { Bitrate, Instruction, LayerId, Milliseconds, ParticipantId, Places, Stop, Tile }
 
 // A viewer is *stranded* on a sender while they have a target from them, and get no video, or a
 // picture that they've lost, or a layer that's dearer than the target. From the second keyframe
@@ -14,6 +14,8 @@ pub type Requests = one | several
 pub type Viewer {
   pub readonly id: ParticipantId,
   pub readonly bandwidth: Bandwidth,
+  // The most senders that the viewer may have targets from, if there's a limit.
+  pub readonly video_limit: Places? = none,
   // One visible tile for each sender, in the order that the viewer listed them.
   pub readonly tiles: Tiles = Map(),
   // The layer that the viewer should get from each sender. It leaves out those who get no share.
@@ -252,6 +254,16 @@ pub fn Viewer.set_tiles(edit self, tiles: [Tile], senders: Senders) -> List<Inst
   @choose(senders)
 }
 
+pub fn Viewer.set_video_limit(edit self, limit: Places?, senders: Senders) -> List<Instruction> {
+  claim @is_up_to_date(senders) and video.are_all_stops(result)
+  claim @plays_on_from(old self, senders) and @is_told_by(result, old self)
+  claim @counts_on_from(old self, senders)
+  claim @video_limit == limit
+
+  @video_limit = limit
+  @choose(senders)
+}
+
 // Chooses the targets afresh, and stops the video that can't go on. Call it whenever a sender in
 // one of the tiles changes.
 pub fn Viewer.choose(edit self, senders: Senders) -> List<Instruction> {
@@ -260,7 +272,7 @@ pub fn Viewer.choose(edit self, senders: Senders) -> List<Instruction> {
   claim @counts_on_from(old self, senders)
   claim @is_rechosen_from(old self)
 
-  @targets = choose_targets(@bandwidth.budget, @tiles, senders)
+  @targets = choose_targets(@bandwidth.budget, @video_limit, @tiles, senders)
 
   // Stopping needs no keyframe. Nor can a withdrawn layer be kept until its replacement's keyframe,
   // since a new stream might take its id.
