@@ -17,6 +17,7 @@ const heights: [u32; 4] = [0, 1, top32 - 1, top32]
 const bitrates: [u32; 4] = [1, 1 << 31, top32 - 1, top32]
 const intervals: [u64; 4] = [0, 2, 1 << 32, top64]
 const holds: [u64; 4] = [1, 1 << 32, 1 << 63, top64]
+const video_limits: [u32; 4] = [0, 1, 1 << 31, top32]
 
 data LayerPicks { id: Pick, height: Pick, bitrate: Pick }
 data TilePicks { sender: Pick, height: Pick, is_pinned: Bool }
@@ -30,6 +31,7 @@ type Event =
   | careless_camera(Pick, [LayerPicks?; 3], Bool)
   | bandwidth(Pick, Pick, Bool)
   | tiles(Pick, List<TilePicks>)
+  | video_limit(Pick, Pick?)
   | speaking(Pick, Bool)
   | keyframe(Pick, Pick)
   | picture_loss(Pick, Pick)
@@ -75,6 +77,7 @@ fn Event.step(self, interval: u64, edit now: u64) -> Step {
       :camera(people[who], picks.filter_map(each => (try each).layer(is_cheaper)))
     :bandwidth(who, pick, is_one_less) => :bandwidth(people[who], bitrate(pick, is_one_less))
     :tiles(who, picks) => :tiles(people[who], picks.map(each => each.tile()))
+    :video_limit(who, pick) => :video_limit(people[who], pick.map(at => video_limits[at]))
     :speaking(who, is_speaking) => :speaking(people[who], is_speaking)
     :keyframe(who, layer) => :keyframe(people[who], layer_ids[layer])
     :picture_loss(viewer, sender) => :picture_loss(people[viewer], people[sender])

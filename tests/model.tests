@@ -11,6 +11,7 @@ pub type Step =
   | camera(u64, List<Layer>)
   | bandwidth(u64, u32)
   | tiles(u64, List<Tile>)
+  | video_limit(u64, u32?)
   | speaking(u64, Bool)
   | keyframe(u64, u32)
   | picture_loss(u64, u64)
@@ -28,6 +29,7 @@ data Member {
   trial_estimates: List<u32> = [],
   trial_ticks: List<u64> = [],
   tiles: List<Tile> = [],
+  video_limit: u32? = none,
   // The last pause or resume of each layer.
   told: Map<u32, Instruction> = Map(),
   asked_at: u64? = none,
@@ -71,9 +73,8 @@ fn Model.candidates(self, viewer: u64) -> List<Candidate> {
 }
 
 // Keeps buying one upgrade: for a pinned tile if possible, and for the one that has had fewest.
-fn Model.target(self, viewer: u64, sender: u64) -> Layer? {
-  var left = (try @members.get(viewer)).budget
-  var candidates = @candidates(viewer)
+fn divided(budget: Int, take candidates: List<Candidate>) -> List<Candidate> {
+  var left = budget
   loop {
     affordable = List
       .filled_by(candidates.size, at => at)
@@ -85,7 +86,32 @@ fn Model.target(self, viewer: u64, sender: u64) -> Layer? {
     candidates[best].got.push(upgrade)
   }
 
-  (try candidates.first_where(candidate => candidate.sender == sender)).got.last()
+  candidates
+}
+
+// Returns the candidates who have a place. The pinned are served before the others' turns come.
+fn Model.placed(self, viewer: u64) -> List<Candidate> {
+  member = @members[viewer]
+  limit = member.video_limit else return @candidates(viewer)
+  var placed = List<Candidate>()
+  for is_pinned in [true, false] {
+    spent = divided(member.budget, placed).sum(each => Int(each.got.last()?.bitrate else 0))
+    var left = member.budget - spent
+    for candidate in @candidates(viewer).filter(each => each.is_pinned == is_pinned) {
+      cheapest = candidate.upgrades.first() else continue
+      if placed.size < limit and cheapest.bitrate <= left {
+        left -= cheapest.bitrate
+        placed.push(candidate)
+      }
+    }
+  }
+
+  placed
+}
+
+fn Model.target(self, viewer: u64, sender: u64) -> Layer? {
+  served = divided((try @members.get(viewer)).budget, @placed(viewer))
+  (try served.first_where(candidate => candidate.sender == sender)).got.last()
 }
 
 fn Model.targets(self, viewer: u64) -> List<Layer?> {
@@ -263,6 +289,10 @@ fn take_step(
       actual = call.report_tiles(id, tiles)
       model.members[id].tiles = tiles
     }
+    :video_limit(id, limit) => {
+      actual = call.set_video_limit(id, limit)
+      model.members[id].video_limit = limit
+    }
     :speaking(id, is_speaking) => {
       actual = call.report_speaking(id, is_speaking)
       if is_speaking {
@@ -306,6 +336,7 @@ fn Model.refusal(self, step: Step) -> Problem? {
         | :camera(id, _)
         | :bandwidth(id, _)
         | :tiles(id, _)
+        | :video_limit(id, _)
         | :speaking(id, _)
         | :keyframe(id, _)
         | :picture_loss(id, _) if not @members.has(id) => :unknown_participant

@@ -16,6 +16,7 @@ type Event =
   | camera(Person, [Bool; 3], Scale)
   | bandwidth(Person, u8)
   | tiles(Person, List<Wish>)
+  | video_limit(Person, Scale?)
   | speaking(Person, Bool)
   | keyframe(Person, Slot)
   | picture_loss(Person, Person)
@@ -43,6 +44,7 @@ fn Event.step(self, edit now: u64) -> Step {
     :camera(id, is_on, scale) => :camera(id, camera_layers(is_on, scale))
     :bandwidth(id, budget) => :bandwidth(id, budget)
     :tiles(id, wishes) => :tiles(id, wishes.map(wish => wish.tile()))
+    :video_limit(id, limit) => :video_limit(id, limit)
     :speaking(id, is_speaking) => :speaking(id, is_speaking)
     :keyframe(id, layer) => :keyframe(id, layer)
     :picture_loss(viewer, sender) => :picture_loss(viewer, sender)

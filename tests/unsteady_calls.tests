@@ -87,6 +87,7 @@ fn Observer.take_step(edit self, step: Step) {
     :leave(id) => _ = @call.leave(id)
     :bandwidth(id, budget) => _ = @call.report_bandwidth(id, budget)
     :tiles(id, tiles) => _ = @call.report_tiles(id, tiles)
+    :video_limit(id, limit) => _ = @call.set_video_limit(id, limit)
     :speaking(id, is_speaking) => _ = @call.report_speaking(id, is_speaking)
     :camera(id, layers) => {
       _ = @call.report_layers(id, layers)

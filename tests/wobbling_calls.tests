@@ -20,10 +20,18 @@ const layouts: [List<Tile>; 4] = [
   [],
 ]
 
+const video_limits: [u32?; 4] = [none, 1, 2, 0]
+
 // These add up to times at and just before the end of each wait, and of a setback's 30 holds.
 const delays: [u64; 4] = [hold, hold - 1, 2 * hold, 27 * hold]
 
-type Event = estimate(Pick) | layout(Pick) | cat_speaks(Bool) | keyframes | clock_goes_back(Pick)
+type Event =
+  | estimate(Pick)
+  | layout(Pick)
+  | video_limit(Pick)
+  | cat_speaks(Bool)
+  | keyframes
+  | clock_goes_back(Pick)
 
 // Ann's estimate may dip, and then rises. Something may happen before each of the ticks after that.
 data Round { trough: Pick?, peak: Pick, ticks: [(Event?, Pick); 4] }
@@ -32,6 +40,7 @@ fn Event.steps(self, edit now: u64) -> List<Step> {
   match self {
     :estimate(pick) => [:bandwidth(ann, peaks[pick])]
     :layout(pick) => [:tiles(ann, layouts[pick])]
+    :video_limit(pick) => [:video_limit(ann, video_limits[pick])]
     :cat_speaks(is_speaking) => [:speaking(cat, is_speaking)]
     :keyframes => [:keyframe(bob, high.id), :keyframe(bob, medium.id), :keyframe(cat, low.id)]
     :clock_goes_back(pick) => {
@@ -60,5 +69,8 @@ test "the library agrees with the model on wobbling estimates" (rounds: List<Rou
     }
   }
 
-  model.expect_agreement(interval: 1500, people: [ann, bob, cat], steps: steps, hold: hold)
+  // A limit makes setbacks rarer, so the same call is also run with none.
+  for run in [steps, steps.filter(step => step is not :video_limit(_, _))] {
+    model.expect_agreement(interval: 1500, people: [ann, bob, cat], steps: run, hold: hold)
+  }
 }
