@@ -88,6 +88,17 @@ class Conference {
     return take(chooser_Conference_report_tiles(&handle_, viewer, {tiles.data(), tiles.size()}));
   }
 
+  // The limit is signed and wide, so that one that's out of range can't wrap round to another.
+  [[nodiscard]] Instructions set_video_limit(ParticipantId viewer, int64_t limit) {
+    if (limit < 0 || limit > UINT32_MAX) throw std::invalid_argument("the limit is out of range");
+    return take(
+        chooser_Conference_set_video_limit(&handle_, viewer, {true, static_cast<uint32_t>(limit)}));
+  }
+
+  [[nodiscard]] Instructions lift_video_limit(ParticipantId viewer) {
+    return take(chooser_Conference_set_video_limit(&handle_, viewer, {false, 0}));
+  }
+
   [[nodiscard]] Instructions report_speaking(ParticipantId sender, bool is_speaking) {
     return take(chooser_Conference_report_speaking(&handle_, sender, is_speaking));
   }

@@ -97,6 +97,38 @@ void test_negative_times() {
   EXPECT(is_invalid(-1ms, 0ms) && is_invalid(0ms, -1ms) && !is_invalid(0ms, 0ms));
 }
 
+void test_video_limit() {
+  Conference call(500ms);
+  call.join(ann);
+  call.join(bob);
+  EXPECT(call.report_layers(bob, {low}).empty());
+  EXPECT(call.report_tiles(ann, {{bob, 720, false}}).empty());
+  EXPECT(call.report_bandwidth(ann, 2'000'000).empty());
+  EXPECT(call.report_keyframe(bob, low.id).size() == 1);
+  for (int64_t limit : {int64_t{1}, int64_t{1} << 16, int64_t{UINT32_MAX}}) {
+    EXPECT(call.set_video_limit(ann, limit).empty() && call.target(ann, bob));
+  }
+
+  auto stop = std::get<Stop>(call.set_video_limit(ann, 0).at(0));
+  EXPECT(stop.viewer == ann && stop.sender == bob && !call.target(ann, bob));
+  EXPECT(call.lift_video_limit(ann).empty() && call.target(ann, bob));
+}
+
+bool is_invalid_limit(int64_t limit) {
+  Conference call(500ms);
+  call.join(ann);
+  try {
+    (void)call.set_video_limit(ann, limit);
+    return false;
+  } catch (const std::invalid_argument &) {
+    return true;
+  }
+}
+
+void test_limits_out_of_range() {
+  EXPECT(is_invalid_limit(-1) && is_invalid_limit(int64_t{UINT32_MAX} + 1));
+}
+
 // The class doesn't use this call, but servers in plain C do.
 void test_plain_c_needs_no_hold() {
   chooser_Conference call;
@@ -152,6 +184,10 @@ void test_refusals() {
   call.join(ann);
   EXPECT(refusal([&] { call.join(ann); }) == chooser_Problem_already_joined);
   EXPECT(refusal([&] { return call.leave(stranger); }) == chooser_Problem_unknown_participant);
+  EXPECT(refusal([&] { return call.set_video_limit(stranger, 1); }) ==
+         chooser_Problem_unknown_participant);
+  EXPECT(refusal([&] { return call.lift_video_limit(stranger); }) ==
+         chooser_Problem_unknown_participant);
   EXPECT(refusal([&] { return call.report_keyframe(ann, 7); }) == chooser_Problem_unknown_layer);
   EXPECT(refusal([&] { return call.report_layers(ann, {high, low}); }) ==
          chooser_Problem_layers_out_of_order);
@@ -171,6 +207,8 @@ int main() {
   test_budget();
   test_hold();
   test_negative_times();
+  test_video_limit();
+  test_limits_out_of_range();
   test_plain_c_needs_no_hold();
   test_any_estimate_buys_the_best_layer_that_fits();
   test_estimates_out_of_range();

@@ -92,5 +92,10 @@ int main(int argc, char **argv) {
     return call.report_keyframe(presenter, longest[0].id);
   }) == people - 1);
 
-  EXPECT(measure("leave", people, [&](ParticipantId id) { return call.leave(id); }) == switches);
+  // A limit stops one of each viewer's tiles, and leaving stops the rest.
+  EXPECT(measure("set_video_limit", people, [&](ParticipantId id) {
+    return call.set_video_limit(id, tiles_each - 1);
+  }) == people);
+  EXPECT(measure("leave", people, [&](ParticipantId id) { return call.leave(id); }) ==
+         switches - people);
 }

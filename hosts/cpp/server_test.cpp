@@ -15,8 +15,8 @@ const std::vector<Layer> camera = {{0, 180, 150'000}, {1, 360, 500'000}, {2, 720
 
 class RandomCall {
  public:
-  RandomCall(unsigned seed, std::chrono::milliseconds hold)
-      : hold_(hold), server_(hold), random_(seed) {
+  RandomCall(unsigned seed, std::chrono::milliseconds hold, bool has_limits)
+      : hold_(hold), has_limits_(has_limits), server_(hold), random_(seed) {
     for (ParticipantId id = 0; id < people; id++) server_.join(id, camera);
   }
 
@@ -37,7 +37,7 @@ class RandomCall {
   void disturb() {
     Conference &call = server_.conference;
     ParticipantId id = below(people);
-    uint32_t kind = below(20);
+    uint32_t kind = below(has_limits_ ? 23 : 20);
     if (kind < 8) {
       estimates_[id] = below(4'000'000);
       server_.carry_out(call.report_bandwidth(id, estimates_[id]));
@@ -49,24 +49,34 @@ class RandomCall {
       server_.carry_out(call.report_speaking(id, below(2) == 0));
     } else if (kind < 19) {
       call.report_picture_loss(id, below(people));
-    } else {
+    } else if (kind < 20) {
       server_.leave(id);
       server_.join(id, camera);
       estimates_[id] = 0;
+      limits_.erase(id);
       check_log();
       last_request_.erase(id);
+    } else if (kind < 22) {
+      limits_[id] = below(4);
+      server_.carry_out(call.set_video_limit(id, limits_[id]));
+    } else {
+      limits_.erase(id);
+      server_.carry_out(call.lift_video_limit(id));
     }
   }
 
   std::vector<Delivery> step() {
     std::vector<Delivery> deliveries = server_.step();
     check_log();
+    std::map<ParticipantId, std::set<ParticipantId>> senders_to;
     for (const auto &[viewer, frame] : deliveries) {
       auto &last = last_frame_[{viewer, frame.sender}];
       bool follows = last && last->layer == frame.layer && last->number + 1 == frame.number;
       EXPECT(frame.is_keyframe || follows);
       last = frame;
+      senders_to[viewer].insert(frame.sender);
     }
+    for (auto [viewer, limit] : limits_) EXPECT(senders_to[viewer].size() <= limit);
 
     for (ParticipantId viewer = 0; viewer < people; viewer++) {
       uint64_t total = 0;
@@ -112,9 +122,11 @@ class RandomCall {
   }
 
   std::chrono::milliseconds hold_;
+  bool has_limits_;
   Server server_;
   std::mt19937 random_;
   uint32_t estimates_[people] = {};
+  std::map<ParticipantId, uint32_t> limits_;
   std::map<std::pair<ParticipantId, ParticipantId>, std::optional<Frame>> last_frame_;
   std::map<ParticipantId, Time> last_request_;
   int switches_ = 0;
@@ -173,6 +185,7 @@ int main() {
     for (auto phase = 0ms; phase < 520ms; phase += Server::frame_time) {
       for (bool has_video : {false, true}) test_a_wobbling_estimate(phase, has_video, hold);
     }
-    for (unsigned seed = 0; seed < 20; seed++) RandomCall(seed, hold).run();
+    for (unsigned seed = 0; seed < 20; seed++) RandomCall(seed, hold, false).run();
+    for (unsigned seed = 0; seed < 5; seed++) RandomCall(seed, hold, true).run();
   }
 }
