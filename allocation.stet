@@ -24,6 +24,11 @@ pub spec fn Share.is_stuck(self, spare: Int) -> Bool {
   @level == @layers.size or @layers[@level].bitrate - @cost() > spare
 }
 
+// Whether a share has no video, and `filled` places are all that the limit allows.
+pub spec fn Share.is_shut_out(self, filled: Int, limit: Places?) -> Bool {
+  @level == 0 and video.is_full(filled, limit)
+}
+
 // Whether two shares differ in nothing but their level and priority.
 pub spec fn Share.is_for_same_tile(self, other: Share) -> Bool {
   @sender == other.sender and @is_pinned == other.is_pinned and @layers == other.layers
@@ -35,6 +40,12 @@ pub spec fn pinned_cost(shares: [Share]) -> Int {
   shares.sum(share => if share.is_pinned { share.cost() } else { 0 })
 }
 
+pub spec fn total_places(shares: [Share]) -> Int { shares.count(share => share.level > 0) }
+
+pub spec fn pinned_places(shares: [Share]) -> Int {
+  shares.count(share => share.is_pinned and share.level > 0)
+}
+
 spec fn levels_left(shares: [Share]) -> Int { shares.sum(share => share.layers.size - share.level) }
 
 // Sets the level of each share, which starts at 0. The pinned shares take all that they can use,
@@ -43,13 +54,23 @@ spec fn levels_left(shares: [Share]) -> Int { shares.sum(share => share.layers.s
 pub fn divide(budget: Bitrate, edit shares: [Share], limit: Places?) {
   proved require every share in shares { share.level == 0 }
 
-  // **Budget.** It's never exceeded, and what's left of it couldn't raise any share.
+  // **Budget.** It's never exceeded, and what's left of it couldn't raise any share that has a
+  // place, or could have one.
   claim total_cost(shares) <= budget
-  claim every share in shares { share.is_stuck(budget - total_cost(shares)) }
-
-  // **Pinned first.** No pinned share could rise, even with all that the others were given.
   claim every share in shares {
-    if share.is_pinned { share.is_stuck(budget - pinned_cost(shares)) }
+    share.is_stuck(budget - total_cost(shares)) or share.is_shut_out(total_places(shares), limit)
+  }
+
+  // **Video limit.**
+  claim video.is_within(total_places(shares), limit)
+
+  // **Pinned first.** No pinned share could rise, even with all the bandwidth and places that the
+  // others were given.
+  claim every share in shares {
+    if share.is_pinned {
+      share.is_stuck(budget - pinned_cost(shares))
+        or share.is_shut_out(pinned_places(shares), limit)
+    }
   }
 
   // Only the order and the levels change.
@@ -87,23 +108,33 @@ fn raise_group(edit shares: [Share], is_pinned: Bool, available: Int, edit place
   claim total_cost(shares) + result == total_cost(old shares) + available
   claim pinned_cost(shares)
     == pinned_cost(old shares) + if is_pinned { available - result } else { 0 }
+  claim (places is none) == (old places is none)
+  claim if old places is some(before) {
+    total_places(shares) + (places else 0) == total_places(old shares) + before
+  }
+
+  claim pinned_places(shares)
+    == pinned_places(old shares)
+      + if is_pinned { total_places(shares) - total_places(old shares) } else { 0 }
   claim is_same_outside_group(old shares, shares, is_pinned)
   claim every share in shares {
-    if share.is_pinned == is_pinned { share.is_stuck(result) }
+    if share.is_pinned == is_pinned { share.is_stuck(result) or share.is_shut_out(0, places) }
   }
 
   var left = available
   loop {
     decreases levels_left(shares)
+    invariant total_cost(shares) + left == total_cost(old shares) + available
 
     spec levels_before = levels_left(shares)
     var has_raised = false
     for at, edit share in shares {
+      invariant total_cost(shares) + left == total_cost(old shares) + available
       invariant levels_left(shares) <= levels_before - if has_raised { 1 } else { 0 }
 
       // A round that raises nobody has found every share in the group stuck.
       invariant has_raised or every done in shares[..at] {
-        if done.is_pinned == is_pinned { done.is_stuck(left) }
+        if done.is_pinned == is_pinned { done.is_stuck(left) or done.is_shut_out(0, places) }
       }
 
       if share.is_pinned == is_pinned and share.raise(edit left, edit places) { has_raised = true }

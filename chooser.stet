@@ -64,6 +64,10 @@ pub type Conference {
       }
     }
   }
+  // **Video limit.** It's the one that was last set, and a newcomer has none.
+  claim every method except [set_video_limit] {
+    every id, viewer in @viewers { viewer.video_limit == (old @viewers).get(id)?.video_limit }
+  }
   // **Safe switches.** Without a keyframe, video can only go on as it was, or stop.
   claim every method except [report_keyframe] {
     every viewer: ParticipantId, sender: ParticipantId {
@@ -545,6 +549,20 @@ export fn Conference.tick(edit self, now: Milliseconds) -> List<Instruction> {
 
   prove every id: ParticipantId, layer: LayerId {
     demand.needed.has((id, layer)) == @is_needed(id, layer)
+  }
+
+  prove every viewer: ParticipantId, sender: ParticipantId, layer: LayerId {
+    if @requests(viewer, sender) == 2 and @is_cheapest(sender, layer) {
+      demand.needed.has((sender, layer))
+        and (old @senders).get(sender) is some(before)
+        and before.lists(layer)
+    }
+  }
+
+  prove every sender: ParticipantId, layer: LayerId {
+    if demand.needed.has((sender, layer)) and @is_cheapest(sender, layer) {
+      not @is_paused(sender, layer)
+    }
   }
 
   prove every _, viewer in updated.viewers {

@@ -2,7 +2,7 @@
 
 import ./bandwidth { Bandwidth }
 import ./chooser { Conference }
-import ./video { Bitrate, Layer, LayerId, Milliseconds, ParticipantId, Tile }
+import ./video { Bitrate, Layer, LayerId, Milliseconds, ParticipantId, Places, Tile }
 
 // **No stuck picture.** Whatever was paused before, a tick and then a keyframe of the target that
 // it leaves are all that it takes for a viewer to get that layer.
@@ -28,6 +28,7 @@ pub type Step =
   | layers(ParticipantId, List<Layer>)
   | bandwidth(ParticipantId, Bitrate)
   | tiles(ParticipantId, List<Tile>)
+  | video_limit(ParticipantId, Places?)
   | speaking(ParticipantId, Bool)
   | keyframe(ParticipantId, LayerId)
   | picture_loss(ParticipantId, ParticipantId)
@@ -267,6 +268,7 @@ fn take_step(edit call: Conference, step: Step) {
       :layers(id, layers) => _ = call.report_layers(id, layers)
       :bandwidth(id, estimate) => _ = call.report_bandwidth(id, estimate)
       :tiles(id, tiles) => _ = call.report_tiles(id, tiles)
+      :video_limit(id, limit) => _ = call.set_video_limit(id, limit)
       :speaking(id, is_speaking) => _ = call.report_speaking(id, is_speaking)
       :keyframe(id, layer) => _ = call.report_keyframe(id, layer)
       :picture_loss(viewer, sender) => call.report_picture_loss(viewer, sender)

@@ -25,18 +25,21 @@ pub spec fn are_on_offer(targets: Targets, tiles: Tiles, senders: Senders) -> Bo
   }
 }
 
-// Whether no pinned tile could have a better layer, even with all that the unpinned tiles were
-// given, and no other tile could with what's left unspent.
+// Whether no pinned tile could have a better layer, even with all the bandwidth and places that the
+// unpinned tiles were given, and no other tile could with what's left of them.
 pub spec fn serve_pinned_first(
   targets: Targets,
   budget: Bitrate,
+  limit: Places?,
   tiles: Tiles,
   senders: Senders,
 ) -> Bool {
   every id, tile in tiles {
     spare = budget
       - if tile.is_pinned { pinned_bitrate(targets, tiles) } else { total_bitrate(targets) }
-    cannot_rise(tile.height, targets.get(id)?.bitrate else 0, spare, layers_of(senders, id))
+    filled = if tile.is_pinned { pinned_count(targets, tiles) } else { targets.size }
+    (not targets.has(id) and video.is_full(filled, limit))
+      or cannot_rise(tile.height, targets.get(id)?.bitrate else 0, spare, layers_of(senders, id))
   }
 }
 
@@ -45,6 +48,10 @@ pub spec fn total_bitrate(targets: Targets) -> Int { targets.values().sum(layer 
 spec fn pinned_bitrate(targets: Targets, tiles: Tiles) -> Int {
   targets.entry_list()
     .sum(entry => if tiles.get(entry.key)?.is_pinned == true { entry.value.bitrate } else { 0 })
+}
+
+spec fn pinned_count(targets: Targets, tiles: Tiles) -> Int {
+  targets.entry_list().count(entry => tiles.get(entry.key)?.is_pinned == true)
 }
 
 // Whether a tile that has `bitrate` would need more than `spare` for any dearer layer that it can
@@ -57,8 +64,9 @@ spec fn cannot_rise(tile_height: Height, bitrate: Int, spare: Int, layers: [Laye
 
 pub fn choose_targets(budget: Bitrate, limit: Places?, tiles: Tiles, senders: Senders) -> Targets {
   claim total_bitrate(result) <= budget
+  claim video.is_within(result.size, limit)
   claim are_on_offer(result, tiles, senders)
-  claim serve_pinned_first(result, budget, tiles, senders)
+  claim serve_pinned_first(result, budget, limit, tiles, senders)
 
   var shares = shares_for(tiles, senders)
   allocation.divide(budget, edit shares, limit)
@@ -70,7 +78,13 @@ pub fn choose_targets(budget: Bitrate, limit: Places?, tiles: Tiles, senders: Se
   prove every share in shares {
     spare = budget
       - if share.is_pinned { allocation.pinned_cost(shares) } else { allocation.total_cost(shares) }
-    cannot_rise(tiles[share.sender].height, share.cost(), spare, layers_of(senders, share.sender))
+    not share.is_stuck(spare)
+      or cannot_rise(
+        tiles[share.sender].height,
+        share.cost(),
+        spare,
+        layers_of(senders, share.sender),
+      )
   } by {
     stuck_share_cannot_rise(
       share,
@@ -139,7 +153,7 @@ spec fn is_for_a_tile(share: Share, tiles: Tiles, senders: Senders) -> Bool {
     and video.are_usable(share.layers, tile.height, layers_of(senders, share.sender))
 }
 
-// Whether the targets are just the layers that the shares have reached, and cost what they do.
+// Whether the targets are just the layers that the shares have reached, and cost and fill as much.
 spec fn are_targets_of(targets: Targets, shares: [Share], tiles: Tiles) -> Bool {
   (every share in shares {
     targets.get(share.sender) == share.layers.get(share.level - 1)
@@ -149,12 +163,12 @@ spec fn are_targets_of(targets: Targets, shares: [Share], tiles: Tiles) -> Bool 
     })
     and total_bitrate(targets) == allocation.total_cost(shares)
     and pinned_bitrate(targets, tiles) == allocation.pinned_cost(shares)
+    and targets.size == allocation.total_places(shares)
+    and pinned_count(targets, tiles) == allocation.pinned_places(shares)
 }
 
 // A share that can't afford its next layer can't afford a later one either.
 proof fn stuck_share_cannot_rise(share: Share, tile_height: Height, spare: Int, layers: [Layer]) {
-  require video.are_in_order(layers),
-    video.are_usable(share.layers, tile_height, layers),
-    share.is_stuck(spare)
-  claim cannot_rise(tile_height, share.cost(), spare, layers)
+  require video.are_in_order(layers), video.are_usable(share.layers, tile_height, layers)
+  claim if share.is_stuck(spare) { cannot_rise(tile_height, share.cost(), spare, layers) }
 }

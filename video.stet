@@ -17,6 +17,12 @@ pub type Milliseconds = u64
 // A number of senders that a viewer may get video from. Each one who has a target fills a place.
 pub type Places = u32
 
+pub spec fn is_within(filled: Int, limit: Places?) -> Bool {
+  if limit is some(most) { filled <= most } else { true }
+}
+
+pub spec fn is_full(filled: Int, limit: Places?) -> Bool { limit is some(most) and filled >= most }
+
 // One of the versions that a camera sends. Its height is in pixels, and its bitrate in bits per
 // second.
 pub data Layer { id: LayerId, height: Height, bitrate: Bitrate }

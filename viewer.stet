@@ -32,6 +32,7 @@ pub type Viewer {
   // **Budget.**
   claim @targets.values().sum(layer => layer.bitrate) <= @bandwidth.budget <= @bandwidth.estimate
   claim every pub method except [set_estimate, update_budget] { @bandwidth == old @bandwidth }
+  claim every pub method except [set_video_limit] { @video_limit == old @video_limit }
   // **Safe switches.** Without a keyframe, video can only go on as it was, or stop.
   claim every pub method except [receive_keyframe] {
     every sender, layer in @forwarded { (old @forwarded).get(sender) == layer }
@@ -57,11 +58,12 @@ pub spec fn Viewer.plays_on_from(self, before: Viewer, senders: Senders) -> Bool
   }
 }
 
-// Whether the targets suit the tiles and the budget, the video that's forwarded may go on, and only
-// the stranded have a count, with the senders' layers as they are now.
+// Whether the targets suit the tiles, the budget and the limit, the video that's forwarded may go
+// on, and only the stranded have a count, with the senders' layers as they are now.
 pub spec fn Viewer.is_up_to_date(self, senders: Senders) -> Bool {
   targets.are_on_offer(@targets, @tiles, senders)
-    and targets.serve_pinned_first(@targets, @bandwidth.budget, @tiles, senders)
+    and video.is_within(@targets.size, @video_limit)
+    and targets.serve_pinned_first(@targets, @bandwidth.budget, @video_limit, @tiles, senders)
     and (every sender, layer in @forwarded { @can_play(sender, layer, senders) })
     and every sender, _ in @stranded_for { @is_stranded_on(sender, senders) }
 }
@@ -123,6 +125,7 @@ pub spec fn Viewer.is_rechosen_from(self, before: Viewer) -> Bool {
 
 pub spec fn Viewer.only_stops_since(self, before: Viewer) -> Bool {
   @id == before.id
+    and @video_limit == before.video_limit
     and identical(@tiles, before.tiles)
     and (every sender, layer in @forwarded { before.forwarded.get(sender) == layer })
     and every sender in before.lost_pictures {
@@ -152,6 +155,7 @@ pub spec fn Viewer.follows_keyframe(
 ) -> Bool {
   @id == before.id
     and @bandwidth == before.bandwidth
+    and @video_limit == before.video_limit
     and identical(@tiles, before.tiles)
     and identical(@targets, before.targets)
     and every other: ParticipantId {
