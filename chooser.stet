@@ -145,6 +145,12 @@ pub spec fn Conference.is_setback(self, viewer: ParticipantId, estimate: Bitrate
   @viewers.get(viewer) is some(found) and estimate < targets.total_bitrate(found.targets)
 }
 
+pub spec fn Conference.viewer(self, id: ParticipantId) -> Viewer? { @viewers.get(id) }
+
+pub spec fn Conference.layers(self, sender: ParticipantId) -> [Layer] {
+  layers_of(@senders, sender)
+}
+
 // Whether the viewer has reported that they can't decode what they're getting from the sender.
 spec fn Conference.has_lost(self, viewer: ParticipantId, sender: ParticipantId) -> Bool {
   @viewers.get(viewer) is some(found) and found.lost_pictures.has(sender)

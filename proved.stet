@@ -1,7 +1,8 @@
-// Rules about several calls in a row. Each holds for any Conference, whatever led up to it.
+// Rules that span several calls. Each holds for any Conference, whatever led up to it.
 
 import ./bandwidth { Bandwidth }
 import ./chooser { Conference }
+import ./targets
 import ./video { Bitrate, Layer, LayerId, Milliseconds, ParticipantId, Places, Tile }
 
 // **No stuck picture.** Whatever was paused before, a tick and then a keyframe of the target that
@@ -202,6 +203,50 @@ pub fn eight_holds_reach_the_level(
 
   take_step(edit call, :tick(third_at))
   call.budget(viewer) is some(budget) and budget >= level
+}
+
+// **Video limit.** The senders that a viewer has a target from, or gets video from, are no more
+// than their limit.
+pub proof fn video_keeps_within_the_limit(
+  call: Conference,
+  viewer: ParticipantId,
+  limit: Places,
+  senders: [ParticipantId],
+) {
+  require call.viewer(viewer)?.video_limit == limit
+  require senders.all_distinct(sender => sender)
+  require every sender in senders {
+    call.target(viewer, sender) is not none or call.forwarded(viewer, sender) is not none
+  }
+
+  claim senders.size <= limit
+
+  if call.viewer(viewer) is some(found) {
+    pigeonhole(senders, sender => sender, found.targets.keys())
+  }
+}
+
+// **No wasted place.** While a place is empty, what's left of the budget wouldn't buy any layer of
+// someone who is shown and has no target.
+pub proof fn no_place_is_wasted(call: Conference, viewer: ParticipantId, sender: ParticipantId) {
+  claim if call.viewer(viewer) is some(found)
+      and found.video_limit is some(limit)
+      and found.targets.size < limit
+      and found.tiles.has(sender)
+      and call.target(viewer, sender) is none {
+    left = found.bandwidth.budget - targets.total_bitrate(found.targets)
+    every layer in call.layers(sender) { layer.bitrate > left }
+  }
+
+  if call.viewer(viewer) is some(found) {
+    targets.pins_are_part_of_the_whole(found.targets, found.tiles)
+  }
+
+  layers = call.layers(sender)
+  prove video.are_in_order(layers)
+  prove every height: video.Height {
+    layers.is_empty() or video.can_use(height, layers[0], layers)
+  }
 }
 
 // Whether the budget has reached the level, or will when the trial ends.

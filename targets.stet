@@ -172,3 +172,8 @@ proof fn stuck_share_cannot_rise(share: Share, tile_height: Height, spare: Int, 
   require video.are_in_order(layers), video.are_usable(share.layers, tile_height, layers)
   claim if share.is_stuck(spare) { cannot_rise(tile_height, share.cost(), spare, layers) }
 }
+
+pub proof fn pins_are_part_of_the_whole(targets: Targets, tiles: Tiles) {
+  claim pinned_count(targets, tiles) <= targets.size
+  claim pinned_bitrate(targets, tiles) <= total_bitrate(targets)
+}
