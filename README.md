@@ -58,6 +58,7 @@ int main() {
 | `report_layers` | A camera's layers change. List up to 64, cheapest first, paused ones included | Stop |
 | `report_bandwidth` | There's a new estimate of a viewer's bandwidth for video | Stop |
 | `report_tiles` | A viewer's layout or pins change | Stop |
+| `set_video_limit`, `lift_video_limit` | A viewer can only decode so many videos, or no longer needs a limit | Stop |
 | `report_speaking` | Someone starts or stops speaking | Stop |
 | `report_picture_loss` | A viewer asks for a keyframe, as with an RTCP PLI | |
 | `report_keyframe` | A keyframe arrives, *before* its first packet is forwarded | Switch |
@@ -87,6 +88,25 @@ their target. This has two limits:
 - A camera that doesn't send its cheapest layer either can't be helped.
 - Nor can a viewer who keeps losing their target altogether, since that restarts the count.
 
+## Limit how many videos a viewer gets
+A phone can only decode a few videos at once. `set_video_limit(viewer, 4)` gives it four *places*,
+and each sender from whom it has a target fills one. A limit is from 0, which means no video, to
+4,294,967,295, and `lift_video_limit(viewer)` removes it. Everyone starts with none, even if they
+had one before they left. In plain C, `chooser_Conference_set_video_limit` takes `{true, 4}` to set
+a limit, and `{false, 0}` to lift it.
+
+- **Pinned senders get places first**, so a speaker never takes a pin's place unless they're pinned
+  too. If pins fill every place, the viewer doesn't see an unpinned speaker.
+- Among the pinned, and then among the others, places go to those who are speaking, earliest first,
+  then to those who spoke most recently, and then to the rest, in the order of the tiles.
+- A sender is passed over if they'd get no video anyway: they aren't in the call, their camera is
+  off, their tile is hidden or is the viewer's own, or what's left of the budget at their turn
+  doesn't cover their cheapest layer. A sender in several tiles fills one place.
+- Those with a place divide the whole budget as above. Someone who loses their place is stopped at
+  once, and someone who gains one starts on a keyframe.
+- Setting or lifting a limit acts at once, even with a hold. It isn't a setback, and leaves the
+  budget and any trial as they are.
+
 ## Keep pictures steady
 With no *hold*, or one of 0, a viewer's budget is their last estimate, so their targets follow its
 every twitch. With one, quality still falls at once, but only comes back when the bandwidth has
@@ -114,8 +134,9 @@ to 5% four times a second. [wobble_test.cpp](hosts/cpp/wobble_test.cpp) counts i
   need trials.
 - A viewer who has no target at all when a tick comes only has to have waited for the hold.
 
-Changes of tiles, pins, speech and layers still act at once. A higher budget can let a pin take
-another tile's share, so with a hold, a tick can return Stops.
+Changes of tiles, pins, speech, layers and video limits still act at once. A higher budget can let a
+pin take another tile's share, or a sender who was passed over take another's place, so with a hold,
+a tick can return Stops.
 
 NOTES.md has the finer rules.
 
@@ -135,7 +156,14 @@ These are proved of a Conference's own calls, for all inputs and in any order:
   target. All such viewers then get the layer, unless it's paused, when nobody is switched.
 - **Pinned first.** Of the tiles last reported, no pinned one could have a better layer that it can
   use, even with all that the unpinned tiles got. Nor could any tile with what's left of the budget.
-  Someone is pinned if any of their tiles is, even a hidden one.
+  That leaves out a pinned sender with no place while pins fill every place, and an unpinned one
+  with no place while every place is filled. Someone is pinned if any of their tiles is, even a
+  hidden one.
+- **Video limit.** A viewer never has targets from, or gets video from, more senders than the limit
+  that was last set for them. A newcomer has none. Setting or lifting one changes no budget or
+  trial.
+- **No wasted place.** While one of a viewer's places is empty, what's left of their budget wouldn't
+  buy any layer of someone whom they show and have no target from.
 - **One request.** A tick asks each sender for keyframes at most once, and never within the interval
   of their last request since they joined. That goes by the times that are passed to `tick`.
 - **Pauses.** After a tick, each layer that someone is getting, has as a target or is falling back
@@ -167,9 +195,13 @@ on [ordinary calls](tests/ordinary_calls.tests), on [unsteady ones](tests/unstea
 strand their viewers, and on [extreme ones](tests/extreme_calls.tests) with values at their limits,
 bad lists of layers and a clock that goes back. Each runs with and without a hold, and
 [wobbling ones](tests/wobbling_calls.tests) have one setback and trial after another.
+[Crowded ones](tests/crowded_calls.tests) show more people than there are places.
 - How long a trial lasts, between one hold and four: the doubling of the wait, forgetting a setback,
   and the shorter wait of a viewer who has no target.
 - How the pinned tiles share among themselves, and the unpinned: the turns, and speakers first.
+  That includes which of them get the places.
+- That a viewer with no video limit gets just the layers that "How it chooses" gives, and that those
+  with a place get what they would if nobody else were shown.
 - That a pause waits for a requested keyframe, and for nothing else within the interval.
 - That a picture only counts as lost once that's reported.
 - Which Problem any other refusal names.
@@ -183,7 +215,8 @@ random calls through the demo's server, and checks that every frame that a viewe
 decoded. Its cameras only make a keyframe when asked, and within the interval. With other cameras, a
 viewer can be started just before a gap, which a reported picture loss mends (see NOTES.md). The
 script also checks that a viewer gets video in time when their estimate wobbles, or their target is
-never sent. Nothing checks that your own server ticks and carries out the instructions.
+never sent, and gets frames from no more senders than their limit. Nothing checks that your own
+server ticks and carries out the instructions.
 
 ## Speed
 hosts/cpp/scale_test.cpp times a call in which everyone sends three layers and watches 49 tiles.
@@ -197,4 +230,4 @@ These times varied by up to a factor of two between runs.
 
 Speech takes about twice as long if that speaker lists the full 64 layers, and a tick half as long
 again if everyone is stranded on them. A tick that ends everyone's trial at once takes about four
-times as long as one that ends none.
+times as long as one that ends none. Setting a video limit takes up to about 10 µs.
