@@ -141,51 +141,56 @@ a tick can return Stops.
 NOTES.md has the finer rules.
 
 ## What's proved, and what's tested
+The library never sees any video, so a viewer *gets* a layer here if the server has been told to
+forward it. If that layer stops arriving, the library only knows once the picture is reported lost.
+Times are the ones that are passed to `tick`.
+
 These are proved of a Conference's own calls, for all inputs and in any order:
-- **Budget.** A viewer's targets never total more than their budget. That's never above their last
-  estimate, and with no hold, it equals it. Each target is one of the layers last reported for its
-  sender, at that bitrate, and one that its tile can use. What's forwarded during a switch isn't
-  bounded.
+- **Budget.** A viewer's targets never total more than their budget. The budget is never above their
+  last estimate, and equals it if there's no hold. Each target is a layer that its sender last
+  reported, and that its tile can use. What's forwarded can exceed the budget during a move down.
 - **Steady.** With a hold, after a viewer's first setback, their budget only rises at a tick, and
-  never above an estimate that stood for them during the hold before it. That goes by the times that
-  are passed to `tick`. Until that setback, each estimate becomes the budget at once.
+  never above the lowest estimate that stood for them during the hold before that tick. Until that
+  setback, each estimate becomes the budget at once.
 - **Recovery.** If a viewer's estimate stays at or above some level, their budget reaches it by the
-  time two trials have ended. Three ticks that are four holds apart are always enough.
+  time two trials have ended. Three ticks are always enough, with four holds from each to the next.
 - **Safe switches.** Only `report_keyframe` returns a Switch. It's to that keyframe's layer, for a
   viewer who has it as their target or is falling back to it, and it's never dearer than their
   target. All such viewers then get the layer, unless it's paused, when nobody is switched.
-- **Pinned first.** Of the tiles last reported, no pinned one could have a better layer that it can
-  use, even with all that the unpinned tiles got. Nor could any tile with what's left of the budget.
-  That leaves out a pinned sender with no place while pins fill every place, and an unpinned one
-  with no place while every place is filled. Someone is pinned if any of their tiles is, even a
-  hidden one.
+- **Pinned first.** A pinned sender couldn't have a better target, even with all the bandwidth and
+  places that the unpinned were given. Someone is pinned if any of their tiles is, even a hidden
+  one, but they only get video if one is visible.
+- **No wasted budget.** What's left of the budget wouldn't buy any tile a better layer that it can
+  use, unless its sender has no place and every place is filled.
 - **Video limit.** A viewer never has targets from, or gets video from, more senders than the limit
   that was last set for them. A newcomer has none. Setting or lifting one changes no budget or
   trial.
 - **No wasted place.** While one of a viewer's places is empty, what's left of their budget wouldn't
-  buy any layer of someone whom they show and have no target from.
+  buy any layer of someone whom they show and have no target from. A target fills a place even if
+  its video never comes.
 - **One request.** A tick asks each sender for keyframes at most once, and never within the interval
-  of their last request since they joined. That goes by the times that are passed to `tick`.
+  of their last request since they joined.
 - **Pauses.** After a tick, each layer that someone is getting, has as a target or is falling back
   to is resumed. Every other layer is paused, though that can wait until the interval since its
   sender's last request has passed. A Pause or a Resume is returned exactly when a layer's state
   changes.
 - **No stuck picture.** A viewer waits while they aren't getting their target, or have reported its
   picture lost. Once the interval has passed, a tick asks the sender for just the layers that
-  someone is waiting for or falling back to. A tick, and then a keyframe of the target that it
-  leaves, get the viewer that layer, if no other report comes between them. The wait for the target
-  itself has no limit if it keeps changing.
+  someone is waiting for or falling back to. If the next report after a tick is a keyframe of a
+  viewer's target, they get that layer. If the target keeps changing, they may never get it.
 - **Never stranded.** If a viewer stays stranded through two requests, the second names the sender's
-  cheapest layer, and that layer's keyframe ends the stranding. Any calls may come before or between
-  those, so long as the same layer stays the cheapest from the second request to its keyframe.
-  Nobody falls back any sooner, and the count restarts exactly when a call leaves them not stranded.
+  cheapest layer, and that layer's keyframe ends the stranding. That holds whatever else is reported
+  meanwhile, unless another layer becomes the cheapest after the second request. Nobody falls back
+  any sooner, and the count of requests restarts exactly when a call leaves them not stranded.
 - **Stops.** Video stops exactly when its viewer has no target from that sender, or its layer is
   withdrawn. A Stop or a Switch is returned exactly when `forwarded` changes. A tick only changes
   the targets or stops the video of a viewer whose budget it raises, and its Stops come first.
 - **Refusals.** A call is refused exactly when it's for someone who isn't in the call, joins someone
   twice, reports a bad list of layers, or reports a keyframe on an unlisted one. It then changes
-  nothing. No camera has more than 64 layers, and a longer list from someone in the call is refused
-  as too many.
+  nothing. A good list has distinct ids and no bitrate of 0, and each layer costs more than the one
+  before and is at least as tall. A list of more than 64 layers is refused as too many. A tile or a
+  picture loss may name a sender who isn't in the call, and `target`, `forwarded` and `budget` are
+  never refused.
 - **No hang or panic.** Every call ends, though how soon isn't proved. No index or sum in the
   library's own code can fail. The exception is the count of speaking reports, which is checked at
   run time, and would abort the server at 2^56.
