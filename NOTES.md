@@ -1,11 +1,7 @@
 # Notes
 
 ## Open questions
-- **Should a pin keep its place when someone else speaks?** The ticket for video limits gives the
-  places to speakers first, and doesn't mention pins. Read that way, someone I pinned could lose all
-  their video to someone I didn't, which rule 3 forbids. So the pinned get places first, and the
-  ticket's order holds among them and among the rest. The cost is that a viewer whose pins fill
-  their places doesn't see an unpinned speaker. The other answer needs an exception to rule 3.
+None.
 
 ## Rules that must always hold
 1. **Budget.** The qualities chosen for me never total more than my budget, or my last estimate.
@@ -46,6 +42,8 @@
   one's keyframe comes, and the picture is never frozen.
 - "Pinned first" goes all the way, and reserves nothing for the unpinned. A pinned tile gets the
   best layer that it can use, even if everyone else then gets no video.
+- A pin keeps its place when someone else speaks, so rule 3 has no exception. A viewer whose pins
+  fill their places doesn't see an unpinned speaker.
 - An unpinned sender's turn for a place comes after the pinned have taken all that they can use, so
   places can stay empty while a pin has the whole budget.
 - A place isn't kept for whoever has it. Places are given afresh whenever targets are chosen, so a
