@@ -5,13 +5,18 @@ set -eu
 
 dir=dist/parts
 stet build --lib c chooser.stet -o $dir
+stet build --lib c --shared chooser.stet -o $dir/shared
 
 # Builds both parts with these arguments, and runs the program.
 run() {
-  cxx="c++ -std=c++17 -Wall -Wextra -Werror -I$dir"
+  cxx="c++ -std=c++17 -Wall -Wextra -Werror"
   $cxx -fPIC -shared hosts/cpp/part.cpp "$@" -pthread -o $dir/libpart.so
   $cxx hosts/cpp/parts_test.cpp "$@" -L$dir -lpart -pthread -o $dir/parts_test
-  LD_LIBRARY_PATH=$dir $dir/parts_test
+  LD_LIBRARY_PATH=$dir:$dir/shared $dir/parts_test
 }
 
-run -O2 $dir/libchooser.a
+# The flags decide which of the class's methods a part has to itself, and which the parts share.
+run -O2 -I$dir $dir/libchooser.a
+run -O0 -I$dir $dir/libchooser.a
+run -O0 -fvisibility=hidden -I$dir $dir/libchooser.a
+run -O2 -I$dir/shared -L$dir/shared -lchooser

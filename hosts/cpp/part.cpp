@@ -3,10 +3,13 @@
 
 using namespace chooser;
 
-std::optional<uint32_t> part::budget(const Conference &call, ParticipantId viewer) {
-  return call.budget(viewer);
+std::unique_ptr<Conference> part::make(std::chrono::milliseconds keyframe_interval,
+                                       std::chrono::milliseconds hold) {
+  return std::make_unique<Conference>(keyframe_interval, hold);
 }
 
-Instructions part::tick(Conference &call, std::chrono::steady_clock::time_point now) {
-  return call.tick(now);
+steps::Answer part::perform(Conference &call, const steps::Step &step) {
+  return steps::perform(call, step);
 }
+
+void part::destroy(std::unique_ptr<Conference> &call) { call.reset(); }

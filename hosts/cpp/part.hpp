@@ -1,13 +1,17 @@
-// The calls that parts_test.cpp has a shared library make.
+// What parts_test.cpp has a shared library do.
 #pragma once
 
-#include "conference.hpp"
+#include <memory>
+
+#include "steps.hpp"
 
 #pragma GCC visibility push(default)
 namespace part {
 
-std::optional<uint32_t> budget(const chooser::Conference &call, chooser::ParticipantId viewer);
-chooser::Instructions tick(chooser::Conference &call, std::chrono::steady_clock::time_point now);
+std::unique_ptr<chooser::Conference> make(std::chrono::milliseconds keyframe_interval,
+                                          std::chrono::milliseconds hold);
+steps::Answer perform(chooser::Conference &call, const steps::Step &step);
+void destroy(std::unique_ptr<chooser::Conference> &call);
 
 }  // namespace part
 #pragma GCC visibility pop
