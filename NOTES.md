@@ -24,6 +24,7 @@ None.
 11. **No wasted place.** None of my places stays empty while what's left of my budget would buy
     video from another person whom I show. README.md defines *place*.
 12. **No limit, no effect.** While I have no limit, my layers are chosen as if there were no places.
+13. **Any part.** I never get a wrong answer because of which part of my server called the class.
 
 ## Other rules
 - A participant has one camera. A screen share joins as a participant of its own.

@@ -69,6 +69,24 @@ and `budget` the bandwidth that their layers are chosen from. Use a Conference f
 time, and carry out each call's instructions, in order, before the next call. A call that the
 library refuses throws `Refused`, and changes nothing. Running out of memory aborts the process.
 
+## A server in several parts
+A program and its shared libraries can each link libchooser.a, and pass a Conference between them.
+**Through the class, every part gets the same answers**, and any part may destroy it. This links and
+runs a server in two parts:
+
+    stet release chooser.stet --lib c -o out
+    c++ -std=c++17 -O2 -Iout -fPIC -shared hosts/cpp/part.cpp out/libchooser.a -o out/libpart.so
+    c++ -std=c++17 -O2 -Iout hosts/cpp/parts_test.cpp out/libchooser.a -Lout -lpart -pthread \
+      -o out/parts_test
+    LD_LIBRARY_PATH=out out/parts_test
+
+- Build every part from the same release, and the same conference.hpp.
+- The part that made a Conference has to stay loaded until the Conference is destroyed.
+- **The plain C calls have a limit.** Only the part that made a `chooser_Conference` may use or drop
+  it. Another part has its own copy of the library, and gets wrong answers with no error, though a
+  call of eight or fewer people may seem to work. To lift the limit, release with `--shared`, and
+  have every part link that one libchooser.so in place of libchooser.a.
+
 ## How it chooses
 1. A tile can use its sender's layers up to the first height that fills it.
 2. The pinned tiles take all that they can use of the viewer's budget. The others divide the rest.
@@ -222,6 +240,9 @@ viewer can be started just before a gap, which a reported picture loss mends (se
 script also checks that a viewer gets video in time when their estimate wobbles, or their target is
 never sent, and gets frames from no more senders than their limit. Nothing checks that your own
 server ticks and carries out the instructions.
+
+test/parts.sh has a program and its shared library make drawn calls of one Conference, linked in
+four ways, and checks that the answers are those of a server in one part.
 
 ## Speed
 hosts/cpp/scale_test.cpp times a call in which everyone sends three layers and watches 49 tiles.

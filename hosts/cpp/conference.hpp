@@ -5,6 +5,7 @@
 #include <algorithm>
 #include <chrono>
 #include <cstdint>
+#include <memory>
 #include <optional>
 #include <stdexcept>
 #include <variant>
@@ -55,97 +56,122 @@ class Refused : public std::runtime_error {
 };
 
 // One call. Use it from one thread at a time, and carry out each method's instructions before
-// calling the next.
+// calling the next. Any part of a server may call it, while the part that made it stays loaded.
 class Conference {
  public:
   explicit Conference(std::chrono::milliseconds keyframe_interval,
                       std::chrono::milliseconds hold = std::chrono::milliseconds::zero()) {
     if (keyframe_interval.count() < 0) throw std::invalid_argument("the interval is negative");
     if (hold.count() < 0) throw std::invalid_argument("the hold is negative");
-    chooser_Conference_with_hold(keyframe_interval.count(), hold.count(), &handle_);
+    library_.with_hold(keyframe_interval.count(), hold.count(), &handle_);
   }
-  ~Conference() { chooser_drop_Conference(&handle_); }
+  ~Conference() { library_.drop_conference(&handle_); }
   Conference(const Conference &) = delete;
   Conference &operator=(const Conference &) = delete;
 
-  void join(ParticipantId id) { check(chooser_Conference_join(&handle_, id)); }
+  void join(ParticipantId id) { check(library_.join(&handle_, id)); }
 
   [[nodiscard]] Instructions leave(ParticipantId id) {
-    return take(chooser_Conference_leave(&handle_, id));
+    return take(library_.leave(&handle_, id));
   }
 
   [[nodiscard]] Instructions report_layers(ParticipantId sender, const std::vector<Layer> &layers) {
-    return take(chooser_Conference_report_layers(&handle_, sender, {layers.data(), layers.size()}));
+    return take(library_.report_layers(&handle_, sender, {layers.data(), layers.size()}));
   }
 
   // An estimate can be below 0 once audio is taken off it, and then it buys no video.
   [[nodiscard]] Instructions report_bandwidth(ParticipantId viewer, int64_t bits_per_second) {
     auto estimate = static_cast<uint32_t>(std::clamp<int64_t>(bits_per_second, 0, UINT32_MAX));
-    return take(chooser_Conference_report_bandwidth(&handle_, viewer, estimate));
+    return take(library_.report_bandwidth(&handle_, viewer, estimate));
   }
 
   [[nodiscard]] Instructions report_tiles(ParticipantId viewer, const std::vector<Tile> &tiles) {
-    return take(chooser_Conference_report_tiles(&handle_, viewer, {tiles.data(), tiles.size()}));
+    return take(library_.report_tiles(&handle_, viewer, {tiles.data(), tiles.size()}));
   }
 
   // The limit is signed and wide, so that one that's out of range can't wrap round to another.
   [[nodiscard]] Instructions set_video_limit(ParticipantId viewer, int64_t limit) {
     if (limit < 0 || limit > UINT32_MAX) throw std::invalid_argument("the limit is out of range");
-    return take(
-        chooser_Conference_set_video_limit(&handle_, viewer, {true, static_cast<uint32_t>(limit)}));
+    return take(library_.set_video_limit(&handle_, viewer, {true, static_cast<uint32_t>(limit)}));
   }
 
   [[nodiscard]] Instructions lift_video_limit(ParticipantId viewer) {
-    return take(chooser_Conference_set_video_limit(&handle_, viewer, {false, 0}));
+    return take(library_.set_video_limit(&handle_, viewer, {false, 0}));
   }
 
   [[nodiscard]] Instructions report_speaking(ParticipantId sender, bool is_speaking) {
-    return take(chooser_Conference_report_speaking(&handle_, sender, is_speaking));
+    return take(library_.report_speaking(&handle_, sender, is_speaking));
   }
 
   [[nodiscard]] Instructions report_keyframe(ParticipantId sender, LayerId layer) {
-    return take(chooser_Conference_report_keyframe(&handle_, sender, layer));
+    return take(library_.report_keyframe(&handle_, sender, layer));
   }
 
   void report_picture_loss(ParticipantId viewer, ParticipantId sender) {
-    check(chooser_Conference_report_picture_loss(&handle_, viewer, sender));
+    check(library_.report_picture_loss(&handle_, viewer, sender));
   }
 
   [[nodiscard]] Instructions tick(std::chrono::steady_clock::time_point now) {
     auto time = std::chrono::duration_cast<std::chrono::milliseconds>(now.time_since_epoch());
-    return take(chooser_Conference_tick(&handle_, time.count()));
+    return take(library_.tick(&handle_, time.count()));
   }
 
   std::optional<uint32_t> budget(ParticipantId viewer) const {
-    auto found = chooser_Conference_budget(&handle_, viewer);
+    auto found = library_.budget(&handle_, viewer);
     return found.is_some ? std::optional(found.value) : std::nullopt;
   }
 
   std::optional<Layer> target(ParticipantId viewer, ParticipantId sender) const {
-    auto found = chooser_Conference_target(&handle_, viewer, sender);
+    auto found = library_.target(&handle_, viewer, sender);
     return found.is_some ? std::optional(found.value) : std::nullopt;
   }
 
   std::optional<LayerId> forwarded(ParticipantId viewer, ParticipantId sender) const {
-    auto found = chooser_Conference_forwarded(&handle_, viewer, sender);
+    auto found = library_.forwarded(&handle_, viewer, sender);
     return found.is_some ? std::optional(found.value) : std::nullopt;
   }
 
  private:
+  // Each part of a server that links libchooser.a has its own copy of the library, which hashes
+  // with its own seed, and so can't read what another copy made. So every call goes through these
+  // pointers, to the copy that made `handle_`. They're kept in each Conference, since a part may
+  // use its own copy of a static table or of a virtual method.
+  struct Library {
+    decltype(&chooser_Conference_with_hold) with_hold = chooser_Conference_with_hold;
+    decltype(&chooser_Conference_join) join = chooser_Conference_join;
+    decltype(&chooser_Conference_leave) leave = chooser_Conference_leave;
+    decltype(&chooser_Conference_report_layers) report_layers = chooser_Conference_report_layers;
+    decltype(&chooser_Conference_report_bandwidth) report_bandwidth =
+        chooser_Conference_report_bandwidth;
+    decltype(&chooser_Conference_report_tiles) report_tiles = chooser_Conference_report_tiles;
+    decltype(&chooser_Conference_set_video_limit) set_video_limit =
+        chooser_Conference_set_video_limit;
+    decltype(&chooser_Conference_report_speaking) report_speaking =
+        chooser_Conference_report_speaking;
+    decltype(&chooser_Conference_report_keyframe) report_keyframe =
+        chooser_Conference_report_keyframe;
+    decltype(&chooser_Conference_report_picture_loss) report_picture_loss =
+        chooser_Conference_report_picture_loss;
+    decltype(&chooser_Conference_tick) tick = chooser_Conference_tick;
+    decltype(&chooser_Conference_budget) budget = chooser_Conference_budget;
+    decltype(&chooser_Conference_target) target = chooser_Conference_target;
+    decltype(&chooser_Conference_forwarded) forwarded = chooser_Conference_forwarded;
+    decltype(&chooser_drop_Conference) drop_conference = chooser_drop_Conference;
+    decltype(&chooser_drop_InstructionList) drop_instructions = chooser_drop_InstructionList;
+  };
+
   static void check(chooser_NothingOrProblem result) {
     if (result.kind == chooser_NothingOrProblem_failed) throw Refused(result.failed);
   }
 
-  static Instructions take(chooser_InstructionListOrProblem result) {
+  Instructions take(chooser_InstructionListOrProblem result) {
     if (result.kind == chooser_InstructionListOrProblem_failed) throw Refused(result.failed);
     return take(result.ok);
   }
 
-  static Instructions take(chooser_InstructionList list) {
-    struct Owner {
-      chooser_InstructionList &list;
-      ~Owner() { chooser_drop_InstructionList(&list); }
-    } owner{list};
+  Instructions take(chooser_InstructionList list) {
+    std::unique_ptr<chooser_InstructionList, decltype(library_.drop_instructions)> owner(
+        &list, library_.drop_instructions);
 
     Instructions instructions;
     instructions.reserve(list.size);
@@ -168,6 +194,7 @@ class Conference {
     throw std::logic_error("conference.hpp doesn't know this instruction");
   }
 
+  const Library library_;
   chooser_Conference handle_;
 };
 
