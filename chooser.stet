@@ -115,6 +115,12 @@ pub type Conference {
       }
     }
   }
+  // **Lost Resumes.** Only a tick or a keyframe changes which requests are unanswered.
+  claim every method except [tick, report_keyframe] {
+    every sender: ParticipantId, layer: LayerId {
+      @is_unanswered(sender, layer) == (@has(sender) and (old self).is_unanswered(sender, layer))
+    }
+  }
 
 spec fn Conference.has(self, id: ParticipantId) -> Bool { @viewers.has(id) }
 
@@ -171,6 +177,28 @@ pub spec fn Conference.is_cheapest(self, sender: ParticipantId, layer: LayerId) 
 
 pub spec fn Conference.is_paused(self, sender: ParticipantId, layer: LayerId) -> Bool {
   @senders.get(sender)?.paused.get(layer) == true
+}
+
+// Whether this layer's keyframe was requested and hasn't come, and no tick has since found that the
+// interval has passed.
+pub spec fn Conference.is_unanswered(self, sender: ParticipantId, layer: LayerId) -> Bool {
+  @senders.get(sender) is some(found) and found.requested.has(layer)
+}
+
+pub spec fn Conference.may_ask(self, sender: ParticipantId, now: Milliseconds) -> Bool {
+  @senders.get(sender) is some(found) and not found.was_asked_within(@keyframe_interval, now)
+}
+
+// Whether this layer is the viewer's target, and they aren't getting it or have lost its picture.
+pub spec fn Conference.waits_for(
+  self,
+  viewer: ParticipantId,
+  sender: ParticipantId,
+  layer: LayerId,
+) -> Bool {
+  @has(sender)
+    and @target(viewer, sender)?.id == layer
+    and (@forwarded(viewer, sender) != layer or @has_lost(viewer, sender))
 }
 
 // Whether this layer is the viewer's target, or else the sender's cheapest, and they've stayed
@@ -441,6 +469,14 @@ export fn Conference.report_keyframe(
     }
   }
 
+  // **Lost Resumes.** It answers the request for its own layer, and no other.
+  claim if succeeds {
+    every id: ParticipantId, other: LayerId {
+      @is_unanswered(id, other)
+        == ((old self).is_unanswered(id, other) and not (id == sender and other == layer))
+    }
+  }
+
   edit found = @senders.get(sender) else fail :unknown_participant
   if not found.has_layer(layer) { fail :unknown_layer }
   if not found.receive_keyframe(layer) { return [] }
@@ -540,6 +576,13 @@ export fn Conference.tick(edit self, now: Milliseconds) -> List<Instruction> {
     video.tells(result, id, layer, to_pause)
       == ((old @senders).get(id) is some(sender)
         and sender.changes_to(@senders[id], layer, to_pause))
+  }
+
+  // **Lost Resumes.** A request stays unanswered until its sender may be asked again.
+  claim every id: ParticipantId, layer: LayerId {
+    @is_unanswered(id, layer)
+      == (video.asks_for(result, id, layer)
+        or ((old self).is_unanswered(id, layer) and not (old self).may_ask(id, now)))
   }
 
   stops = update_budgets(edit @viewers, @senders, now)
@@ -842,6 +885,10 @@ fn tick_senders(
       == ((old senders).get(id) is some(before) and before.changes_to(senders[id], layer, to_pause))
   }
 
+  claim every id, before in old senders {
+    before.leaves_unanswered(senders[id], demand, now, interval)
+  }
+
   claim demand.allows(result)
   claim every instruction in result { instruction is not :switch_to(_) | :stop(_) }
 
@@ -877,6 +924,10 @@ fn tick_senders(
       video.tells(instructions, id, layer, to_pause)
         == ((old senders).get(id) is some(before)
           and before.changes_to(senders[id], layer, to_pause))
+    }
+
+    invariant every id, before in old senders {
+      _rest.has(id) or before.leaves_unanswered(senders[id], demand, now, interval)
     }
 
     invariant demand.allows(instructions)

@@ -82,6 +82,39 @@ pub fn second_answer_ends_stranding(
   )
 }
 
+// **Lost Resumes.** Once a viewer's target has been asked for, and for as long as they wait and its
+// keyframe doesn't come, every tick that may ask its sender resumes that layer and asks for it. Any
+// steps may come between, so it doesn't matter which of the earlier Resumes the camera got.
+pub fn target_is_resumed_until_its_keyframe(
+  take call: Conference,
+  viewer: ParticipantId,
+  sender: ParticipantId,
+  layer: LayerId,
+  first_at: Milliseconds,
+  between: [Step],
+  later_at: Milliseconds,
+) -> ProofOnly<Bool> {
+  proved require every step in between { not step.is_keyframe_of(sender, layer) }
+  claim result
+
+  first = call.tick(first_at)
+  spec var has_waited = video.asks_for(first, sender, layer)
+  for step in between {
+    invariant not has_waited or call.is_unanswered(sender, layer)
+
+    take_step(edit call, step)
+    spec has_waited = has_waited and call.waits_for(viewer, sender, layer)
+  }
+
+  spec may_ask = call.may_ask(sender, later_at)
+  later = call.tick(later_at)
+  proof_only(
+    not (has_waited and call.waits_for(viewer, sender, layer) and may_ask)
+      or (video.tells(later, sender, layer, to_pause: false)
+        and video.asks_for(later, sender, layer))
+  )
+}
+
 // **Steady.** With a hold, and at any time after a setback, the budget only rises at a tick. Nor
 // does it rise above an estimate that stood less than a hold before: here, the one that stands
 // between the `earlier` steps and the `later` ones, whose ticks are all within a hold of `since`.
@@ -273,6 +306,10 @@ spec fn Step.is_leave_of(self, viewer: ParticipantId) -> Bool {
   self is :leave(id) and id == viewer
 }
 
+spec fn Step.is_keyframe_of(self, sender: ParticipantId, layer: LayerId) -> Bool {
+  self is :keyframe(id, other) and id == sender and other == layer
+}
+
 // Whether this step could take a viewer's bandwidth from `before` to `after`.
 spec fn Step.leads(self, viewer: ParticipantId, before: Bandwidth, after: Bandwidth) -> Bool {
   match self {
@@ -303,6 +340,14 @@ fn take_step(edit call: Conference, step: Step) {
   claim every viewer: ParticipantId {
     if (old call).bandwidth(viewer) is some(before) and not step.is_leave_of(viewer) {
       call.bandwidth(viewer) is some(after) and step.leads(viewer, before, after)
+    }
+  }
+
+  claim every viewer: ParticipantId, sender: ParticipantId, layer: LayerId {
+    if (old call).is_unanswered(sender, layer)
+        and not step.is_keyframe_of(sender, layer)
+        and call.waits_for(viewer, sender, layer) {
+      call.is_unanswered(sender, layer)
     }
   }
 

@@ -163,6 +163,21 @@ pub spec fn Sender.should_ask_for(
   @lists(layer) and demand.awaited.has((@id, layer)) and not @was_asked_within(interval, now)
 }
 
+// Whether `after` has a request out for just the layers that a tick asks for, or that are still
+// owed.
+pub spec fn Sender.leaves_unanswered(
+  self,
+  after: Sender,
+  demand: Demand,
+  now: Milliseconds,
+  interval: Milliseconds,
+) -> Bool {
+  every layer: LayerId {
+    after.requested.has(layer)
+      == (@should_ask_for(layer, demand, now, interval) or @owes_keyframe(layer, interval, now))
+  }
+}
+
 // Returns the pauses and resumes that are due, and then at most one request for keyframes.
 pub fn Sender.tick(
   edit self,
@@ -200,6 +215,7 @@ pub fn Sender.tick(
       == (id == @id and (old self).changes_to(self, layer, to_pause))
   }
 
+  claim (old self).leaves_unanswered(self, demand, now, interval)
   claim demand.allows(result)
 
   if @is_too_soon(interval, now) { return @update_pauses(demand) }
