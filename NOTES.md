@@ -25,6 +25,8 @@ None.
     video from another person whom I show. README.md defines *place*.
 12. **No limit, no effect.** While I have no limit, my layers are chosen as if there were no places.
 13. **Any part.** I never get a wrong answer because of which part of my server called the class.
+14. **Lost Resumes.** A lost Resume never leaves me waiting for good: while my target's keyframe
+    doesn't come, its layer keeps being resumed.
 
 ## Other rules
 - A participant has one camera. A screen share joins as a participant of its own.
@@ -63,6 +65,8 @@ None.
   unknown participant is refused first. Tiles have no limit.
 - Video stops at once, with no keyframe, if it loses its target or its layer is withdrawn.
 - Each new layer gets a Pause or a Resume at the next tick, whatever the camera was told before.
+- A tick has at most one Resume for a layer. A Resume is only repeated with a repeated request, so
+  one that's lost between requests can take two more to mend.
 - A keyframe on a paused layer switches nobody. One on a layer that isn't listed is refused.
 - A keyframe that crosses a pause and a resume on the network may start a viewer just before a gap,
   and a reported picture loss mends that. It can happen if the keyframe wasn't asked for, or takes

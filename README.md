@@ -69,6 +69,14 @@ and `budget` the bandwidth that their layers are chosen from. Use a Conference f
 time, and carry out each call's instructions, in order, before the next call. A call that the
 library refuses throws `Refused`, and changes nothing. Running out of memory aborts the process.
 
+### If a camera misses a message
+- **A lost request or Resume mends itself.** If a requested keyframe hasn't been reported by the
+  first tick at which its sender may be asked again, and that tick asks for the same layer, it also
+  returns a Resume for that layer, before the request. So a camera has to put up with a Resume for a
+  layer that it's already sending.
+- **A lost Pause wastes the sender's bandwidth.** No Pause is repeated, so the camera goes on
+  sending a layer that nobody gets, until that layer is next resumed and paused.
+
 ## A server in several parts
 A program and its shared libraries can each link libchooser.a, and pass a Conference between them.
 **Through the class, every part gets the same answers**, and any part may destroy it. This links and
@@ -189,9 +197,12 @@ These are proved of a Conference's own calls, for all inputs and in any order:
 - **One request.** A tick asks each sender for keyframes at most once, and never within the interval
   of their last request since they joined.
 - **Pauses.** After a tick, each layer that someone is getting, has as a target or is falling back
-  to is resumed. Every other layer is paused, though that can wait until the interval since its
-  sender's last request has passed. A Pause or a Resume is returned exactly when a layer's state
-  changes.
+  to is resumed. Every other layer is paused, except that one whose requested keyframe hasn't come
+  waits for the interval to pass. A Pause is returned exactly when a layer becomes paused. A Resume
+  is returned exactly when a layer becomes resumed, or its unanswered request is repeated.
+- **Lost Resumes.** Once a viewer's target has been asked for, every tick that may ask its sender
+  again both resumes that layer and asks for it. That lasts for as long as the viewer waits for that
+  layer and its keyframe isn't reported, whatever else is reported meanwhile.
 - **No stuck picture.** A viewer waits while they aren't getting their target, or have reported its
   picture lost. Once the interval has passed, a tick asks the sender for just the layers that
   someone is waiting for or falling back to. If the next report after a tick is a keyframe of a
@@ -225,13 +236,14 @@ bad lists of layers and a clock that goes back. Each runs with and without a hol
   That includes which of them get the places.
 - That a viewer with no video limit gets just the layers that "How it chooses" gives, and that those
   with a place get what they would if nobody else were shown.
-- That a pause waits for a requested keyframe, and for nothing else within the interval.
 - That a picture only counts as lost once that's reported.
 - Which Problem any other refusal names.
 - That no Stop, Switch, Pause or Resume is repeated in one list.
 
-That a Resume comes before its layer's request is only tested by examples. Drawn layouts
-[test](tests/pins.tests) that those who are pinned get just what they would with nobody else shown.
+That a Resume comes before its layer's request is only tested, by examples and by
+[a camera that loses messages](tests/lost_resumes.tests), whose viewers have to get their targets
+within two intervals of the last loss. Drawn layouts [test](tests/pins.tests) that those who are
+pinned get just what they would with nobody else shown.
 
 The proofs end at the C interface, and the C++ class is only tested. test/hosts.sh also runs long
 random calls through the demo's server, and checks that every frame that a viewer gets can be

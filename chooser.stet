@@ -564,7 +564,8 @@ export fn Conference.tick(edit self, now: Milliseconds) -> List<Instruction> {
   }
 
   // A layer ends up paused exactly when nobody needs it and no keyframe is owed on it. Its sender
-  // is told whenever that's a change.
+  // is told whenever that's a change, and otherwise only to resume a layer whose unanswered request
+  // is repeated.
   claim every id, sender in old @senders {
     every layer in sender.layers {
       @senders[id].paused.get(layer.id)
@@ -575,7 +576,8 @@ export fn Conference.tick(edit self, now: Milliseconds) -> List<Instruction> {
   claim every id: ParticipantId, layer: LayerId, to_pause: Bool {
     video.tells(result, id, layer, to_pause)
       == ((old @senders).get(id) is some(sender)
-        and sender.changes_to(@senders[id], layer, to_pause))
+        and (sender.changes_to(@senders[id], layer, to_pause)
+          or (not to_pause and sender.requested.has(layer) and video.asks_for(result, id, layer))))
   }
 
   // **Lost Resumes.** A request stays unanswered until its sender may be asked again.
@@ -882,7 +884,9 @@ fn tick_senders(
 
   claim every id: ParticipantId, layer: LayerId, to_pause: Bool {
     video.tells(result, id, layer, to_pause)
-      == ((old senders).get(id) is some(before) and before.changes_to(senders[id], layer, to_pause))
+      == ((old senders).get(id) is some(before)
+        and (before.changes_to(senders[id], layer, to_pause)
+          or (not to_pause and before.should_ask_again_for(layer, demand, now, interval))))
   }
 
   claim every id, before in old senders {
@@ -923,7 +927,10 @@ fn tick_senders(
     invariant every id: ParticipantId, layer: LayerId, to_pause: Bool {
       video.tells(instructions, id, layer, to_pause)
         == ((old senders).get(id) is some(before)
-          and before.changes_to(senders[id], layer, to_pause))
+          and (before.changes_to(senders[id], layer, to_pause)
+            or (not to_pause
+              and not _rest.has(id)
+              and before.should_ask_again_for(layer, demand, now, interval))))
     }
 
     invariant every id, before in old senders {

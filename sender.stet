@@ -163,6 +163,16 @@ pub spec fn Sender.should_ask_for(
   @lists(layer) and demand.awaited.has((@id, layer)) and not @was_asked_within(interval, now)
 }
 
+pub spec fn Sender.should_ask_again_for(
+  self,
+  layer: LayerId,
+  demand: Demand,
+  now: Milliseconds,
+  interval: Milliseconds,
+) -> Bool {
+  @requested.has(layer) and @should_ask_for(layer, demand, now, interval)
+}
+
 // Whether `after` has a request out for just the layers that a tick asks for, or that are still
 // owed.
 pub spec fn Sender.leaves_unanswered(
@@ -203,7 +213,7 @@ pub fn Sender.tick(
   }
 
   // **Pauses.** Each layer ends up paused or resumed as it should be, and is told if that's a
-  // change.
+  // change. One whose unanswered request is repeated is resumed again.
   claim every layer in @layers {
     @paused.get(layer.id)
       == not (demand.needed.has((@id, layer.id))
@@ -212,16 +222,19 @@ pub fn Sender.tick(
 
   claim every id: ParticipantId, layer: LayerId, to_pause: Bool {
     video.tells(result, id, layer, to_pause)
-      == (id == @id and (old self).changes_to(self, layer, to_pause))
+      == (id == @id
+        and ((old self).changes_to(self, layer, to_pause)
+          or (not to_pause and (old self).should_ask_again_for(layer, demand, now, interval))))
   }
 
   claim (old self).leaves_unanswered(self, demand, now, interval)
   claim demand.allows(result)
 
-  if @is_too_soon(interval, now) { return @update_pauses(demand) }
+  if @is_too_soon(interval, now) { return @update_pauses(demand, unanswered: []) }
 
-  @requested = @layers.map(layer => layer.id).filter(id => demand.awaited.has((@id, id)))
-  var instructions = @update_pauses(demand)
+  awaited = @layers.map(layer => layer.id).filter(id => demand.awaited.has((@id, id)))
+  unanswered = replace(edit @requested, awaited)
+  var instructions = @update_pauses(demand, unanswered)
   if not @requested.is_empty() {
     @last_request_at = now
     instructions.push(:request_keyframe(KeyframeRequest { sender: @id, layers: @requested }))
@@ -230,16 +243,19 @@ pub fn Sender.tick(
   instructions
 }
 
-// Pauses the layers that nobody needs and resumes the rest, unless they've been told already.
-fn Sender.update_pauses(edit self, demand: Demand) -> List<Instruction> {
+// Pauses the layers that nobody needs and resumes the rest, unless they've been told already. An
+// `unanswered` layer that's being requested again is resumed even so, in case its Resume was lost.
+fn Sender.update_pauses(edit self, demand: Demand, unanswered: [LayerId]) -> List<Instruction> {
   claim every instruction in result { instruction is :pause(_) | :resume(_) }
   claim every layer in @layers {
     @paused.get(layer.id) == not (demand.needed.has((@id, layer.id)) or @requested.has(layer.id))
   }
 
   claim every id: ParticipantId, layer: LayerId, to_pause: Bool {
+    is_asked_again = @lists(layer) and unanswered.has(layer) and @requested.has(layer)
     video.tells(result, id, layer, to_pause)
-      == (id == @id and (old self).changes_to(self, layer, to_pause))
+      == (id == @id
+        and ((old self).changes_to(self, layer, to_pause) or (not to_pause and is_asked_again)))
   }
 
   claim demand.allows(result)
@@ -247,11 +263,20 @@ fn Sender.update_pauses(edit self, demand: Demand) -> List<Instruction> {
   var instructions = List<Instruction>()
   for at, layer in @layers {
     invariant every later in @layers[at..] { @paused.get(later.id) == (old @paused).get(later.id) }
+    invariant every id: ParticipantId, other: LayerId, to_pause: Bool {
+      is_done = any done in @layers[..at] { done.id == other }
+      is_repeat = is_done and unanswered.has(other) and @requested.has(other)
+      video.tells(instructions, id, other, to_pause)
+        == (id == @id
+          and ((old self).changes_to(self, other, to_pause) or (not to_pause and is_repeat)))
+    }
 
     // A pause waits for a keyframe that's on its way. Otherwise a quick resume would let a viewer
     // start from that keyframe, just before the gap that the pause makes.
     should_pause = not demand.needed.has((@id, layer.id)) and not @requested.has(layer.id)
-    if @paused.put(layer.id, should_pause) == should_pause { continue }
+    was_told = @paused.put(layer.id, should_pause) == should_pause
+    is_asked_again = unanswered.has(layer.id) and @requested.has(layer.id)
+    if was_told and not is_asked_again { continue }
 
     which = SenderLayer { sender: @id, layer: layer.id }
     instructions.push(if should_pause { :pause(which) } else { :resume(which) })

@@ -66,7 +66,7 @@ pub type Instruction =
   | stop(Stop)
   // Tell the sender to stop sending this layer.
   | pause(SenderLayer)
-  // Tell the sender to send this layer.
+  // Tell the sender to send this layer. It may be sending it already.
   | resume(SenderLayer)
   // Ask the sender, in one message, for a keyframe on each of these layers.
   | request_keyframe(KeyframeRequest)

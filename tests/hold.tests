@@ -100,7 +100,7 @@ test "a trial raises the budget to its lowest estimate, and a higher one starts 
   estimates(edit call, [600_000, 200_000, 2_000_000])
   _ = call.tick(1000)
   estimates(edit call, [600_000, 1_800_000])
-  expect call.tick(3000) == [resume(bob, medium), request(bob, [low, medium])]
+  expect call.tick(3000) == [resume(bob, low), resume(bob, medium), request(bob, [low, medium])]
   expect call.budget(ann) == 600_000
   _ = call.tick(4999)
   expect call.budget(ann) == 600_000

@@ -228,7 +228,9 @@ fn Model.tick(edit self, now: u64) -> List<Instruction> {
 fn Model.tick_sender(edit self, sender: u64, now: u64) -> List<Instruction> {
   is_too_soon = @members[sender].asked_at is some(then)
     and -i128(@interval) < i128(now) - i128(then) < i128(@interval)
+  var overdue = List<u32>()
   if not is_too_soon {
+    overdue = @members[sender].unanswered
     @members[sender].unanswered = []
     for viewer in @members.keys().filter(viewer => @is_stranded(viewer, sender)) {
       @stranded_for.increment((viewer, sender))
@@ -252,6 +254,10 @@ fn Model.tick_sender(edit self, sender: u64, now: u64) -> List<Instruction> {
   if awaited.size > 0 and not is_too_soon {
     @members[sender].asked_at = now
     @members[sender].unanswered = awaited
+    for layer in awaited.filter(each => overdue.has(each)) {
+      instructions.push_unique(:resume(SenderLayer { sender, layer }))
+    }
+
     instructions.push(:request_keyframe(KeyframeRequest { sender, layers: awaited }))
   }
 

@@ -28,7 +28,7 @@ fn call_after_one_request() -> Conference {
 fn call_after_two_requests() -> Conference {
   var call = call_after_one_request()
   expect call.tick(499) == []
-  expect call.tick(500) == [resume(bob, low), request(bob, [low, high])]
+  expect call.tick(500) == [resume(bob, low), resume(bob, high), request(bob, [low, high])]
   call
 }
 
@@ -40,7 +40,7 @@ test "a viewer whose target isn't sent gets the cheapest layer until it is" {
   var call = call_after_two_requests()
   expect call.report_keyframe(bob, low.id) == [switch_to(ann, bob, low)]
   expect call.target(ann, bob) == high
-  expect call.tick(1000) == [request(bob, [high])]
+  expect call.tick(1000) == [resume(bob, high), request(bob, [high])]
   expect call.report_keyframe(bob, high.id) == [switch_to(ann, bob, high)]
   expect call.tick(1040) == [pause(bob, low)]
 }
@@ -79,25 +79,26 @@ test "a viewer who only waits to move up isn't stranded" {
   expect call.report_keyframe(bob, medium.id) == [switch_to(ann, bob, medium)]
   estimate(edit call, 2_000_000)
   expect call.tick(500) == [resume(bob, high), request(bob, [high])]
-  expect call.tick(1000) == [request(bob, [high])] and call.tick(1500) == [request(bob, [high])]
+  expect call.tick(1000) == [resume(bob, high), request(bob, [high])]
+  expect call.tick(1500) == [resume(bob, high), request(bob, [high])]
 }
 
 test "the cheapest layer mends a lost picture, with no Switch for someone who is getting it" {
   var call = call_after_two_requests()
   expect call.report_keyframe(bob, low.id) == [switch_to(ann, bob, low)]
   call.report_picture_loss(ann, bob)
-  expect call.tick(1000) == [request(bob, [high])]
-  expect call.tick(1500) == [request(bob, [low, high])]
+  expect call.tick(1000) == [resume(bob, high), request(bob, [high])]
+  expect call.tick(1500) == [resume(bob, high), request(bob, [low, high])]
   expect call.report_keyframe(bob, low.id) == []
-  expect call.tick(2000) == [request(bob, [high])]
+  expect call.tick(2000) == [resume(bob, high), request(bob, [high])]
 }
 
 test "the count restarts once a viewer isn't stranded, even between ticks" {
   var call = call_after_one_request()
   estimate(edit call, 0)
   estimate(edit call, 2_000_000)
-  expect call.tick(500) == [request(bob, [high])]
-  expect call.tick(1000) == [resume(bob, low), request(bob, [low, high])]
+  expect call.tick(500) == [resume(bob, high), request(bob, [high])]
+  expect call.tick(1000) == [resume(bob, low), resume(bob, high), request(bob, [low, high])]
 }
 
 test "a viewer whose target comes first doesn't fall back" {
@@ -112,7 +113,7 @@ test "the cheapest layer goes by the latest list, and starts nobody while it's p
   expect call.report_layers(bob, [medium, high]) == []
   expect call.report_keyframe(bob, medium.id) == []
   expect call.tick(540) == [resume(bob, medium)]
-  expect call.tick(1000) == [request(bob, [medium, high])]
+  expect call.tick(1000) == [resume(bob, high), request(bob, [medium, high])]
   expect call.report_keyframe(bob, medium.id) == [switch_to(ann, bob, medium)]
 }
 
@@ -121,6 +122,7 @@ test "an answer on a layer that's no longer the cheapest starts nobody" {
   var call = call_after_two_requests()
   expect call.report_layers(bob, [tiny, low, medium, high]) == []
   expect call.report_keyframe(bob, low.id) == []
-  expect call.tick(1000) == [resume(bob, tiny), pause(bob, low), request(bob, [tiny, high])]
+  expect call.tick(1000)
+    == [resume(bob, tiny), pause(bob, low), resume(bob, high), request(bob, [tiny, high])]
   expect call.report_keyframe(bob, tiny.id) == [switch_to(ann, bob, tiny)]
 }
