@@ -138,9 +138,9 @@ constexpr ParticipantId ann = 0, bob = 1;
 constexpr auto longest_stranding =
     2 * (Server::keyframe_interval + Server::frame_time) + Server::delay_to_camera;
 
-void show_bob_to_ann(Server &server) {
+void show_bob_to_ann(Server &server, const std::vector<Layer> &layers = camera) {
   server.join(ann, {});
-  server.join(bob, camera);
+  server.join(bob, layers);
   server.carry_out(server.conference.report_tiles(ann, {{bob, 720, false}}));
 }
 
@@ -177,9 +177,45 @@ void test_a_wobbling_estimate(std::chrono::milliseconds phase, bool has_video,
   });
 }
 
+// Bob lists his layers, and within a second Ann gets a keyframe of the best, and what follows it.
+void expect_video_when_the_camera_comes_on(Server &server) {
+  server.carry_out(server.conference.report_layers(bob, camera));
+  std::optional<Frame> last;
+  for (Time end = server.now + 1s; server.now < end;) {
+    for (const auto &[viewer, frame] : server.step()) {
+      EXPECT(viewer == ann && frame.layer == camera[2].id);
+      EXPECT(last ? frame.number == last->number + 1 : frame.is_keyframe);
+      last = frame;
+    }
+  }
+  EXPECT(last && server.step().size() == 1);
+}
+
+void test_a_camera_that_goes_off_with_a_request_on_its_way() {
+  Server server;
+  show_bob_to_ann(server);
+  server.carry_out(server.conference.report_bandwidth(ann, 2'000'000));
+  EXPECT(server.step().empty());
+  EXPECT(std::holds_alternative<KeyframeRequest>(server.log.back().second));
+
+  server.carry_out(server.conference.report_layers(bob, {}));
+  for (Time end = server.now + 1s; server.now < end;) EXPECT(server.step().empty());
+  expect_video_when_the_camera_comes_on(server);
+}
+
+void test_a_camera_that_was_off_at_first() {
+  Server server;
+  show_bob_to_ann(server, {});
+  server.carry_out(server.conference.report_bandwidth(ann, 2'000'000));
+  EXPECT(server.step().empty());
+  expect_video_when_the_camera_comes_on(server);
+}
+
 }  // namespace
 
 int main() {
+  test_a_camera_that_goes_off_with_a_request_on_its_way();
+  test_a_camera_that_was_off_at_first();
   test_a_layer_that_is_never_sent();
   for (auto hold : {0ms, 200ms, 2000ms}) {
     for (auto phase = 0ms; phase < 520ms; phase += Server::frame_time) {
