@@ -17,7 +17,7 @@ class RandomCall {
  public:
   RandomCall(unsigned seed, std::chrono::milliseconds hold, bool has_limits)
       : hold_(hold), has_limits_(has_limits), server_(hold), random_(seed) {
-    for (ParticipantId id = 0; id < people; id++) server_.join(id, camera);
+    for (ParticipantId id = 0; id < people; id++) server_.join(id, layers_[id] = camera);
   }
 
   void run() {
@@ -34,10 +34,21 @@ class RandomCall {
  private:
   uint32_t below(uint32_t limit) { return random_() % limit; }
 
+  // The camera may be off, or lack some layers, and an id may now stand for another layer.
+  std::vector<Layer> draw_layers() {
+    if (below(5) == 0) return {};
+    std::vector<Layer> layers;
+    uint32_t shift = below(3);
+    for (const Layer &layer : camera) {
+      if (below(5) > 0) layers.push_back({layer.id + shift, layer.height, layer.bitrate});
+    }
+    return layers;
+  }
+
   void disturb() {
     Conference &call = server_.conference;
     ParticipantId id = below(people);
-    uint32_t kind = below(has_limits_ ? 23 : 20);
+    uint32_t kind = below(has_limits_ ? 25 : 22);
     if (kind < 8) {
       estimates_[id] = below(4'000'000);
       server_.carry_out(call.report_bandwidth(id, estimates_[id]));
@@ -51,18 +62,26 @@ class RandomCall {
       call.report_picture_loss(id, below(people));
     } else if (kind < 20) {
       server_.leave(id);
-      server_.join(id, camera);
+      server_.join(id, layers_[id] = draw_layers());
       estimates_[id] = 0;
       limits_.erase(id);
       check_log();
       last_request_.erase(id);
     } else if (kind < 22) {
+      server_.carry_out(call.report_layers(id, layers_[id] = draw_layers()));
+    } else if (kind < 24) {
       limits_[id] = below(4);
       server_.carry_out(call.set_video_limit(id, limits_[id]));
     } else {
       limits_.erase(id);
       server_.carry_out(call.lift_video_limit(id));
     }
+  }
+
+  bool is_listed(const Frame &frame) const {
+    const std::vector<Layer> &layers = layers_[frame.sender];
+    return std::any_of(layers.begin(), layers.end(),
+                       [&](const Layer &layer) { return layer.id == frame.layer; });
   }
 
   std::vector<Delivery> step() {
@@ -73,6 +92,7 @@ class RandomCall {
       auto &last = last_frame_[{viewer, frame.sender}];
       bool follows = last && last->layer == frame.layer && last->number + 1 == frame.number;
       EXPECT(frame.is_keyframe || follows);
+      EXPECT(is_listed(frame));
       last = frame;
       senders_to[viewer].insert(frame.sender);
     }
@@ -125,6 +145,7 @@ class RandomCall {
   bool has_limits_;
   Server server_;
   std::mt19937 random_;
+  std::vector<Layer> layers_[people];
   uint32_t estimates_[people] = {};
   std::map<ParticipantId, uint32_t> limits_;
   std::map<std::pair<ParticipantId, ParticipantId>, std::optional<Frame>> last_frame_;
