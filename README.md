@@ -69,6 +69,13 @@ and `budget` the bandwidth that their layers are chosen from. Use a Conference f
 time, and carry out each call's instructions, in order, before the next call. A call that the
 library refuses throws `Refused`, and changes nothing. Running out of memory aborts the process.
 
+### If a keyframe comes too late
+A keyframe can still be on its way when its camera goes off or changes its layers, or when its
+sender leaves. `report_keyframe` then throws `Refused`, with `unknown_layer` or
+`unknown_participant`. Both are ordinary races, and not faults. **Catch the exception, drop the
+frame, and carry on**, as `forward` does in the demo's [server](hosts/cpp/server.hpp). Nobody is
+waiting for that frame, and anyone who was getting its layer has had a Stop.
+
 ### If a camera misses a message
 - **A lost request or Resume mends itself.** If a requested keyframe hasn't been reported by the
   first tick at which its sender may be asked again, and that tick asks for the same layer, it also
@@ -246,12 +253,13 @@ within two intervals of the last loss. Drawn layouts [test](tests/pins.tests) th
 pinned get just what they would with nobody else shown.
 
 The proofs end at the C interface, and the C++ class is only tested. test/hosts.sh also runs long
-random calls through the demo's server, and checks that every frame that a viewer gets can be
-decoded. Its cameras only make a keyframe when asked, and within the interval. With other cameras, a
-viewer can be started just before a gap, which a reported picture loss mends (see NOTES.md). The
-script also checks that a viewer gets video in time when their estimate wobbles, or their target is
-never sent, and gets frames from no more senders than their limit. Nothing checks that your own
-server ticks and carries out the instructions.
+random calls through the demo's server, in which cameras change their layers and go off and on, and
+checks that every frame that a viewer gets is of a listed layer and can be decoded. Its cameras only
+make a keyframe when asked, and within the interval. With other cameras, a viewer can be started
+just before a gap, which a reported picture loss mends (see NOTES.md). The script also checks that a
+viewer gets video in time when their estimate wobbles, or their target is never sent, and gets
+frames from no more senders than their limit. Nothing checks that your own server ticks and carries
+out the instructions.
 
 test/parts.sh has a program and its shared library make drawn calls of one Conference, linked in
 four ways, and checks that the answers are those of a server in one part.

@@ -25,12 +25,11 @@ struct Frame {
 struct Delivery { ParticipantId viewer; Frame frame; };
 
 // The least helpful camera that obeys: it makes a keyframe only when it's asked, and throws away
-// the frames of a paused layer.
+// the frames of a paused layer. It sends any layer that it's told to, and goes on doing so when
+// that layer is no longer listed, as if its packets were very late.
 class Camera {
  public:
-  Camera(ParticipantId id, const std::vector<Layer> &layers) : id_(id) {
-    for (const Layer &layer : layers) encoders_[layer.id] = {};
-  }
+  explicit Camera(ParticipantId id) : id_(id) {}
 
   void send(Time arrival, const Instruction &message) { inbox_.emplace_back(arrival, message); }
 
@@ -55,12 +54,12 @@ class Camera {
 
   void obey(const Instruction &message) {
     if (auto *pause = std::get_if<Pause>(&message)) {
-      encoders_.at(pause->layer).is_paused = true;
+      encoders_[pause->layer].is_paused = true;
     } else if (auto *resume = std::get_if<Resume>(&message)) {
-      encoders_.at(resume->layer).is_paused = false;
+      encoders_[resume->layer].is_paused = false;
     } else {
       for (LayerId layer : std::get<KeyframeRequest>(message).layers) {
-        encoders_.at(layer).owes_keyframe = true;
+        encoders_[layer].owes_keyframe = true;
       }
     }
   }
@@ -84,8 +83,8 @@ class Server {
 
   void join(ParticipantId id, const std::vector<Layer> &layers) {
     conference.join(id);
+    cameras_.try_emplace(id, id);
     carry_out(conference.report_layers(id, layers));
-    cameras_.try_emplace(id, id, layers);
   }
 
   void leave(ParticipantId id) {
@@ -127,7 +126,12 @@ class Server {
     if (starved_.count({frame.sender, frame.layer})) return;
 
     // The report comes first, so that those who switch get the keyframe itself.
-    if (frame.is_keyframe) carry_out(conference.report_keyframe(frame.sender, frame.layer));
+    try {
+      if (frame.is_keyframe) carry_out(conference.report_keyframe(frame.sender, frame.layer));
+    } catch (const Refused &) {
+      // An ordinary race: its layer was withdrawn, or its sender left, while it was on its way.
+      return;
+    }
     for (auto [viewer, layer] : routes_[frame.sender]) {
       if (layer == frame.layer) deliveries.push_back({viewer, frame});
     }

@@ -21,7 +21,7 @@ class RandomCall {
   }
 
   void run() {
-    for (int round = 0; round < 50; round++) {
+    for (int round = 0; round < 65; round++) {
       for (int frame = 0; frame < 50; frame++) {
         for (auto events = below(4); events > 0; events--) disturb();
         step();
