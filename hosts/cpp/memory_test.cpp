@@ -114,8 +114,29 @@ void test_a_hundred_viewers(Kind ending) {
   EXPECT(std::get<Instructions>(twins.take({ending, bob})).size() == 100);
 }
 
+// Refusals and bad arguments are answers too, and their exceptions need memory.
+void test_any_call(unsigned seed) {
+  Twins twins;
+  for (const Step &step : draw(seed, 250)) twins.take(step);
+}
+
+void test_making_a_conference(std::chrono::milliseconds interval, std::chrono::milliseconds hold) {
+  auto make = [&]() -> Answer {
+    try {
+      return Conference(interval, hold).budget(0);
+    } catch (const std::invalid_argument &) {
+      return BadArgument{};
+    }
+  };
+  expect_abort_or_answer(make, make());
+}
+
 }  // namespace
 
 int main() {
+  for (unsigned seed = 0; seed < 3; seed++) test_any_call(seed);
+  for (auto interval : {-1ms, 500ms}) {
+    for (auto hold : {-1ms, 2000ms}) test_making_a_conference(interval, hold);
+  }
   for (Kind ending : {Kind::report_layers, Kind::leave}) test_a_hundred_viewers(ending);
 }
