@@ -27,6 +27,7 @@ None.
 13. **Any part.** I never get a wrong answer because of which part of my server called the class.
 14. **Lost Resumes.** A lost Resume never leaves me waiting for good: while my target's keyframe
     doesn't come, its layer keeps being resumed.
+15. **Exceptions.** A call that throws has changed nothing.
 
 ## Other rules
 - A participant has one camera. A screen share joins as a participant of its own.

@@ -66,8 +66,11 @@ int main() {
 
 `target` returns the layer that's been chosen for a viewer, `forwarded` the one that they get now,
 and `budget` the bandwidth that their layers are chosen from. Use a Conference from one thread at a
-time, and carry out each call's instructions, in order, before the next call. A call that the
-library refuses throws `Refused`, and changes nothing. Running out of memory aborts the process.
+time, and carry out each call's instructions, in order, before the next call.
+
+**A call that throws has changed nothing.** It throws `Refused` if the library refuses it, and
+`std::invalid_argument` for a negative interval or hold, or a video limit that's out of range.
+Running out of memory in any call aborts the process, so no instruction is ever lost to it.
 
 ### If a keyframe comes too late
 A keyframe can still be on its way when its camera goes off or changes its layers, or when its
@@ -262,7 +265,8 @@ frames from no more senders than their limit. Nothing checks that your own serve
 out the instructions.
 
 test/parts.sh has a program and its shared library make drawn calls of one Conference, linked in
-four ways, and checks that the answers are those of a server in one part.
+four ways, and checks that the answers are those of a server in one part. test/memory.sh fails
+each allocation of drawn calls in turn, and checks that the call aborts or gives its whole answer.
 
 ## Speed
 hosts/cpp/scale_test.cpp times a call in which everyone sends three layers and watches 49 tiles.

@@ -5,7 +5,9 @@
 #include <algorithm>
 #include <chrono>
 #include <cstdint>
-#include <memory>
+#include <cstdio>
+#include <cstdlib>
+#include <new>
 #include <optional>
 #include <stdexcept>
 #include <variant>
@@ -56,13 +58,14 @@ class Refused : public std::runtime_error {
 };
 
 // One call. Use it from one thread at a time, and carry out each method's instructions before
-// calling the next. Any part of a server may call it, while the part that made it stays loaded.
+// calling the next. Any part of a server may call it, while the part that made it stays loaded. A
+// method that throws has changed nothing, and one that runs out of memory aborts the process.
 class Conference {
  public:
   explicit Conference(std::chrono::milliseconds keyframe_interval,
                       std::chrono::milliseconds hold = std::chrono::milliseconds::zero()) {
-    if (keyframe_interval.count() < 0) throw std::invalid_argument("the interval is negative");
-    if (hold.count() < 0) throw std::invalid_argument("the hold is negative");
+    if (keyframe_interval.count() < 0) reject("the interval is negative");
+    if (hold.count() < 0) reject("the hold is negative");
     library_.with_hold(keyframe_interval.count(), hold.count(), &handle_);
   }
   ~Conference() { library_.drop_conference(&handle_); }
@@ -91,7 +94,7 @@ class Conference {
 
   // The limit is signed and wide, so that one that's out of range can't wrap round to another.
   [[nodiscard]] Instructions set_video_limit(ParticipantId viewer, int64_t limit) {
-    if (limit < 0 || limit > UINT32_MAX) throw std::invalid_argument("the limit is out of range");
+    if (limit < 0 || limit > UINT32_MAX) reject("the limit is out of range");
     return take(library_.set_video_limit(&handle_, viewer, {true, static_cast<uint32_t>(limit)}));
   }
 
@@ -160,19 +163,42 @@ class Conference {
     decltype(&chooser_drop_InstructionList) drop_instructions = chooser_drop_InstructionList;
   };
 
+  // Aborts if `make` runs out of memory, as the library does. All that the class allocates is made
+  // here, since an exception would lose the instructions of a call that has already taken effect.
+  template <class Make>
+  static auto make_or_abort(Make make) noexcept -> decltype(make()) {
+    try {
+      return make();
+    } catch (const std::bad_alloc &) {
+      std::fputs("conference.hpp ran out of memory\n", stderr);
+      std::abort();
+    }
+  }
+
+  [[noreturn]] static void reject(const char *why) {
+    throw make_or_abort([&] { return std::invalid_argument(why); });
+  }
+
+  [[noreturn]] static void refuse(chooser_Problem why) {
+    throw make_or_abort([&] { return Refused(why); });
+  }
+
   static void check(chooser_NothingOrProblem result) {
-    if (result.kind == chooser_NothingOrProblem_failed) throw Refused(result.failed);
+    if (result.kind == chooser_NothingOrProblem_failed) refuse(result.failed);
   }
 
   Instructions take(chooser_InstructionListOrProblem result) {
-    if (result.kind == chooser_InstructionListOrProblem_failed) throw Refused(result.failed);
+    if (result.kind == chooser_InstructionListOrProblem_failed) refuse(result.failed);
     return take(result.ok);
   }
 
   Instructions take(chooser_InstructionList list) {
-    std::unique_ptr<chooser_InstructionList, decltype(library_.drop_instructions)> owner(
-        &list, library_.drop_instructions);
+    Instructions instructions = make_or_abort([&] { return convert(list); });
+    library_.drop_instructions(&list);
+    return instructions;
+  }
 
+  static Instructions convert(const chooser_InstructionList &list) {
     Instructions instructions;
     instructions.reserve(list.size);
     for (size_t at = 0; at < list.size; at++) instructions.push_back(convert(list.data[at]));
