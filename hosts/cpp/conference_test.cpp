@@ -97,6 +97,38 @@ void test_negative_times() {
   EXPECT(is_invalid(-1ms, 0ms) && is_invalid(0ms, -1ms) && !is_invalid(0ms, 0ms));
 }
 
+bool is_invalid_time(Conference &call, std::chrono::steady_clock::duration since_epoch) {
+  try {
+    (void)call.tick(start + since_epoch);
+    return false;
+  } catch (const std::invalid_argument &) {
+    return true;
+  }
+}
+
+void test_times_before_the_epoch() {
+  Conference call(500ms, 2000ms);
+  call.join(ann);
+  call.join(bob);
+  EXPECT(call.report_layers(bob, {{1, 180, 150'000}, {2, 360, 500'000}, {3, 720, 1'500'000}})
+             .empty());
+  EXPECT(call.report_tiles(ann, {{bob, 720, false}}).empty());
+  EXPECT(call.report_bandwidth(ann, 2'000'000).empty());
+  EXPECT(is_invalid_time(call, -40ms));
+
+  for (int64_t estimate : {600'000, 2'000'000}) {
+    EXPECT(call.report_bandwidth(ann, estimate).empty());
+  }
+  Instructions ticked = call.tick(start);
+  EXPECT(ticked.size() == 4);
+  EXPECT(std::get<KeyframeRequest>(ticked[3]).layers == std::vector<LayerId>{2});
+
+  EXPECT(is_invalid_time(call, -1ms) && is_invalid_time(call, -1us));
+  EXPECT(call.budget(ann) == 600'000u);
+  (void)call.tick(start + 2000ms);
+  EXPECT(call.budget(ann) == 2'000'000u);
+}
+
 void test_video_limit() {
   Conference call(500ms);
   call.join(ann);
@@ -207,6 +239,7 @@ int main() {
   test_budget();
   test_hold();
   test_negative_times();
+  test_times_before_the_epoch();
   test_video_limit();
   test_limits_out_of_range();
   test_plain_c_needs_no_hold();
