@@ -2,6 +2,7 @@
 #include "conference.hpp"
 
 #include "expect.hpp"
+#include "steps.hpp"
 
 using namespace chooser;
 using namespace std::chrono_literals;
@@ -187,27 +188,51 @@ void test_estimates_out_of_range() {
   EXPECT(bitrate_at(4'295'000'000, {low, high}) == high.bitrate);
 }
 
-// Tries the estimates around each power of two, of either sign, which is where a conversion wraps.
+// The numbers around each power of two, of either sign, which is where a conversion wraps.
+std::vector<int64_t> awkward_numbers() {
+  std::vector<int64_t> numbers = {INT64_MIN, INT64_MAX};
+  for (int bit = 0; bit < 63; bit++) {
+    int64_t power = int64_t{1} << bit;
+    for (int64_t near : {power - 1, power, power + 1}) numbers.insert(numbers.end(), {near, -near});
+  }
+  return numbers;
+}
+
 void test_any_estimate_buys_the_best_layer_that_fits() {
   std::vector<Layer> layers;
   for (uint32_t bits = 1; bits <= 32; bits++) {
     layers.push_back({bits, 720, UINT32_MAX >> (32 - bits)});
   }
 
-  std::vector<int64_t> estimates = {INT64_MIN, INT64_MAX};
-  for (int bit = 0; bit < 63; bit++) {
-    int64_t power = int64_t{1} << bit;
-    for (int64_t near : {power - 1, power, power + 1}) {
-      estimates.insert(estimates.end(), {near, -near});
-    }
-  }
-
-  for (int64_t estimate : estimates) {
+  for (int64_t estimate : awkward_numbers()) {
     int64_t best = 0;
     for (const Layer &layer : layers) {
       if (layer.bitrate <= estimate) best = layer.bitrate;
     }
     EXPECT(bitrate_at(estimate, layers) == best);
+  }
+}
+
+// These are all the other signed numbers that the class passes on as unsigned ones.
+void test_any_number_is_rejected_just_when_it_would_wrap() {
+  for (int64_t number : awkward_numbers()) {
+    Conference call(500ms);
+    EXPECT(is_invalid_time(call, std::chrono::steady_clock::duration(number)) == (number < 0));
+    EXPECT(is_invalid(std::chrono::milliseconds(number), 0ms) == (number < 0));
+    EXPECT(is_invalid(0ms, std::chrono::milliseconds(number)) == (number < 0));
+    EXPECT(is_invalid_limit(number) == (number != static_cast<uint32_t>(number)));
+  }
+}
+
+// The other Conference is spared each call that throws, and the two never differ.
+void test_a_call_that_throws_changes_nothing(unsigned seed) {
+  using namespace steps;
+  Conference call(500ms, 2000ms), spared(500ms, 2000ms);
+  for (const Step &step : draw(seed, 1000)) {
+    Answer answer = perform(call, step);
+    if (std::holds_alternative<chooser_Problem>(answer)) continue;
+    if (std::holds_alternative<BadArgument>(answer)) continue;
+    EXPECT(Numbers(answer) == Numbers(perform(spared, step)));
   }
 }
 
@@ -245,5 +270,7 @@ int main() {
   test_plain_c_needs_no_hold();
   test_any_estimate_buys_the_best_layer_that_fits();
   test_estimates_out_of_range();
+  test_any_number_is_rejected_just_when_it_would_wrap();
   test_refusals();
+  for (unsigned seed = 0; seed < 50; seed++) test_a_call_that_throws_changes_nothing(seed);
 }

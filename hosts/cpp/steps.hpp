@@ -52,7 +52,8 @@ inline std::vector<Step> draw(unsigned seed, size_t count) {
     } else if (kind == Kind::report_bandwidth) {
       step.number = below(4'000'000);
     } else if (kind == Kind::tick) {
-      step.number = now += below(1000);
+      now += below(1000);
+      step.number = below(10) == 0 ? -now : now;
     } else {
       step.number = int64_t{below(most_layers)} - 1;
     }
