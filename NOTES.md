@@ -34,8 +34,9 @@ None.
 - A participant starts with a budget of 0, so they get no video until there's an estimate.
 - With no hold, or one of 0, the budget is the last estimate. There's never any headroom, so the
   server takes off what audio and retransmissions need before it reports one.
-- The C++ class throws std::invalid_argument for a negative keyframe interval or hold. The plain C
-  calls take them as uint64_t.
+- The C++ class throws std::invalid_argument for a negative keyframe interval or hold, and for a
+  time that's before the clock's epoch by even less than a millisecond. The plain C calls take them
+  all as uint64_t, so their caller has to keep out negative ones.
 - Reports carry no time, so a setback or a trial's start is dated by the next tick. If a later
   tick's time is before that date, it becomes the date.
 - A tick first forgets setbacks, then ends trials, and then pauses, resumes, requests and counts for

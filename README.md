@@ -69,8 +69,9 @@ and `budget` the bandwidth that their layers are chosen from. Use a Conference f
 time, and carry out each call's instructions, in order, before the next call.
 
 **A call that throws has changed nothing.** It throws `Refused` if the library refuses it, and
-`std::invalid_argument` for a negative interval or hold, or a video limit that's out of range.
-Running out of memory in any call aborts the process, so no instruction is ever lost to it.
+`std::invalid_argument` for a negative interval or hold, a time before the clock's epoch, or a video
+limit that's out of range. Running out of memory in any call aborts the process, so no instruction
+is ever lost to it.
 
 ### If a keyframe comes too late
 A keyframe can still be on its way when its camera goes off or changes its layers, or when its
@@ -261,8 +262,8 @@ checks that every frame that a viewer gets is of a listed layer and can be decod
 make a keyframe when asked, and within the interval. With other cameras, a viewer can be started
 just before a gap, which a reported picture loss mends (see NOTES.md). The script also checks that a
 viewer gets video in time when their estimate wobbles, or their target is never sent, and gets
-frames from no more senders than their limit. Nothing checks that your own server ticks and carries
-out the instructions.
+frames from no more senders than their limit. It checks on drawn calls that one that throws has
+changed nothing. Nothing checks that your own server ticks and carries out the instructions.
 
 test/parts.sh has a program and its shared library make drawn calls of one Conference, linked in
 four ways, and checks that the answers are those of a server in one part. test/memory.sh fails

@@ -115,6 +115,7 @@ class Conference {
   }
 
   [[nodiscard]] Instructions tick(std::chrono::steady_clock::time_point now) {
+    if (now.time_since_epoch().count() < 0) reject("the time is before the clock's epoch");
     auto time = std::chrono::duration_cast<std::chrono::milliseconds>(now.time_since_epoch());
     return take(library_.tick(&handle_, time.count()));
   }

@@ -72,7 +72,7 @@ int main(int argc, char **argv) {
     EXPECT(call.report_bandwidth(id, 9'000'000).empty());
     EXPECT(call.report_bandwidth(id, 10'000'000 + id % 8 * 1'000'000).empty());
   }
-  const auto trials_end = Clock::now();
+  const auto trials_end = Clock::now() + 2000ms;
   (void)call.tick(trials_end - 2000ms);
   EXPECT(call.budget(presenter) == 9'000'000u);
   measure("tick, every trial ends", 1, [&](uint64_t) { return call.tick(trials_end); });
@@ -86,7 +86,7 @@ int main(int argc, char **argv) {
     return call.report_speaking(presenter, at % 2 == 0);
   });
   measure("tick, everyone stranded", 20, [&](uint64_t at) {
-    return call.tick(Clock::now() + (at + 1) * 500ms);
+    return call.tick(trials_end + (at + 1) * 500ms);
   });
   EXPECT(measure("report_keyframe, fallback", 1, [&](uint64_t) {
     return call.report_keyframe(presenter, longest[0].id);
