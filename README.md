@@ -75,10 +75,11 @@ is ever lost to it.
 
 ### If a keyframe comes too late
 A keyframe can still be on its way when its camera goes off or changes its layers, or when its
-sender leaves. `report_keyframe` then throws `Refused`, with `unknown_layer` or
-`unknown_participant`. Both are ordinary races, and not faults. **Catch the exception, drop the
-frame, and carry on**, as `forward` does in the demo's [server](hosts/cpp/server.hpp). Nobody is
-waiting for that frame, and anyone who was getting its layer has had a Stop.
+sender leaves. `report_keyframe` then throws `Refused`, whose `problem` is
+`chooser_Problem_unknown_layer` or `chooser_Problem_unknown_participant`. Both are ordinary races,
+and not faults. **Catch the exception, drop the frame, and carry on**, as `forward` does in the
+demo's [server](hosts/cpp/server.hpp). Nobody is waiting for that frame, and anyone who was getting
+its layer has had a Stop.
 
 ### If a camera misses a message
 - **A lost request or Resume mends itself.** If a requested keyframe hasn't been reported by the
