@@ -55,7 +55,7 @@ int main() {
 |-|-|-|
 | `join` | Someone joins | |
 | `leave` | Someone leaves | Stop |
-| `report_layers` | A camera's layers change. List up to 64, cheapest first, paused ones included | Stop |
+| `report_layers` | A camera's layers change. List up to 64, cheapest first, paused ones included, at their configured bitrates, since measured ones can cross | Stop |
 | `report_bandwidth` | There's a new estimate of a viewer's bandwidth for video | Stop |
 | `report_tiles` | A viewer's layout or pins change | Stop |
 | `set_video_limit`, `lift_video_limit` | A viewer can only decode so many videos, or no longer needs a limit | Stop |
