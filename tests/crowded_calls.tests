@@ -15,7 +15,7 @@ type Limit = u32 where it <= 5
 // Their cheapest layers differ, so that a sender can be passed over for a later one.
 const cameras: [List<Layer>; 4] = [[low, medium, high], [medium, high], [high], []]
 const heights: [u32; 4] = [720, 360, 180, 0]
-const budgets: [Bitrate; 6] = [150, 650, 1500, 2150, 3500, 9000]
+const budgets: [Bitrate; 6] = [150_000, 650_000, 1_500_000, 2_150_000, 3_500_000, 9_000_000]
 
 data Guest { camera: Pick, height: Pick, is_pinned: Bool }
 data Scene { guests: [Guest; 5], speech: [(Person, Bool); 6] }

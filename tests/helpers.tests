@@ -11,9 +11,9 @@ pub const bob: ParticipantId = 2
 pub const cat: ParticipantId = 3
 pub const dan: ParticipantId = 4
 
-pub const low = Layer { id: 10, height: 180, bitrate: 150 }
-pub const medium = Layer { id: 20, height: 360, bitrate: 500 }
-pub const high = Layer { id: 30, height: 720, bitrate: 1500 }
+pub const low = Layer { id: 1, height: 180, bitrate: 150_000 }
+pub const medium = Layer { id: 2, height: 360, bitrate: 500_000 }
+pub const high = Layer { id: 3, height: 720, bitrate: 1_500_000 }
 
 pub fn tile(sender: ParticipantId, height: Height = 720) -> Tile {
   Tile { sender, height, is_pinned: false }
@@ -58,7 +58,7 @@ pub fn call_where_ann_has(budget: Bitrate, tiles: [Tile]) -> Conference {
 
 // Ann is getting Bob's high layer, and every other layer is paused.
 pub fn call_where_ann_sees_bob() -> Conference {
-  var call = call_where_ann_has(1500, [tile(bob)])
+  var call = call_where_ann_has(1_500_000, [tile(bob)])
   expect call.report_keyframe(bob, high.id) == [switch_to(ann, bob, high)]
   _ = call.tick(0)
   call

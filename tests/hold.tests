@@ -2,11 +2,9 @@
 
 import ../chooser { Conference }
 import ../video { Bitrate, Layer, Milliseconds }
-import ./helpers { ann, bob, cat, dan, pause, pin, request, resume, stop, switch_to, tile }
-
-const low = Layer { id: 1, height: 180, bitrate: 150_000 }
-const medium = Layer { id: 2, height: 360, bitrate: 500_000 }
-const high = Layer { id: 3, height: 720, bitrate: 1_500_000 }
+import ./helpers {
+  ann, bob, cat, dan, high, low, medium, pause, pin, request, resume, stop, switch_to, tile,
+}
 
 // Ann is getting Bob's high layer, and has had no setback.
 fn new_call(hold: Milliseconds = 2000) -> Conference {

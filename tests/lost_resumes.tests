@@ -10,7 +10,7 @@ fn call_where_ann_shows_bob(height: Height) -> Conference {
   for id in [ann, bob] { call.join(id) }
   _ = call.report_layers(bob, [low, medium, high])
   _ = call.report_tiles(ann, [tile(bob, height)])
-  _ = call.report_bandwidth(ann, 2000)
+  _ = call.report_bandwidth(ann, 2_000_000)
   call
 }
 
@@ -45,7 +45,7 @@ test "only a layer whose request is unanswered is resumed again" {
 
 test "only a layer that's asked for again is resumed again" {
   var call = call_where_bob_was_asked()
-  _ = call.report_bandwidth(ann, 600)
+  _ = call.report_bandwidth(ann, 600_000)
   expect call.tick(500)
     == [resume(bob, low), resume(bob, medium), pause(bob, high), request(bob, [low, medium])]
 }
@@ -62,7 +62,7 @@ type Pick = Int where 0 <= it < 4
 
 const viewers = [ann, cat]
 const layers = [low, medium, high]
-const budgets: [u32; 4] = [2000, 600, 200, 0]
+const budgets: [u32; 4] = [2_000_000, 600_000, 200_000, 0]
 const heights: [u32; 4] = [720, 360, 180, 0]
 const delays: [u64; 4] = [500, 40, 250, 1000]
 

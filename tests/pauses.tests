@@ -13,7 +13,7 @@ fn tick(edit call: Conference) -> List<Instruction> {
 }
 
 test "each new layer is told once whether it's needed" {
-  var call = call_where_ann_has(500, [tile(bob)])
+  var call = call_where_ann_has(500_000, [tile(bob)])
   for id in [ann, cat, dan] { _ = call.report_layers(id, []) }
   expect tick(edit call) == [pause(bob, low), resume(bob, medium), pause(bob, high)]
   expect tick(edit call) == []
@@ -21,7 +21,7 @@ test "each new layer is told once whether it's needed" {
 
 test "the old layer is paused only once the switch has happened" {
   var call = call_where_ann_sees_bob()
-  _ = call.report_bandwidth(ann, 150)
+  _ = call.report_bandwidth(ann, 150_000)
   expect tick(edit call) == [resume(bob, low)]
   _ = call.report_keyframe(bob, low.id)
   expect tick(edit call) == [pause(bob, high)]
@@ -29,7 +29,7 @@ test "the old layer is paused only once the switch has happened" {
 
 test "a layer is paused when its last viewer goes" {
   var call = call_where_ann_sees_bob()
-  _ = call.report_bandwidth(cat, 1500)
+  _ = call.report_bandwidth(cat, 1_500_000)
   _ = call.report_tiles(cat, [tile(bob)])
   _ = call.report_keyframe(bob, high.id)
   _ = call.report_tiles(ann, [])
@@ -40,7 +40,7 @@ test "a layer is paused when its last viewer goes" {
 
 test "nobody is switched to a paused layer by a late keyframe" {
   var call = call_where_ann_sees_bob()
-  _ = call.report_bandwidth(ann, 150)
+  _ = call.report_bandwidth(ann, 150_000)
   expect call.report_keyframe(bob, low.id) == []
   expect tick(edit call) == [resume(bob, low)]
   expect call.report_keyframe(bob, low.id) == [switch_to(ann, bob, low)]
@@ -48,9 +48,9 @@ test "nobody is switched to a paused layer by a late keyframe" {
 
 test "a pause waits for a keyframe that was requested, but only for the interval" {
   var call = call_where_ann_sees_bob()
-  _ = call.report_bandwidth(ann, 150)
+  _ = call.report_bandwidth(ann, 150_000)
   expect tick(edit call) == [resume(bob, low)]
-  _ = call.report_bandwidth(ann, 1500)
+  _ = call.report_bandwidth(ann, 1_500_000)
   expect call.tick(499) == []
   if each(true, false) {
     expect call.report_keyframe(bob, low.id) == [] and call.tick(499) == [pause(bob, low)]
@@ -63,7 +63,7 @@ test "a layer that was withdrawn while paused is resumed when it comes back" {
   var call = call_where_ann_sees_bob()
   _ = call.report_layers(cat, [])
   _ = call.report_layers(cat, [low])
-  _ = call.report_bandwidth(ann, 1650)
+  _ = call.report_bandwidth(ann, 1_650_000)
   _ = call.report_tiles(ann, [tile(bob), tile(cat)])
   expect tick(edit call) == [resume(cat, low)]
 }

@@ -21,7 +21,7 @@ test "someone who is pinned gets what they would if nobody unpinned were shown" 
   })
 
   // Each of these is too little for all the tiles that there could be.
-  budget: Bitrate = each(150, 500, 650, 1500, 2000, 3000)
+  budget: Bitrate = each(150_000, 500_000, 650_000, 1_500_000, 2_000_000, 3_000_000)
   pinned = tiles.filter(tile => tile.is_pinned).map(tile => tile.sender)
   var crowded = call_where_ann_has(budget, tiles)
   var alone = call_where_ann_has(budget, tiles.filter(tile => pinned.has(tile.sender)))

@@ -18,26 +18,26 @@ fn watch_bob(edit call: Conference, viewer: ParticipantId, budget: Bitrate) {
 }
 
 test "viewers who wait at the same time share one request, even for different layers" {
-  var call = call_where_ann_has(1500, [tile(bob)])
-  watch_bob(edit call, cat, 1500)
-  watch_bob(edit call, dan, 150)
+  var call = call_where_ann_has(1_500_000, [tile(bob)])
+  watch_bob(edit call, cat, 1_500_000)
+  watch_bob(edit call, dan, 150_000)
   expect tick(edit call, 0) == [request(bob, [low, high])]
 }
 
 test "each sender gets a request of their own" {
-  var call = call_where_ann_has(650, [tile(bob), tile(cat)])
+  var call = call_where_ann_has(650_000, [tile(bob), tile(cat)])
   expect tick(edit call, 0) == [request(bob, [medium]), request(cat, [low])]
 }
 
 test "a layer with no height is asked for like any other" {
   flat = Layer { ..low, height: 0 }
-  var call = call_where_ann_has(150, [tile(bob)])
+  var call = call_where_ann_has(150_000, [tile(bob)])
   _ = call.report_layers(bob, [flat, high])
   expect tick(edit call, 0) == [request(bob, [flat])]
 }
 
 test "a request is repeated at each interval until its keyframe comes" {
-  var call = call_where_ann_has(1500, [tile(bob)])
+  var call = call_where_ann_has(1_500_000, [tile(bob)])
   expect tick(edit call, 1000) == [request(bob, [high])] and tick(edit call, 1499) == []
   expect tick(edit call, 1500) == [request(bob, [low, high])]
   _ = call.report_keyframe(bob, high.id)
@@ -45,28 +45,28 @@ test "a request is repeated at each interval until its keyframe comes" {
 }
 
 test "a viewer who comes during the interval waits for its end" {
-  var call = call_where_ann_has(1500, [tile(bob)])
+  var call = call_where_ann_has(1_500_000, [tile(bob)])
   _ = tick(edit call, 0)
   _ = call.report_keyframe(bob, high.id)
-  watch_bob(edit call, cat, 150)
+  watch_bob(edit call, cat, 150_000)
   expect tick(edit call, 499) == [] and tick(edit call, 500) == [request(bob, [low])]
 }
 
 test "a keyframe that comes unasked saves the request" {
   var call = call_where_ann_sees_bob()
-  watch_bob(edit call, cat, 1500)
+  watch_bob(edit call, cat, 1_500_000)
   _ = call.report_keyframe(bob, high.id)
   expect call.tick(0) == []
 }
 
 test "a paused layer is resumed before it's asked for a keyframe" {
   var call = call_where_ann_sees_bob()
-  watch_bob(edit call, cat, 150)
+  watch_bob(edit call, cat, 150_000)
   expect call.tick(0) == [resume(bob, low), request(bob, [low])]
 }
 
 test "a clock that goes back neither doubles a request nor blocks the next" {
-  var call = call_where_ann_has(1500, [tile(bob)])
+  var call = call_where_ann_has(1_500_000, [tile(bob)])
   latest = Milliseconds.max_value()
   expect tick(edit call, latest) == [request(bob, [high])] and tick(edit call, latest - 1) == []
   expect tick(edit call, 0) == [request(bob, [low, high])]
@@ -74,7 +74,7 @@ test "a clock that goes back neither doubles a request nor blocks the next" {
 
 test "viewers who lose the picture share one request, and aren't switched by its keyframe" {
   var call = call_where_ann_sees_bob()
-  watch_bob(edit call, cat, 1500)
+  watch_bob(edit call, cat, 1_500_000)
   _ = call.report_keyframe(bob, high.id)
   for viewer in [ann, cat, ann] { call.report_picture_loss(viewer, bob) }
   expect call.tick(0) == [request(bob, [high])]
@@ -83,10 +83,10 @@ test "viewers who lose the picture share one request, and aren't switched by its
 
 test "a picture that's lost during a switch is mended by whichever layer ends up the target" {
   var call = call_where_ann_sees_bob()
-  _ = call.report_bandwidth(ann, 150)
+  _ = call.report_bandwidth(ann, 150_000)
   call.report_picture_loss(ann, bob)
   expect tick(edit call, 0) == [request(bob, [low])]
-  _ = call.report_bandwidth(ann, 1500)
+  _ = call.report_bandwidth(ann, 1_500_000)
   expect tick(edit call, 500) == [request(bob, [low, high])]
 }
 

@@ -2,11 +2,7 @@
 
 import ../chooser { Conference }
 import ../video { Bitrate, Layer }
-import ./helpers { ann, bob, cat, pause, request, resume, switch_to, tile }
-
-const low = Layer { id: 1, height: 180, bitrate: 150_000 }
-const medium = Layer { id: 2, height: 360, bitrate: 500_000 }
-const high = Layer { id: 3, height: 720, bitrate: 1_500_000 }
+import ./helpers { ann, bob, cat, high, low, medium, pause, request, resume, switch_to, tile }
 
 // Ann's target is Bob's high layer, and there hasn't been a tick.
 fn new_call() -> Conference {

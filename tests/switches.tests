@@ -7,7 +7,7 @@ import ./helpers {
 }
 
 test "video starts on a keyframe of the target, and on no other" {
-  var call = call_where_ann_has(500, [tile(bob)])
+  var call = call_where_ann_has(500_000, [tile(bob)])
   expect call.report_keyframe(bob, low.id) == [] and call.report_keyframe(bob, high.id) == []
   expect call.report_keyframe(cat, medium.id) == []
   expect call.forwarded(ann, bob) is none
@@ -18,7 +18,7 @@ test "video starts on a keyframe of the target, and on no other" {
 
 test "the old layer plays until the new one's keyframe" {
   var call = call_where_ann_sees_bob()
-  expect call.report_bandwidth(ann, 150) == [] and call.report_keyframe(bob, high.id) == []
+  expect call.report_bandwidth(ann, 150_000) == [] and call.report_keyframe(bob, high.id) == []
   _ = call.tick(0)
   expect call.forwarded(ann, bob) == high.id
   expect call.report_keyframe(bob, low.id) == [switch_to(ann, bob, low)]
@@ -26,22 +26,22 @@ test "the old layer plays until the new one's keyframe" {
 
 test "a switch that's no longer wanted doesn't happen" {
   var call = call_where_ann_sees_bob()
-  expect call.report_bandwidth(ann, 150) == []
+  expect call.report_bandwidth(ann, 150_000) == []
   _ = call.tick(0)
-  expect call.report_bandwidth(ann, 1500) == []
+  expect call.report_bandwidth(ann, 1_500_000) == []
   expect call.report_keyframe(bob, low.id) == [] and call.report_keyframe(bob, high.id) == []
 }
 
 test "one keyframe switches everyone who waits for it" {
-  var call = call_where_ann_has(150, [tile(bob)])
-  expect call.report_bandwidth(cat, 150) == [] and call.report_tiles(cat, [tile(bob)]) == []
+  var call = call_where_ann_has(150_000, [tile(bob)])
+  expect call.report_bandwidth(cat, 150_000) == [] and call.report_tiles(cat, [tile(bob)]) == []
   expect call.report_keyframe(bob, low.id) == [switch_to(ann, bob, low), switch_to(cat, bob, low)]
 }
 
 test "video that loses its target stops at once" {
   var call = call_where_ann_sees_bob()
   stops = match each(0..5) {
-    0 => call.report_bandwidth(ann, 149)
+    0 => call.report_bandwidth(ann, 149_999)
     1 => call.report_tiles(ann, [tile(cat)])
     2 => call.report_layers(bob, [])
     3 => call.leave(bob)
@@ -61,7 +61,7 @@ test "a withdrawn layer stops, and one that takes its id needs a keyframe" {
 
 test "a layer plays on through a change in its bitrate or in the other layers" {
   var call = call_where_ann_sees_bob()
-  expect call.report_layers(bob, [Layer { ..high, bitrate: 1200 }]) == []
+  expect call.report_layers(bob, [Layer { ..high, bitrate: 1_200_000 }]) == []
   expect call.forwarded(ann, bob) == high.id
 }
 

@@ -3,7 +3,7 @@
 // other compares the library with the model.
 
 import ../chooser { Conference }
-import ../video { Instruction, Layer, LayerId, ParticipantId }
+import ../video { Layer, LayerId, ParticipantId }
 import ./helpers { ann, bob, cat, high, low, medium, tile }
 import ./model { Step }
 
@@ -14,7 +14,7 @@ const viewers: [ParticipantId; 2] = [ann, cat]
 type Who = Int where 0 <= it < 2
 type Pick = Int where 0 <= it < 4
 
-const budgets: [u32; 4] = [1500, 510, 490, 0]
+const budgets: [u32; 4] = [1_500_000, 510_000, 490_000, 0]
 const heights: [u32; 4] = [720, 360, 180, 0]
 
 // The lists that Bob may report. One drops the cheapest layer, and one swaps two layers' ids.
@@ -22,7 +22,7 @@ const cameras: [List<Layer>; 4] = [
   [low, medium, high],
   [medium, high],
   [Layer { ..low, id: high.id }, medium, Layer { ..high, id: low.id }],
-  [low, Layer { ..medium, bitrate: 400 }, Layer { ..high, bitrate: 500 }],
+  [low, Layer { ..medium, bitrate: 400_000 }, Layer { ..high, bitrate: 500_000 }],
 ]
 
 type Event =
@@ -50,7 +50,7 @@ fn Event.steps(self) -> List<Step> {
 }
 
 fn arrival(viewer: ParticipantId) -> List<Step> {
-  [:join(viewer), :tiles(viewer, [tile(bob)]), :bandwidth(viewer, 1500)]
+  [:join(viewer), :tiles(viewer, [tile(bob)]), :bandwidth(viewer, 1_500_000)]
 }
 
 fn opening() -> List<Step> {

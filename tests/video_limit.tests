@@ -2,14 +2,12 @@
 
 import ../chooser { Conference }
 import ../video { Bitrate, Layer, Milliseconds, ParticipantId, Tile }
-import ./helpers { ann, bob, cat, dan, pause, pin, request, resume, stop, switch_to, tile }
+import ./helpers {
+  ann, bob, cat, dan, high, low, medium, pause, pin, request, resume, stop, switch_to, tile,
+}
 
 // She isn't in the call.
 const eve: ParticipantId = 5
-
-const low = Layer { id: 1, height: 180, bitrate: 150_000 }
-const medium = Layer { id: 2, height: 360, bitrate: 500_000 }
-const high = Layer { id: 3, height: 720, bitrate: 1_500_000 }
 
 fn all_three() -> List<Tile> { [bob, cat, dan].map(id => tile(id, 360)) }
 

@@ -9,9 +9,9 @@ const hold: u64 = 1000
 
 type Pick = Int where 0 <= it < 4
 
-// With Bob pinned, 1400 buys both tiles, and 1500 only his.
-const troughs: [u32; 4] = [600, 1400, 150, 0]
-const peaks: [u32; 4] = [3000, 1500, 1400, 620]
+// With Bob pinned, 1,400,000 buys both tiles, and 1,500,000 only his.
+const troughs: [u32; 4] = [600_000, 1_400_000, 150_000, 0]
+const peaks: [u32; 4] = [3_000_000, 1_500_000, 1_400_000, 620_000]
 
 const layouts: [List<Tile>; 4] = [
   [pin(bob), tile(cat, 180)],
