@@ -1,15 +1,18 @@
-// A small call for the tests to start from.
+// The people, the camera and the small calls that the tests start from.
 
 import ../chooser { Conference }
 import ../video {
-  Bitrate, Height, Instruction, KeyframeRequest, Layer, ParticipantId, SenderLayer, Stop, Switch,
-  Tile,
+  Bitrate, Height, Instruction, KeyframeRequest, Layer, Milliseconds, ParticipantId, SenderLayer,
+  Stop, Switch, Tile,
 }
 
 pub const ann: ParticipantId = 1
 pub const bob: ParticipantId = 2
 pub const cat: ParticipantId = 3
 pub const dan: ParticipantId = 4
+
+// She isn't in the call.
+pub const eve: ParticipantId = 5
 
 pub const low = Layer { id: 1, height: 180, bitrate: 150_000 }
 pub const medium = Layer { id: 2, height: 360, bitrate: 500_000 }
@@ -43,16 +46,45 @@ pub fn request(sender: ParticipantId, layers: [Layer]) -> Instruction {
   :request_keyframe(KeyframeRequest { sender, layers: layers.map(layer => layer.id) })
 }
 
-// Everyone has a camera with three layers, and only Ann is watching.
-pub fn call_where_ann_has(budget: Bitrate, tiles: [Tile]) -> Conference {
-  var call = Conference.new(keyframe_interval: 500)
-  for id in [ann, bob, cat, dan] {
-    call.join(id)
+// Reports each of these estimates for Ann, and expects none of them to stop any video.
+pub fn estimates(edit call: Conference, bitrates: [Bitrate]) {
+  for bitrate in bitrates { expect call.report_bandwidth(ann, bitrate) == [] }
+}
+
+// Returns Ann's targets from Bob, Cat and Dan.
+pub fn targets(call: Conference) -> List<Layer?> { [bob, cat, dan].map(id => call.target(ann, id)) }
+
+// Each of `senders` has a camera with three layers, and only Ann is watching. She may be one of
+// them. There hasn't been a tick.
+pub fn new_call(
+  senders: [ParticipantId],
+  tiles: [Tile],
+  estimate: Bitrate = 2_000_000,
+  hold: Milliseconds = 0,
+  interval: Milliseconds = 500,
+) -> Conference {
+  var call = Conference.with_hold(interval, hold)
+  call.join(ann)
+  for id in senders {
+    if id != ann { call.join(id) }
     _ = call.report_layers(id, [low, medium, high])
   }
 
-  _ = call.report_bandwidth(ann, budget)
   _ = call.report_tiles(ann, tiles)
+  estimates(edit call, [estimate])
+  call
+}
+
+// All four are in the call, and have cameras.
+pub fn call_where_ann_has(budget: Bitrate, tiles: [Tile]) -> Conference {
+  new_call([ann, bob, cat, dan], tiles, budget)
+}
+
+// Only Ann and Bob are in the call. Her target is his high layer, and he was asked for it at 0.
+pub fn call_after_one_request(hold: Milliseconds = 0) -> Conference {
+  var call = new_call([bob], [tile(bob)], hold: hold)
+  expect call.tick(0)
+    == [pause(bob, low), pause(bob, medium), resume(bob, high), request(bob, [high])]
   call
 }
 

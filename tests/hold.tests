@@ -3,23 +3,15 @@
 import ../chooser { Conference }
 import ../video { Bitrate, Layer, Milliseconds }
 import ./helpers {
-  ann, bob, cat, dan, high, low, medium, pause, pin, request, resume, stop, switch_to, tile,
+  ann, bob, call_after_one_request, cat, dan, estimates, high, low, medium, pause, pin, request,
+  resume, stop, switch_to, tile,
 }
 
 // Ann is getting Bob's high layer, and has had no setback.
-fn new_call(hold: Milliseconds = 2000) -> Conference {
-  var call = Conference.with_hold(keyframe_interval: 500, hold: hold)
-  for id in [ann, bob] { call.join(id) }
-  _ = call.report_layers(bob, [low, medium, high])
-  _ = call.report_tiles(ann, [tile(bob)])
-  estimates(edit call, [2_000_000])
-  _ = call.tick(0)
+fn call_with_a_hold(hold: Milliseconds = 2000) -> Conference {
+  var call = call_after_one_request(hold)
   expect call.report_keyframe(bob, high.id) == [switch_to(ann, bob, high)]
   call
-}
-
-fn estimates(edit call: Conference, bitrates: [Bitrate]) {
-  for bitrate in bitrates { expect call.report_bandwidth(ann, bitrate) == [] }
 }
 
 fn dip(edit call: Conference) { estimates(edit call, [600_000, 2_000_000]) }
@@ -37,7 +29,7 @@ fn dip_and_recover(edit call: Conference, ticks: [Milliseconds]) {
 
 // Ann's wait is two holds, from a setback that's dated 4000, and her estimate is still 600,000.
 fn call_with_a_doubled_wait() -> Conference {
-  var call = new_call()
+  var call = call_with_a_hold()
   dip_and_recover(edit call, [1000, 3000])
   estimates(edit call, [600_000])
   _ = call.tick(4000)
@@ -45,7 +37,7 @@ fn call_with_a_doubled_wait() -> Conference {
 }
 
 test "a budget rises at once until the first setback" {
-  var call = new_call()
+  var call = call_with_a_hold()
   call.join(cat)
   _ = call.report_tiles(cat, [tile(bob)])
   rises: List<(Bitrate, Layer)> = [(200_000, low), (600_000, medium), (2_000_000, high)]
@@ -60,13 +52,13 @@ test "a budget rises at once until the first setback" {
 }
 
 test "with no hold, the budget is the last estimate" {
-  var call = new_call(hold: 0)
+  var call = call_with_a_hold(0)
   dip(edit call)
   expect call.target(ann, bob) == high and call.budget(ann) == 2_000_000
 }
 
 test "quality falls at once, and comes back after the hold" {
-  var call = new_call()
+  var call = call_with_a_hold()
   estimates(edit call, [600_000])
   expect call.target(ann, bob) == medium
   expect call.tick(1000) == [resume(bob, medium), request(bob, [medium])]
@@ -80,7 +72,7 @@ test "quality falls at once, and comes back after the hold" {
 }
 
 test "an estimate that falls back to the budget cancels a trial" {
-  var call = new_call()
+  var call = call_with_a_hold()
   estimates(edit call, [490_000])
   _ = call.tick(1000)
   expect call.report_keyframe(bob, low.id) == [switch_to(ann, bob, low)]
@@ -94,7 +86,7 @@ test "an estimate that falls back to the budget cancels a trial" {
 }
 
 test "a trial raises the budget to its lowest estimate, and a higher one starts another" {
-  var call = new_call()
+  var call = call_with_a_hold()
   estimates(edit call, [600_000, 200_000, 2_000_000])
   _ = call.tick(1000)
   estimates(edit call, [600_000, 1_800_000])
@@ -106,7 +98,7 @@ test "a trial raises the budget to its lowest estimate, and a higher one starts 
 }
 
 test "a tick stops a tile whose share a pin can now use" {
-  var call = new_call()
+  var call = call_with_a_hold()
   call.join(cat)
   _ = call.report_layers(cat, [low, medium, high])
   estimates(edit call, [1_400_000])
@@ -122,12 +114,12 @@ test "a tick stops a tile whose share a pin can now use" {
 }
 
 test "a clock that goes back dates a trial again" {
-  var call = new_call()
+  var call = call_with_a_hold()
   dip_and_recover(edit call, [10_000, 5000, 6999, 7000])
 }
 
 test "someone who leaves and joins again has had no setback" {
-  var call = new_call()
+  var call = call_with_a_hold()
   dip(edit call)
   _ = call.leave(ann)
   call.join(ann)
@@ -137,7 +129,7 @@ test "someone who leaves and joins again has had no setback" {
 }
 
 test "each setback after a recovery doubles the wait, up to four holds, until it's forgotten" {
-  var call = new_call()
+  var call = call_with_a_hold()
   dip_and_recover(edit call, [1000, 3000])
   dip_and_recover(edit call, [4000, 7999, 8000])
   dip_and_recover(edit call, [9000, 16_999, 17_000])
@@ -147,7 +139,7 @@ test "each setback after a recovery doubles the wait, up to four holds, until it
 }
 
 test "a viewer with no target only waits for the hold, though their wait stays as it was" {
-  var call = new_call()
+  var call = call_with_a_hold()
   dip_and_recover(edit call, [1000, 3000])
   expect call.report_bandwidth(ann, 0) == [stop(ann, bob)]
   estimates(edit call, [2_000_000])
@@ -160,7 +152,7 @@ test "a viewer with no target only waits for the hold, though their wait stays a
 }
 
 test "a trial that changes no target doesn't lead to a longer wait" {
-  var call = new_call()
+  var call = call_with_a_hold()
   estimates(edit call, [600_000, 700_000])
   _ = call.tick(1000)
   _ = call.tick(3000)
@@ -186,7 +178,7 @@ test "a clock that goes back dates a setback again" {
 
 test "the longest hold ends, and twice that never does" {
   longest = Milliseconds.max_value()
-  var call = new_call(hold: longest)
+  var call = call_with_a_hold(longest)
   dip_and_recover(edit call, [0, longest - 1, longest])
   dip(edit call)
   _ = call.tick(0)

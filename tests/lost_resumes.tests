@@ -1,29 +1,14 @@
 // When a Resume is repeated, in case the camera missed it.
 
 import ../chooser { Conference }
-import ../video { Height, LayerId }
-import ./helpers { ann, bob, cat, high, low, medium, pause, request, resume, switch_to, tile }
-
-// Only Bob has a camera, and Ann can afford any of its layers.
-fn call_where_ann_shows_bob(height: Height) -> Conference {
-  var call = Conference.new(keyframe_interval: 500)
-  for id in [ann, bob] { call.join(id) }
-  _ = call.report_layers(bob, [low, medium, high])
-  _ = call.report_tiles(ann, [tile(bob, height)])
-  _ = call.report_bandwidth(ann, 2_000_000)
-  call
-}
-
-// Ann's target is Bob's high layer, and he was asked for it at 0.
-fn call_where_bob_was_asked() -> Conference {
-  var call = call_where_ann_shows_bob(720)
-  expect call.tick(0)
-    == [pause(bob, low), pause(bob, medium), resume(bob, high), request(bob, [high])]
-  call
+import ../video { LayerId }
+import ./helpers {
+  ann, bob, call_after_one_request, cat, high, low, medium, new_call, pause, request, resume,
+  switch_to, tile,
 }
 
 test "a layer is resumed again before each request, until its keyframe comes" {
-  var call = call_where_ann_shows_bob(180)
+  var call = new_call([bob], [tile(bob, 180)])
   expect call.tick(0)
     == [resume(bob, low), pause(bob, medium), pause(bob, high), request(bob, [low])]
   expect call.tick(480) == []
@@ -34,7 +19,7 @@ test "a layer is resumed again before each request, until its keyframe comes" {
 }
 
 test "only a layer whose request is unanswered is resumed again" {
-  var call = call_where_bob_was_asked()
+  var call = call_after_one_request()
   expect call.tick(500) == [resume(bob, low), resume(bob, high), request(bob, [low, high])]
   expect call.report_keyframe(bob, low.id) == [switch_to(ann, bob, low)]
   expect call.tick(1000) == [resume(bob, high), request(bob, [high])]
@@ -44,14 +29,14 @@ test "only a layer whose request is unanswered is resumed again" {
 }
 
 test "only a layer that's asked for again is resumed again" {
-  var call = call_where_bob_was_asked()
+  var call = call_after_one_request()
   _ = call.report_bandwidth(ann, 600_000)
   expect call.tick(500)
     == [resume(bob, low), resume(bob, medium), pause(bob, high), request(bob, [low, medium])]
 }
 
 test "an unanswered layer that's withdrawn and listed again gets one Resume" {
-  var call = call_where_bob_was_asked()
+  var call = call_after_one_request()
   _ = call.report_layers(bob, [])
   _ = call.report_layers(bob, [high])
   expect call.tick(500) == [resume(bob, high), request(bob, [high])]
@@ -115,7 +100,7 @@ fn LossyCall.undergo(edit self, event: Event) {
 test "whichever messages were lost, everyone has their target two intervals after the last" (
   events: List<Event>,
 ) {
-  var lossy = LossyCall { call: call_where_ann_shows_bob(720) }
+  var lossy = LossyCall { call: new_call([bob], [tile(bob)]) }
   lossy.call.join(cat)
   for event in [Event.resize(1, 2), Event.bandwidth(1, 0)] + events { lossy.undergo(event) }
 

@@ -1,24 +1,10 @@
 // When a stranded viewer falls back to a camera's cheapest layer.
 
 import ../chooser { Conference }
-import ../video { Bitrate, Layer }
-import ./helpers { ann, bob, cat, high, low, medium, pause, request, resume, switch_to, tile }
-
-// Ann's target is Bob's high layer, and there hasn't been a tick.
-fn new_call() -> Conference {
-  var call = Conference.new(keyframe_interval: 500)
-  for id in [ann, bob] { call.join(id) }
-  _ = call.report_layers(bob, [low, medium, high])
-  _ = call.report_tiles(ann, [tile(bob)])
-  estimate(edit call, 2_000_000)
-  call
-}
-
-fn call_after_one_request() -> Conference {
-  var call = new_call()
-  expect call.tick(0)
-    == [pause(bob, low), pause(bob, medium), resume(bob, high), request(bob, [high])]
-  call
+import ../video { Layer }
+import ./helpers {
+  ann, bob, call_after_one_request, cat, estimates, high, low, medium, new_call, pause, request,
+  resume, switch_to, tile,
 }
 
 fn call_after_two_requests() -> Conference {
@@ -26,10 +12,6 @@ fn call_after_two_requests() -> Conference {
   expect call.tick(499) == []
   expect call.tick(500) == [resume(bob, low), resume(bob, high), request(bob, [low, high])]
   call
-}
-
-fn estimate(edit call: Conference, budget: Bitrate) {
-  expect call.report_bandwidth(ann, budget) == []
 }
 
 test "a viewer whose target isn't sent gets the cheapest layer until it is" {
@@ -44,20 +26,20 @@ test "a viewer whose target isn't sent gets the cheapest layer until it is" {
 test "a wobbling estimate doesn't keep a viewer on a layer that's too dear" {
   var call = call_after_one_request()
   expect call.report_keyframe(bob, high.id) == [switch_to(ann, bob, high)]
-  estimate(edit call, 510_000)
+  estimates(edit call, [510_000])
   expect call.tick(1000) == [resume(bob, medium), request(bob, [medium])]
-  estimate(edit call, 490_000)
+  estimates(edit call, [490_000])
   expect call.report_keyframe(bob, medium.id) == []
-  estimate(edit call, 510_000)
+  estimates(edit call, [510_000])
   expect call.tick(1500) == [resume(bob, low), request(bob, [low, medium])]
-  estimate(edit call, 490_000)
+  estimates(edit call, [490_000])
   expect call.report_keyframe(bob, medium.id) == []
   expect call.report_keyframe(bob, low.id) == [switch_to(ann, bob, low)]
   expect call.tick(1540) == [pause(bob, medium), pause(bob, high)]
 }
 
 test "nobody falls back after only one request" {
-  var call = new_call()
+  var call = new_call([bob], [tile(bob)])
   call.join(cat)
   _ = call.report_tiles(cat, [tile(bob, 180)])
   _ = call.report_bandwidth(cat, 2_000_000)
@@ -68,12 +50,12 @@ test "nobody falls back after only one request" {
 }
 
 test "a viewer who only waits to move up isn't stranded" {
-  var call = new_call()
-  estimate(edit call, 500_000)
+  var call = new_call([bob], [tile(bob)])
+  estimates(edit call, [500_000])
   expect call.tick(0)
     == [pause(bob, low), resume(bob, medium), pause(bob, high), request(bob, [medium])]
   expect call.report_keyframe(bob, medium.id) == [switch_to(ann, bob, medium)]
-  estimate(edit call, 2_000_000)
+  estimates(edit call, [2_000_000])
   expect call.tick(500) == [resume(bob, high), request(bob, [high])]
   expect call.tick(1000) == [resume(bob, high), request(bob, [high])]
   expect call.tick(1500) == [resume(bob, high), request(bob, [high])]
@@ -91,8 +73,7 @@ test "the cheapest layer mends a lost picture, with no Switch for someone who is
 
 test "the count restarts once a viewer isn't stranded, even between ticks" {
   var call = call_after_one_request()
-  estimate(edit call, 0)
-  estimate(edit call, 2_000_000)
+  estimates(edit call, [0, 2_000_000])
   expect call.tick(500) == [resume(bob, high), request(bob, [high])]
   expect call.tick(1000) == [resume(bob, low), resume(bob, high), request(bob, [low, high])]
 }

@@ -1,11 +1,7 @@
 // Which layers are chosen.
 
-import ../chooser { Conference }
 import ../video { Layer }
-import ./helpers { ann, bob, call_where_ann_has, cat, dan, high, low, medium, pin, tile }
-
-// Returns Ann's targets from Bob, Cat and Dan.
-fn targets(call: Conference) -> List<Layer?> { [bob, cat, dan].map(id => call.target(ann, id)) }
+import ./helpers { ann, bob, call_where_ann_has, cat, dan, high, low, medium, pin, targets, tile }
 
 test "targets follow the bandwidth at once" {
   var call = call_where_ann_has(3_000_000, [tile(bob), tile(cat)])

@@ -1,23 +1,17 @@
 // Who gets a viewer's places when they have a video limit.
 
 import ../chooser { Conference }
-import ../video { Bitrate, Layer, Milliseconds, ParticipantId, Tile }
+import ../video { Milliseconds, Tile }
 import ./helpers {
-  ann, bob, cat, dan, high, low, medium, pause, pin, request, resume, stop, switch_to, tile,
+  ann, bob, cat, dan, estimates, eve, high, low, medium, new_call, pause, pin, request, resume,
+  stop, switch_to, targets, tile,
 }
-
-// She isn't in the call.
-const eve: ParticipantId = 5
 
 fn all_three() -> List<Tile> { [bob, cat, dan].map(id => tile(id, 360)) }
 
 // Ann is getting the medium layer from Bob, Cat and Dan, and has no limit.
-fn new_call(hold: Milliseconds = 0) -> Conference {
-  var call = Conference.with_hold(keyframe_interval: 500, hold: hold)
-  for id in [ann, bob, cat, dan] { call.join(id) }
-  for id in [bob, cat, dan] { _ = call.report_layers(id, [low, medium, high]) }
-  _ = call.report_tiles(ann, all_three())
-  estimates(edit call, [2_000_000])
+fn call_where_ann_sees_three(hold: Milliseconds = 0) -> Conference {
+  var call = new_call([bob, cat, dan], all_three(), hold: hold)
   _ = call.tick(0)
   for id in [bob, cat, dan] {
     expect call.report_keyframe(id, medium.id) == [switch_to(ann, id, medium)]
@@ -26,15 +20,8 @@ fn new_call(hold: Milliseconds = 0) -> Conference {
   call
 }
 
-fn estimates(edit call: Conference, bitrates: [Bitrate]) {
-  for bitrate in bitrates { expect call.report_bandwidth(ann, bitrate) == [] }
-}
-
-// Returns Ann's targets from Bob, Cat and Dan.
-fn targets(call: Conference) -> List<Layer?> { [bob, cat, dan].map(id => call.target(ann, id)) }
-
 test "a limit stops video at once, and lifting it brings that back on a keyframe" {
-  var call = new_call()
+  var call = call_where_ann_sees_three()
   expect call.set_video_limit(ann, 2) == [stop(ann, dan)]
   expect targets(call) == [medium, medium, none]
   expect call.tick(1000) == [pause(dan, medium)]
@@ -45,7 +32,7 @@ test "a limit stops video at once, and lifting it brings that back on a keyframe
 }
 
 test "a speaker takes a place, and keeps it through a silence" {
-  var call = new_call()
+  var call = call_where_ann_sees_three()
   _ = call.set_video_limit(ann, 2)
   expect call.report_speaking(dan, true) == [stop(ann, cat)]
   expect targets(call) == [medium, none, medium]
@@ -55,7 +42,7 @@ test "a speaker takes a place, and keeps it through a silence" {
 }
 
 test "an interruption doesn't take the speaker's place" {
-  var call = new_call()
+  var call = call_where_ann_sees_three()
   expect call.set_video_limit(ann, 1) == [stop(ann, cat), stop(ann, dan)]
   expect call.report_speaking(cat, true) == [stop(ann, bob)]
   expect targets(call) == [none, medium, none]
@@ -64,7 +51,7 @@ test "an interruption doesn't take the speaker's place" {
 }
 
 test "the bandwidth that a limit frees is used" {
-  var call = new_call()
+  var call = call_where_ann_sees_three()
   estimates(edit call, [1_000_000])
   expect targets(call) == [medium, low, low]
   expect call.set_video_limit(ann, 2) == [stop(ann, dan)]
@@ -72,7 +59,7 @@ test "the bandwidth that a limit frees is used" {
 }
 
 test "someone who would get no video anyway fills no place" {
-  var call = new_call()
+  var call = call_where_ann_sees_three()
   estimates(edit call, [1_000_000])
   _ = call.set_video_limit(ann, 2)
   expect call.report_layers(bob, []) == [stop(ann, bob)]
@@ -93,7 +80,7 @@ test "someone who would get no video anyway fills no place" {
 }
 
 test "a limit can be anything from 0 up, and goes when its viewer leaves" {
-  var call = new_call()
+  var call = call_where_ann_sees_three()
   expect call.set_video_limit(ann, 3) == [] and call.set_video_limit(ann, 4_294_967_295) == []
   expect targets(call) == [medium, medium, medium]
   expect call.set_video_limit(eve, 1) fails :unknown_participant
@@ -109,7 +96,7 @@ test "a limit can be anything from 0 up, and goes when its viewer leaves" {
 }
 
 test "with a hold, a limit acts at once, and leaves the budget and the trial alone" {
-  var call = new_call(hold: 2000)
+  var call = call_where_ann_sees_three(hold: 2000)
   _ = call.set_video_limit(ann, 1)
   estimates(edit call, [600_000, 2_000_000])
   expect call.budget(ann) == 2_000_000
@@ -125,7 +112,7 @@ test "with a hold, a limit acts at once, and leaves the budget and the trial alo
 }
 
 test "the end of a trial can give a place to someone who was passed over" {
-  var call = new_call(hold: 2000)
+  var call = call_where_ann_sees_three(hold: 2000)
   _ = call.set_video_limit(ann, 1)
   _ = call.report_layers(bob, [medium])
   expect call.report_bandwidth(ann, 400_000) == [stop(ann, bob)]
@@ -137,7 +124,7 @@ test "the end of a trial can give a place to someone who was passed over" {
 }
 
 test "someone who is pinned doesn't lose their place to a speaker who isn't" {
-  var call = new_call()
+  var call = call_where_ann_sees_three()
   _ = call.report_tiles(ann, [tile(bob, 360), tile(cat, 360), pin(dan, 360)])
   expect call.set_video_limit(ann, 2) == [stop(ann, cat)]
   expect call.report_speaking(cat, true) == [stop(ann, bob)]
@@ -146,7 +133,7 @@ test "someone who is pinned doesn't lose their place to a speaker who isn't" {
 }
 
 test "pins don't stretch a limit, and a speaker comes first among them" {
-  var call = new_call()
+  var call = call_where_ann_sees_three()
   _ = call.report_tiles(ann, [bob, cat, dan].map(id => pin(id, 360)))
   expect call.set_video_limit(ann, 2) == [stop(ann, dan)]
   expect call.report_speaking(dan, true) == [stop(ann, cat)]
