@@ -26,6 +26,19 @@ pub fn pin(sender: ParticipantId, height: Height = 720) -> Tile {
   Tile { sender, height, is_pinned: true }
 }
 
+// One of the four people in the call, or Eve.
+pub type Anyone = ParticipantId where ann <= it <= eve
+
+// A tile of size 0 is hidden, and the others reach each of the three layers.
+pub type TileSize = u32 where it < 4
+
+// A tile for a test to draw. There are few of them, so that they often overlap.
+pub data Wish { sender: Anyone, size: TileSize, is_pinned: Bool }
+
+pub fn Wish.tile(self) -> Tile {
+  Tile { sender: @sender, height: 180 * @size, is_pinned: @is_pinned }
+}
+
 pub fn switch_to(viewer: ParticipantId, sender: ParticipantId, layer: Layer) -> Instruction {
   :switch_to(Switch { viewer, sender, layer: layer.id })
 }

@@ -1,14 +1,15 @@
 // Generates calls with small, sensible values, and compares the library with the model on them.
 
-import ../video { Layer, Tile }
+import ../video { Layer }
+import ./helpers { Wish, ann, bob, cat, dan, eve }
 import ./model { Step }
 
 // There are few of each, so that steps often overlap.
-type Person = u64 where it < 4
+type Person = u64 where ann <= it <= dan
 type Slot = u32 where it < 3
 type Scale = u32 where it < 4
 
-data Wish { sender: Person, size: Scale, is_pinned: Bool }
+const people: List<Person> = [ann, bob, cat, dan]
 
 type Event =
   | join(Person)
@@ -25,16 +26,12 @@ type Event =
 // A camera with the layers that are switched on. `scale` varies their bitrates.
 fn camera_layers(is_on: [Bool; 3], scale: Scale) -> List<Layer> {
   all = [
-    Layer { id: 0, height: 100, bitrate: 10 + scale },
-    Layer { id: 1, height: 200, bitrate: 30 + 10 * scale },
-    Layer { id: 2, height: if scale == 3 { 200 } else { 300 }, bitrate: 100 - 10 * scale },
+    Layer { id: 0, height: 180, bitrate: 10 + scale },
+    Layer { id: 1, height: 360, bitrate: 30 + 10 * scale },
+    Layer { id: 2, height: if scale == 3 { 360 } else { 540 }, bitrate: 100 - 10 * scale },
   ]
 
   all.filter(layer => is_on[layer.id])
-}
-
-fn Wish.tile(self) -> Tile {
-  Tile { sender: @sender, height: 100 * @size, is_pinned: @is_pinned }
 }
 
 fn Event.step(self, edit now: u64) -> Step {
@@ -57,12 +54,11 @@ fn Event.step(self, edit now: u64) -> Step {
 
 // Gets everyone watching everyone, so that later events have something to disturb.
 fn opening() -> List<Event> {
-  people: List<Person> = [0, 1, 2, 3]
   everyone = people.map(sender => Wish { sender, size: 3, is_pinned: false })
   var events = List<Event>()
-  for id in people {
+  for at, id in people {
     events.extend([:join(id), :camera(id, [true; 3], 0), :tiles(id, everyone)])
-    events.push(:bandwidth(id, u8(30 + 60 * id)))
+    events.push(:bandwidth(id, u8(30 + 60 * at)))
   }
 
   for id in people {
@@ -75,6 +71,6 @@ fn opening() -> List<Event> {
 test "the library agrees with the model" (events: List<Event>) {
   var now: u64 = 0
   steps = (opening() + events).map(event => event.step(edit now))
-  model.expect_agreement(interval: 100, people: [0, 1, 2, 3], steps: steps)
-  model.expect_agreement(interval: 100, people: [0, 1, 2, 3], steps: steps, hold: 10)
+  model.expect_agreement(interval: 100, people: [ann, bob, cat, dan, eve], steps: steps)
+  model.expect_agreement(interval: 100, people: [ann, bob, cat, dan, eve], steps: steps, hold: 10)
 }
