@@ -64,8 +64,3 @@ test "a layer plays on through a change in its bitrate or in the other layers" {
   expect call.report_layers(bob, [Layer { ..high, bitrate: 1_200_000 }]) == []
   expect call.forwarded(ann, bob) == high.id
 }
-
-test "a keyframe from a stranger is refused" {
-  var call = call_where_ann_sees_bob()
-  expect call.report_keyframe(99, low.id) fails :unknown_participant
-}

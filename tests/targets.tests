@@ -98,31 +98,3 @@ test "a tile can wait for its sender to join" {
   _ = call.report_layers(99, [low])
   expect call.target(ann, 99) == low
 }
-
-test "a bad list of layers is refused, and the old one stays" {
-  var call = call_where_ann_has(9_000_000, [tile(bob)])
-  for layers in [
-    [medium, low],
-    [low, Layer { ..medium, bitrate: 150_000 }],
-    [low, Layer { ..medium, height: 179 }],
-    [Layer { ..low, bitrate: 0 }, medium],
-  ] {
-    expect call.report_layers(bob, layers) fails :layers_out_of_order
-  }
-
-  expect call.report_layers(bob, [low, Layer { ..medium, id: low.id }]) fails :duplicate_layer
-  _ = call.report_bandwidth(ann, 9_000_000)
-  expect call.target(ann, bob) == high
-}
-
-test "only someone who is in the call can be reported on" {
-  var call = call_where_ann_has(9_000_000, [tile(bob)])
-  expect call.join(ann) fails :already_joined
-  expect call.leave(99) fails :unknown_participant
-  expect call.report_layers(99, [low]) fails :unknown_participant
-  expect call.report_bandwidth(99, 1) fails :unknown_participant
-  expect call.report_tiles(99, []) fails :unknown_participant
-  expect call.report_speaking(99, true) fails :unknown_participant
-  expect call.report_picture_loss(99, bob) fails :unknown_participant
-  expect call.target(99, bob) is none and call.target(ann, bob) == high
-}

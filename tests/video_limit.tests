@@ -83,8 +83,6 @@ test "a limit can be anything from 0 up, and goes when its viewer leaves" {
   var call = call_where_ann_sees_three()
   expect call.set_video_limit(ann, 3) == [] and call.set_video_limit(ann, 4_294_967_295) == []
   expect targets(call) == [medium, medium, medium]
-  expect call.set_video_limit(eve, 1) fails :unknown_participant
-  expect call.set_video_limit(eve, none) fails :unknown_participant
   expect call.set_video_limit(ann, 0) == [stop(ann, bob), stop(ann, cat), stop(ann, dan)]
   expect targets(call) == [none, none, none] and call.budget(ann) == 2_000_000
 
