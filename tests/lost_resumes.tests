@@ -42,6 +42,15 @@ test "an unanswered layer that's withdrawn and listed again gets one Resume" {
   expect call.tick(500) == [resume(bob, high), request(bob, [high])]
 }
 
+test "a Resume between requests isn't repeated until its own request is" {
+  var call = call_after_one_request()
+  expect call.report_keyframe(bob, high.id) == [switch_to(ann, bob, high)]
+  expect call.report_tiles(ann, [tile(bob, 180)]) == []
+  expect call.tick(40) == [resume(bob, low)]
+  expect call.tick(500) == [request(bob, [low])]
+  expect call.tick(1000) == [resume(bob, low), request(bob, [low])]
+}
+
 type Who = Int where 0 <= it < 2
 type Pick = Int where 0 <= it < 4
 

@@ -3,8 +3,8 @@
 import ../chooser { Conference }
 import ../video { Bitrate, Instruction, Layer, Milliseconds, ParticipantId }
 import ./helpers {
-  ann, bob, call_where_ann_has, call_where_ann_sees_bob, cat, dan, high, low, medium, request,
-  resume, tile,
+  ann, bob, call_after_one_request, call_where_ann_has, call_where_ann_sees_bob, cat, dan, high,
+  low, medium, new_call, pause, request, resume, switch_to, tile,
 }
 
 // Ticks, and returns the keyframe requests.
@@ -70,6 +70,33 @@ test "a clock that goes back neither doubles a request nor blocks the next" {
   latest = Milliseconds.max_value()
   expect tick(edit call, latest) == [request(bob, [high])] and tick(edit call, latest - 1) == []
   expect tick(edit call, 0) == [request(bob, [low, high])]
+}
+
+test "a clock that goes back by just the interval allows another request" {
+  var call = new_call([bob], [tile(bob)])
+  expect tick(edit call, 1000) == [request(bob, [high])]
+  expect call.tick(501) == []
+  expect call.tick(500) == [resume(bob, low), resume(bob, high), request(bob, [low, high])]
+  expect call.tick(999) == []
+  expect call.tick(1000) == [resume(bob, low), resume(bob, high), request(bob, [low, high])]
+}
+
+test "with an interval of 0, every tick may ask, and no pause waits" {
+  var call = new_call([bob], [tile(bob)], interval: 0)
+  expect call.tick(0)
+    == [pause(bob, low), pause(bob, medium), resume(bob, high), request(bob, [high])]
+  expect call.tick(0) == [resume(bob, low), resume(bob, high), request(bob, [low, high])]
+  expect call.report_keyframe(bob, high.id) == [switch_to(ann, bob, high)]
+  expect call.tick(0) == [pause(bob, low)]
+}
+
+test "a sender who joins again is asked at once, and as if for the first time" {
+  var call = call_after_one_request()
+  expect call.leave(bob) == []
+  call.join(bob)
+  expect call.report_layers(bob, [low, medium, high]) == []
+  expect call.tick(40)
+    == [pause(bob, low), pause(bob, medium), resume(bob, high), request(bob, [high])]
 }
 
 test "viewers who lose the picture share one request, and aren't switched by its keyframe" {

@@ -3,8 +3,8 @@
 import ../chooser { Conference }
 import ../video { Layer }
 import ./helpers {
-  ann, bob, call_after_one_request, cat, estimates, high, low, medium, new_call, pause, request,
-  resume, switch_to, tile,
+  ann, bob, call_after_one_request, cat, estimates, high, low, medium, new_call, pause, pin,
+  request, resume, switch_to, targets, tile,
 }
 
 fn call_after_two_requests() -> Conference {
@@ -102,4 +102,14 @@ test "an answer on a layer that's no longer the cheapest starts nobody" {
   expect call.tick(1000)
     == [resume(bob, tiny), pause(bob, low), resume(bob, high), request(bob, [tiny, high])]
   expect call.report_keyframe(bob, tiny.id) == [switch_to(ann, bob, tiny)]
+}
+
+test "a layer that never comes keeps its budget until it's withdrawn" {
+  var call = new_call([bob, cat], [pin(bob), tile(cat)], 1_600_000)
+  _ = call.tick(0)
+  _ = call.tick(500)
+  expect call.report_keyframe(bob, low.id) == [switch_to(ann, bob, low)]
+  expect targets(call) == [high, none, none]
+  expect call.report_layers(bob, [low, medium]) == []
+  expect targets(call) == [medium, medium, none] and call.forwarded(ann, bob) == low.id
 }

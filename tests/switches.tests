@@ -2,8 +2,8 @@
 
 import ../video { Layer }
 import ./helpers {
-  ann, bob, call_where_ann_has, call_where_ann_sees_bob, cat, high, low, medium, stop, switch_to,
-  tile,
+  ann, bob, call_where_ann_has, call_where_ann_sees_bob, cat, high, low, medium, new_call, stop,
+  switch_to, tile,
 }
 
 test "video starts on a keyframe of the target, and on no other" {
@@ -30,6 +30,17 @@ test "a switch that's no longer wanted doesn't happen" {
   _ = call.tick(0)
   expect call.report_bandwidth(ann, 1_500_000) == []
   expect call.report_keyframe(bob, low.id) == [] and call.report_keyframe(bob, high.id) == []
+}
+
+test "a move up doesn't wait for a move down" {
+  var call = new_call([bob, cat], [tile(bob), tile(cat)])
+  expect call.report_keyframe(bob, high.id) == [switch_to(ann, bob, high)]
+  expect call.report_keyframe(cat, medium.id) == [switch_to(ann, cat, medium)]
+  expect call.report_speaking(cat, true) == []
+  expect call.report_keyframe(cat, high.id) == [switch_to(ann, cat, high)]
+  expect call.forwarded(ann, bob) == high.id and call.forwarded(ann, cat) == high.id
+  expect call.target(ann, bob) == medium
+  expect call.report_keyframe(bob, medium.id) == [switch_to(ann, bob, medium)]
 }
 
 test "one keyframe switches everyone who waits for it" {
