@@ -7,11 +7,12 @@ The server reports what it knows, and gets back instructions. It never passes in
 ## Build it and try it
 
     stet release chooser.stet --lib c -o out
-    c++ -std=c++17 -O2 -Iout hosts/cpp/demo.cpp out/libchooser.a -pthread -o out/demo
+    c++ -std=c++17 -O2 -Iout -Ihosts/cpp hosts/cpp/demo/demo.cpp out/libchooser.a -pthread \
+      -o out/demo
     out/demo
 
-The demo plays out a short call, and prints [these instructions](hosts/cpp/demo.txt). Its
-[server](hosts/cpp/server.hpp) shows how to carry them out.
+The demo plays out a short call, and prints [these instructions](hosts/cpp/demo/demo.txt). Its
+[server](hosts/cpp/demo/server.hpp) shows how to carry them out.
 
 ## Call it
 Include [hosts/cpp/conference.hpp](hosts/cpp/conference.hpp), and link libchooser.a. The generated
@@ -78,7 +79,7 @@ A keyframe can still be on its way when its camera goes off or changes its layer
 sender leaves. `report_keyframe` then throws `Refused`, whose `problem` is
 `chooser_Problem_unknown_layer` or `chooser_Problem_unknown_participant`. Both are ordinary races,
 and not faults. **Catch the exception, drop the frame, and carry on**, as `forward` does in the
-demo's [server](hosts/cpp/server.hpp). Nobody is waiting for that frame, and anyone who was getting
+demo's [server](hosts/cpp/demo/server.hpp). Nobody is waiting for that frame, and anyone who was getting
 its layer has had a Stop.
 
 ### If a camera misses a message
@@ -95,9 +96,10 @@ A program and its shared libraries can each link libchooser.a, and pass a Confer
 runs a server in two parts:
 
     stet release chooser.stet --lib c -o out
-    c++ -std=c++17 -O2 -Iout -fPIC -shared hosts/cpp/part.cpp out/libchooser.a -o out/libpart.so
-    c++ -std=c++17 -O2 -Iout hosts/cpp/parts_test.cpp out/libchooser.a -Lout -lpart -pthread \
-      -o out/parts_test
+    c++ -std=c++17 -O2 -Iout -Ihosts/cpp -fPIC -shared hosts/cpp/tests/part.cpp out/libchooser.a \
+      -o out/libpart.so
+    c++ -std=c++17 -O2 -Iout -Ihosts/cpp hosts/cpp/tests/parts_test.cpp out/libchooser.a -Lout \
+      -lpart -pthread -o out/parts_test
     LD_LIBRARY_PATH=out out/parts_test
 
 - Build every part from the same release, and the same conference.hpp.
@@ -151,7 +153,7 @@ every twitch. With one, quality still falls at once, but only comes back when th
 lasted. **We recommend a hold of 2,000 ms.** In plain C, pass it to `chooser_Conference_with_hold`.
 
 This is what each person sees when everyone watches everyone else, and each estimate wobbles by up
-to 5% four times a second. [wobble_test.cpp](hosts/cpp/wobble_test.cpp) counts it over ten minutes.
+to 5% four times a second. [wobble_test.cpp](hosts/cpp/tests/wobble_test.cpp) counts it over ten minutes.
 
 | Call | Hold | Switches a minute | Tiles that go dark a minute | Video received |
 |-|-:|-:|-:|-:|
@@ -271,7 +273,7 @@ four ways, and checks that the answers are those of a server in one part. test/m
 each allocation of drawn calls in turn, and checks that the call aborts or gives its whole answer.
 
 ## Speed
-hosts/cpp/scale_test.cpp times a call in which everyone sends three layers and watches 49 tiles.
+hosts/cpp/tests/scale_test.cpp times a call in which everyone sends three layers and watches 49 tiles.
 These times varied by up to a factor of two between runs.
 
 | Participants | Bandwidth or tiles | Keyframe | Tick | Speech by someone whom everyone watches |

@@ -4,16 +4,17 @@ set -eu
 
 stet build --lib c chooser.stet -o dist/c
 
-# Builds hosts/cpp/NAME.cpp as dist/NAME, and runs it.
+# Builds a program from one file, and runs it.
 run() {
-  c++ -std=c++17 -O1 -Wall -Wextra -Werror -Idist/c "hosts/cpp/$1.cpp" dist/c/libchooser.a \
-    -pthread -o "dist/$1"
-  "dist/$1"
+  program=dist/$(basename "$1" .cpp)
+  c++ -std=c++17 -O1 -Wall -Wextra -Werror -Idist/c -Ihosts/cpp "$1" dist/c/libchooser.a \
+    -pthread -o "$program"
+  "$program"
 }
 
-run conference_test
-run server_test
-run wobble_test
-run scale_test
-run demo > dist/demo.txt
-diff hosts/cpp/demo.txt dist/demo.txt
+run hosts/cpp/tests/conference_test.cpp
+run hosts/cpp/tests/server_test.cpp
+run hosts/cpp/tests/wobble_test.cpp
+run hosts/cpp/tests/scale_test.cpp
+run hosts/cpp/demo/demo.cpp > dist/demo.txt
+diff hosts/cpp/demo/demo.txt dist/demo.txt

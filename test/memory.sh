@@ -4,6 +4,6 @@ set -eu
 
 dir=dist/memory
 stet build --lib c chooser.stet -o $dir
-c++ -std=c++17 -O1 -Wall -Wextra -Werror -I$dir hosts/cpp/memory_test.cpp $dir/libchooser.a \
-  -pthread -Wl,--wrap=malloc,--wrap=calloc,--wrap=realloc -o $dir/memory_test
+c++ -std=c++17 -O1 -Wall -Wextra -Werror -I$dir -Ihosts/cpp hosts/cpp/tests/memory_test.cpp \
+  $dir/libchooser.a -pthread -Wl,--wrap=malloc,--wrap=calloc,--wrap=realloc -o $dir/memory_test
 $dir/memory_test

@@ -9,9 +9,9 @@ stet build --lib c --shared chooser.stet -o $dir/shared
 
 # Builds both parts with these arguments, and runs the program.
 run() {
-  cxx="c++ -std=c++17 -Wall -Wextra -Werror"
-  $cxx -fPIC -shared hosts/cpp/part.cpp "$@" -pthread -o $dir/libpart.so
-  $cxx hosts/cpp/parts_test.cpp "$@" -L$dir -lpart -pthread -o $dir/parts_test
+  cxx="c++ -std=c++17 -Wall -Wextra -Werror -Ihosts/cpp"
+  $cxx -fPIC -shared hosts/cpp/tests/part.cpp "$@" -pthread -o $dir/libpart.so
+  $cxx hosts/cpp/tests/parts_test.cpp "$@" -L$dir -lpart -pthread -o $dir/parts_test
   LD_LIBRARY_PATH=$dir:$dir/shared $dir/parts_test
 }
 

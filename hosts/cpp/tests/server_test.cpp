@@ -1,6 +1,6 @@
 // Runs long, turbulent calls through the simulated server, and checks what the viewers and cameras
 // would notice.
-#include "server.hpp"
+#include "demo/server.hpp"
 
 #include <random>
 

@@ -2,8 +2,8 @@
 // by up to 5% four times a second. README.md shows the table that this prints.
 #include <random>
 
+#include "demo/server.hpp"
 #include "expect.hpp"
-#include "server.hpp"
 
 using namespace simulation;
 
