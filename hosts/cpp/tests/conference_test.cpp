@@ -2,17 +2,14 @@
 #include "conference.hpp"
 
 #include "expect.hpp"
+#include "helpers.hpp"
 #include "steps.hpp"
 
 using namespace chooser;
+using namespace helpers;
 using namespace std::chrono_literals;
 
 namespace {
-
-// Bob's id needs all 64 bits.
-constexpr ParticipantId ann = 1, bob = UINT64_MAX, stranger = 3;
-constexpr Layer low{10, 180, 150'000}, high{UINT32_MAX, 720, 1'500'000};
-constexpr std::chrono::steady_clock::time_point start;
 
 template <class Call>
 std::optional<chooser_Problem> refusal(Call call) {
@@ -24,31 +21,39 @@ std::optional<chooser_Problem> refusal(Call call) {
   }
 }
 
-void test_instructions() {
-  Conference call(500ms);
-  call.join(ann);
-  call.join(bob);
-  EXPECT(call.report_layers(bob, {low, high}).empty());
-  EXPECT(call.report_bandwidth(ann, UINT32_MAX).empty());
-  EXPECT(call.report_tiles(ann, {{bob, UINT32_MAX, true}}).empty());
-  EXPECT(call.report_speaking(bob, true).empty());
-  EXPECT(call.target(ann, bob).value().bitrate == high.bitrate && !call.forwarded(ann, bob));
+template <class Call>
+bool is_invalid(Call call) {
+  try {
+    call();
+    return false;
+  } catch (const std::invalid_argument &) {
+    return true;
+  }
+}
 
-  Instructions ticked = call.tick(start);
+void test_instructions() {
+  // The wanted layer's id, the estimate and the tile's height need all 32 bits.
+  constexpr Layer unwanted{10, 180, 150'000}, wanted{UINT32_MAX, 720, 1'500'000};
+  Conference call(500ms);
+  show_bob_to_ann(call, {unwanted, wanted}, UINT32_MAX, {bob, UINT32_MAX, true});
+  EXPECT(call.report_speaking(bob, true).empty());
+  EXPECT(call.target(ann, bob).value().bitrate == wanted.bitrate && !call.forwarded(ann, bob));
+
+  Instructions ticked = call.tick(epoch);
   EXPECT(ticked.size() == 3);
   auto pause = std::get<Pause>(ticked[0]);
   auto resume = std::get<Resume>(ticked[1]);
   auto request = std::get<KeyframeRequest>(ticked[2]);
-  EXPECT(pause.sender == bob && pause.layer == low.id);
-  EXPECT(resume.sender == bob && resume.layer == high.id);
-  EXPECT(request.sender == bob && request.layers == std::vector{high.id});
+  EXPECT(pause.sender == bob && pause.layer == unwanted.id);
+  EXPECT(resume.sender == bob && resume.layer == wanted.id);
+  EXPECT(request.sender == bob && request.layers == std::vector{wanted.id});
 
-  auto switched = std::get<Switch>(call.report_keyframe(bob, high.id).at(0));
-  EXPECT(switched.viewer == ann && switched.sender == bob && switched.layer == high.id);
-  EXPECT(call.forwarded(ann, bob) == high.id);
+  auto switched = std::get<Switch>(call.report_keyframe(bob, wanted.id).at(0));
+  EXPECT(switched.viewer == ann && switched.sender == bob && switched.layer == wanted.id);
+  EXPECT(call.forwarded(ann, bob) == wanted.id);
 
   call.report_picture_loss(ann, bob);
-  EXPECT(call.tick(start + 499ms).empty() && call.tick(start + 500ms).size() == 1);
+  EXPECT(call.tick(epoch + 499ms).empty() && call.tick(epoch + 500ms).size() == 1);
 
   auto stop = std::get<Stop>(call.leave(bob).at(0));
   EXPECT(stop.viewer == ann && stop.sender == bob && !call.target(ann, bob));
@@ -56,7 +61,7 @@ void test_instructions() {
 
 void test_empty_lists() {
   Conference call(0ms);
-  EXPECT(call.tick(start).empty());
+  EXPECT(call.tick(epoch).empty());
   call.join(ann);
   EXPECT(call.report_layers(ann, {}).empty() && call.report_tiles(ann, {}).empty());
 }
@@ -70,73 +75,40 @@ void test_budget() {
 
 void test_hold() {
   Conference call(500ms, 2000ms);
-  call.join(ann);
-  call.join(bob);
-  EXPECT(call.report_layers(bob, {low, high}).empty());
-  EXPECT(call.report_tiles(ann, {{bob, 720, false}}).empty());
-  for (int64_t estimate : {2'000'000, 600'000, 2'000'000}) {
+  show_bob_to_ann(call, {low, high});
+  for (int64_t estimate : {600'000, 2'000'000}) {
     EXPECT(call.report_bandwidth(ann, estimate).empty());
   }
 
   for (auto elapsed : {0ms, 1999ms, 2000ms}) {
     EXPECT(call.budget(ann) == 600'000u);
-    (void)call.tick(start + elapsed);
+    (void)call.tick(epoch + elapsed);
   }
   EXPECT(call.budget(ann) == 2'000'000u);
 }
 
-bool is_invalid(std::chrono::milliseconds interval, std::chrono::milliseconds hold) {
-  try {
-    Conference call(interval, hold);
-    return false;
-  } catch (const std::invalid_argument &) {
-    return true;
-  }
-}
-
-void test_negative_times() {
-  EXPECT(is_invalid(-1ms, 0ms) && is_invalid(0ms, -1ms) && !is_invalid(0ms, 0ms));
-}
-
-bool is_invalid_time(Conference &call, std::chrono::steady_clock::duration since_epoch) {
-  try {
-    (void)call.tick(start + since_epoch);
-    return false;
-  } catch (const std::invalid_argument &) {
-    return true;
-  }
-}
-
 void test_times_before_the_epoch() {
   Conference call(500ms, 2000ms);
-  call.join(ann);
-  call.join(bob);
-  EXPECT(call.report_layers(bob, {{1, 180, 150'000}, {2, 360, 500'000}, {3, 720, 1'500'000}})
-             .empty());
-  EXPECT(call.report_tiles(ann, {{bob, 720, false}}).empty());
-  EXPECT(call.report_bandwidth(ann, 2'000'000).empty());
-  EXPECT(is_invalid_time(call, -40ms));
+  show_bob_to_ann(call);
+  EXPECT(is_invalid([&] { return call.tick(epoch - 40ms); }));
 
   for (int64_t estimate : {600'000, 2'000'000}) {
     EXPECT(call.report_bandwidth(ann, estimate).empty());
   }
-  Instructions ticked = call.tick(start);
+  Instructions ticked = call.tick(epoch);
   EXPECT(ticked.size() == 4);
-  EXPECT(std::get<KeyframeRequest>(ticked[3]).layers == std::vector<LayerId>{2});
+  EXPECT(std::get<KeyframeRequest>(ticked[3]).layers == std::vector{medium.id});
 
-  EXPECT(is_invalid_time(call, -1ms) && is_invalid_time(call, -1us));
+  EXPECT(is_invalid([&] { return call.tick(epoch - 1ms); }));
+  EXPECT(is_invalid([&] { return call.tick(epoch - 1us); }));
   EXPECT(call.budget(ann) == 600'000u);
-  (void)call.tick(start + 2000ms);
+  (void)call.tick(epoch + 2000ms);
   EXPECT(call.budget(ann) == 2'000'000u);
 }
 
 void test_video_limit() {
   Conference call(500ms);
-  call.join(ann);
-  call.join(bob);
-  EXPECT(call.report_layers(bob, {low}).empty());
-  EXPECT(call.report_tiles(ann, {{bob, 720, false}}).empty());
-  EXPECT(call.report_bandwidth(ann, 2'000'000).empty());
+  show_bob_to_ann(call, {low});
   EXPECT(call.report_keyframe(bob, low.id).size() == 1);
   for (int64_t limit : {int64_t{1}, int64_t{1} << 16, int64_t{UINT32_MAX}}) {
     EXPECT(call.set_video_limit(ann, limit).empty() && call.target(ann, bob));
@@ -145,21 +117,6 @@ void test_video_limit() {
   auto stop = std::get<Stop>(call.set_video_limit(ann, 0).at(0));
   EXPECT(stop.viewer == ann && stop.sender == bob && !call.target(ann, bob));
   EXPECT(call.lift_video_limit(ann).empty() && call.target(ann, bob));
-}
-
-bool is_invalid_limit(int64_t limit) {
-  Conference call(500ms);
-  call.join(ann);
-  try {
-    (void)call.set_video_limit(ann, limit);
-    return false;
-  } catch (const std::invalid_argument &) {
-    return true;
-  }
-}
-
-void test_limits_out_of_range() {
-  EXPECT(is_invalid_limit(-1) && is_invalid_limit(int64_t{UINT32_MAX} + 1));
 }
 
 // The class doesn't use this call, but servers in plain C do.
@@ -173,11 +130,7 @@ void test_plain_c_needs_no_hold() {
 // Returns the bitrate that Ann is given of Bob's layers, at this estimate of her bandwidth.
 int64_t bitrate_at(int64_t estimate, const std::vector<Layer> &layers) {
   Conference call(500ms);
-  call.join(ann);
-  call.join(bob);
-  EXPECT(call.report_layers(bob, layers).empty());
-  EXPECT(call.report_tiles(ann, {{bob, 720, false}}).empty());
-  EXPECT(call.report_bandwidth(ann, estimate).empty());
+  show_bob_to_ann(call, layers, estimate);
   auto target = call.target(ann, bob);
   return target ? target->bitrate : 0;
 }
@@ -217,10 +170,14 @@ void test_any_estimate_buys_the_best_layer_that_fits() {
 void test_any_number_is_rejected_just_when_it_would_wrap() {
   for (int64_t number : awkward_numbers()) {
     Conference call(500ms);
-    EXPECT(is_invalid_time(call, std::chrono::steady_clock::duration(number)) == (number < 0));
-    EXPECT(is_invalid(std::chrono::milliseconds(number), 0ms) == (number < 0));
-    EXPECT(is_invalid(0ms, std::chrono::milliseconds(number)) == (number < 0));
-    EXPECT(is_invalid_limit(number) == (number != static_cast<uint32_t>(number)));
+    call.join(ann);
+    const auto time = epoch + std::chrono::steady_clock::duration(number);
+    const std::chrono::milliseconds length(number);
+    EXPECT(is_invalid([&] { return call.tick(time); }) == (number < 0));
+    EXPECT(is_invalid([&] { return Conference(length, 0ms); }) == (number < 0));
+    EXPECT(is_invalid([&] { return Conference(0ms, length); }) == (number < 0));
+    EXPECT(is_invalid([&] { return call.set_video_limit(ann, number); }) ==
+           (number != static_cast<uint32_t>(number)));
   }
 }
 
@@ -263,10 +220,8 @@ int main() {
   test_empty_lists();
   test_budget();
   test_hold();
-  test_negative_times();
   test_times_before_the_epoch();
   test_video_limit();
-  test_limits_out_of_range();
   test_plain_c_needs_no_hold();
   test_any_estimate_buys_the_best_layer_that_fits();
   test_estimates_out_of_range();

@@ -7,8 +7,10 @@
 #include <utility>
 
 #include "expect.hpp"
+#include "helpers.hpp"
 #include "steps.hpp"
 
+using namespace helpers;
 using namespace steps;
 using namespace std::chrono_literals;
 
@@ -98,8 +100,6 @@ class Twins {
 };
 
 void test_a_hundred_viewers(Kind ending) {
-  constexpr ParticipantId bob = 100;
-  const std::vector<Layer> camera = {{1, 180, 150'000}, {2, 360, 500'000}, {3, 720, 1'500'000}};
   Twins twins;
   twins.take({Kind::join, bob});
   twins.take({Kind::report_layers, bob, 0, 0, camera});
@@ -110,7 +110,8 @@ void test_a_hundred_viewers(Kind ending) {
   }
 
   EXPECT(std::get<Instructions>(twins.take({Kind::tick})).size() == 4);
-  EXPECT(std::get<Instructions>(twins.take({Kind::report_keyframe, bob, 0, 3})).size() == 100);
+  const Step keyframe{Kind::report_keyframe, bob, 0, high.id};
+  EXPECT(std::get<Instructions>(twins.take(keyframe)).size() == 100);
   EXPECT(std::get<Instructions>(twins.take({ending, bob})).size() == 100);
 }
 

@@ -4,15 +4,16 @@
 
 #include "conference.hpp"
 #include "expect.hpp"
+#include "helpers.hpp"
 
 using namespace chooser;
+using namespace helpers;
 using namespace std::chrono_literals;
 using Clock = std::chrono::steady_clock;
 
 namespace {
 
 constexpr ParticipantId presenter = 0, tiles_each = 49;
-const std::vector<Layer> camera = {{0, 180, 150'000}, {1, 360, 500'000}, {2, 720, 1'500'000}};
 
 // Prints the mean time of `count` calls, and returns how many instructions they gave.
 template <class Call>
@@ -57,7 +58,7 @@ int main(int argc, char **argv) {
   EXPECT(requests == people);
 
   size_t switches = measure("report_keyframe", people * camera.size(), [&](uint64_t at) {
-    return call.report_keyframe(at / camera.size(), at % camera.size());
+    return call.report_keyframe(at / camera.size(), camera[at % camera.size()].id);
   });
   EXPECT(switches == people * tiles_each);
 

@@ -5,13 +5,14 @@
 #include <random>
 
 #include "expect.hpp"
+#include "helpers.hpp"
 
+using namespace helpers;
 using namespace simulation;
 
 namespace {
 
 constexpr ParticipantId people = 8;
-const std::vector<Layer> camera = {{0, 180, 150'000}, {1, 360, 500'000}, {2, 720, 1'500'000}};
 
 class RandomCall {
  public:
@@ -40,7 +41,7 @@ class RandomCall {
     std::vector<Layer> layers;
     uint32_t shift = below(3);
     for (const Layer &layer : camera) {
-      if (below(5) > 0) layers.push_back({layer.id + shift, layer.height, layer.bitrate});
+      if (below(5) > 0) layers.push_back({layer.id - 1 + shift, layer.height, layer.bitrate});
     }
     return layers;
   }
@@ -153,8 +154,6 @@ class RandomCall {
   int switches_ = 0;
 };
 
-constexpr ParticipantId ann = 0, bob = 1;
-
 // Two requests and an answer take no longer than this, wherever the interval stands.
 constexpr auto longest_stranding =
     2 * (Server::keyframe_interval + Server::frame_time) + Server::delay_to_camera;
@@ -176,15 +175,15 @@ void expect_video_within(Server &server, uint32_t most, Estimate estimate) {
 
     // On a move up, the old layer's last frame comes in the same step as the new one's keyframe.
     EXPECT(deliveries.size() == 1 || (deliveries.size() == 2 && deliveries[1].frame.is_keyframe));
-    for (const Delivery &each : deliveries) EXPECT(camera[each.frame.layer].bitrate <= most);
+    for (const Delivery &each : deliveries) EXPECT(bitrate_of(each.frame.layer) <= most);
   }
 }
 
 void test_a_layer_that_is_never_sent() {
   Server server;
   show_bob_to_ann(server);
-  server.starve(bob, camera[2].id);
-  expect_video_within(server, camera[0].bitrate, [](auto) { return 2'000'000; });
+  server.starve(bob, high.id);
+  expect_video_within(server, low.bitrate, [](auto) { return 2'000'000; });
 }
 
 // The estimate crosses a layer's bitrate twice in the time from one request to the next.
@@ -192,8 +191,8 @@ void test_a_wobbling_estimate(std::chrono::milliseconds phase, bool has_video,
                               std::chrono::milliseconds hold) {
   Server server(hold);
   show_bob_to_ann(server);
-  if (has_video) expect_video_within(server, camera[2].bitrate, [](auto) { return 2'000'000; });
-  expect_video_within(server, camera[1].bitrate, [&](auto elapsed) {
+  if (has_video) expect_video_within(server, high.bitrate, [](auto) { return 2'000'000; });
+  expect_video_within(server, medium.bitrate, [&](auto elapsed) {
     return (elapsed + phase) / 260ms % 2 == 0 ? 490'000 : 510'000;
   });
 }
@@ -204,7 +203,7 @@ void expect_video_when_the_camera_comes_on(Server &server) {
   std::optional<Frame> last;
   for (Time end = server.now + 1s; server.now < end;) {
     for (const auto &[viewer, frame] : server.step()) {
-      EXPECT(viewer == ann && frame.layer == camera[2].id);
+      EXPECT(viewer == ann && frame.layer == high.id);
       EXPECT(last ? frame.number == last->number + 1 : frame.is_keyframe);
       last = frame;
     }

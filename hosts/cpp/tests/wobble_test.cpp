@@ -4,12 +4,13 @@
 
 #include "demo/server.hpp"
 #include "expect.hpp"
+#include "helpers.hpp"
 
+using namespace helpers;
 using namespace simulation;
 
 namespace {
 
-const std::vector<Layer> camera = {{0, 180, 150'000}, {1, 360, 500'000}, {2, 720, 1'500'000}};
 constexpr auto warm_up = 10s;
 constexpr auto length = 10min;
 
@@ -37,7 +38,7 @@ Experience run(ParticipantId people, int64_t mean_estimate, std::chrono::millise
       }
     }
     for (const Delivery &each : server.step()) {
-      if (server.now > start) seen.bitrate += camera[each.frame.layer].bitrate;
+      if (server.now > start) seen.bitrate += bitrate_of(each.frame.layer);
     }
   }
 
