@@ -1,5 +1,6 @@
 // Divides one viewer's budget among the people that they watch.
 
+import ./terms
 import ./video { Bitrate, Layer, ParticipantId, Places }
 
 // One sender's part of a viewer's budget.
@@ -26,7 +27,7 @@ pub spec fn Share.is_stuck(self, spare: Int) -> Bool {
 
 // Whether a share has no video, and `filled` places are all that the limit allows.
 pub spec fn Share.is_shut_out(self, filled: Int, limit: Places?) -> Bool {
-  @level == 0 and video.is_full(filled, limit)
+  @level == 0 and terms.is_full(filled, limit)
 }
 
 // Whether two shares differ in nothing but their level and priority.
@@ -62,7 +63,7 @@ pub fn divide(budget: Bitrate, edit shares: [Share], limit: Places?) {
   }
 
   // **Video limit.**
-  claim video.is_within(total_places(shares), limit)
+  claim terms.is_within(total_places(shares), limit)
 
   // **Pinned first.** No pinned share could rise, even with all the bandwidth and places that the
   // others were given.

@@ -8,6 +8,7 @@ import ./bandwidth { Bandwidth }
 import ./demand { Demand }
 import ./sender { Sender }
 import ./targets { Senders, layers_of }
+import ./terms
 import ./video {
   Bitrate, Instruction, Layer, LayerId, Milliseconds, ParticipantId, Places, Problem, Switch, Tile,
 }
@@ -131,14 +132,14 @@ spec fn Conference.forwards_as(self, before: Conference) -> Bool {
 }
 
 spec fn Conference.are_stops_since(self, before: Conference, instructions: [Instruction]) -> Bool {
-  video.are_all_stops(instructions) and @has_stops_since(before, instructions)
+  terms.are_all_stops(instructions) and @has_stops_since(before, instructions)
 }
 
 // Whether there are Stops for just the video that has ended since `before`. A server that carries
 // them out then forwards what `forwarded` says.
 spec fn Conference.has_stops_since(self, before: Conference, instructions: [Instruction]) -> Bool {
   every viewer: ParticipantId, sender: ParticipantId {
-    video.has_stop(instructions, viewer, sender)
+    terms.has_stop(instructions, viewer, sender)
       == (before.forwarded(viewer, sender) is not none and @forwarded(viewer, sender) is none)
   }
 }
@@ -276,18 +277,18 @@ export fn Conference.leave(edit self, id: ParticipantId) -> List<Instruction> fa
 
   own = leaver.set_tiles([], @senders)
   prove every viewer: ParticipantId, sender: ParticipantId {
-    video.has_stop(own, viewer, sender)
+    terms.has_stop(own, viewer, sender)
       == (viewer == id and (old self).forwarded(id, sender) is not none)
   }
 
   others = choose_for_viewers_of(id, edit @viewers, @senders)
   prove every viewer: ParticipantId, sender: ParticipantId {
-    video.has_stop(own + others, viewer, sender)
-      == (video.has_stop(own, viewer, sender) or video.has_stop(others, viewer, sender))
+    terms.has_stop(own + others, viewer, sender)
+      == (terms.has_stop(own, viewer, sender) or terms.has_stop(others, viewer, sender))
   }
 
   prove every viewer: ParticipantId, sender: ParticipantId {
-    video.has_stop(others, viewer, sender)
+    terms.has_stop(others, viewer, sender)
       == (viewer != id
         and (old self).forwarded(viewer, sender) is not none
         and @forwarded(viewer, sender) is none)
@@ -304,7 +305,7 @@ export fn Conference.report_layers(
   layers: [Layer],
 ) -> List<Instruction> fails Problem {
   claim terminates
-  claim succeeds == (@has(sender) and video.are_acceptable(layers))
+  claim succeeds == (@has(sender) and terms.are_acceptable(layers))
   claim if not @has(sender) { fails :unknown_participant }
   claim if @has(sender) and layers.size > 64 { fails :too_many_layers }
   claim if succeeds { @are_stops_since(old self, result) }
@@ -436,7 +437,7 @@ export fn Conference.report_keyframe(
   // What's forwarded changes exactly where there's a Switch.
   claim if succeeds {
     every viewer: ParticipantId, other: ParticipantId {
-      video.has_switch(result, viewer, other)
+      terms.has_switch(result, viewer, other)
         == (@forwarded(viewer, other) != (old self).forwarded(viewer, other))
     }
   }
@@ -512,12 +513,12 @@ export fn Conference.tick(edit self, now: Milliseconds) -> List<Instruction> {
     viewer.bandwidth.budget > before.bandwidth.budget or viewer.has_same_video_as(before)
   }
 
-  claim @has_stops_since(old self, result) and video.are_stops_first(result)
+  claim @has_stops_since(old self, result) and terms.are_stops_first(result)
   claim every instruction in result { instruction is not :switch_to(_) }
 
   // **One request.** A sender is asked at most once, and never within the interval of the last
   // time.
-  claim every sender: ParticipantId { video.count_requests(result, sender) <= 1 }
+  claim every sender: ParticipantId { terms.count_requests(result, sender) <= 1 }
   claim every id, sender in old @senders {
     sender.keeps_interval(@senders[id], result, @keyframe_interval, now)
   }
@@ -525,7 +526,7 @@ export fn Conference.tick(edit self, now: Milliseconds) -> List<Instruction> {
   // **No stuck picture.** A layer is asked for exactly when it's awaited and the interval has
   // passed.
   claim every id: ParticipantId, layer: LayerId {
-    video.asks_for(result, id, layer)
+    terms.asks_for(result, id, layer)
       == ((old @senders).get(id) is some(sender)
         and sender.lists(layer)
         and @is_awaited(id, layer)
@@ -536,7 +537,7 @@ export fn Conference.tick(edit self, now: Milliseconds) -> List<Instruction> {
   claim every viewer: ParticipantId, sender: ParticipantId {
     if @target(viewer, sender) is some(target)
         and (@forwarded(viewer, sender) != target.id or @has_lost(viewer, sender)) {
-      video.asks_for(result, sender, target.id)
+      terms.asks_for(result, sender, target.id)
         or (old @senders)[sender].was_asked_within(@keyframe_interval, now)
     }
   }
@@ -545,14 +546,14 @@ export fn Conference.tick(edit self, now: Milliseconds) -> List<Instruction> {
   // new targets. From the second on, it names the cheapest layer, and that isn't paused.
   claim every viewer: ParticipantId, sender: ParticipantId {
     before = (old self).requests(viewer, sender)
-    counted = if video.count_requests(result, sender) > 0 { min(before + 1, 2) } else { before }
+    counted = if terms.count_requests(result, sender) > 0 { min(before + 1, 2) } else { before }
     @requests(viewer, sender) == if @is_stranded(viewer, sender) { counted } else { 0 }
   }
 
   claim every viewer: ParticipantId, sender: ParticipantId, layer: LayerId {
     if @requests(viewer, sender) == 2 and @is_cheapest(sender, layer) {
       not @is_paused(sender, layer)
-        and (video.count_requests(result, sender) == 0 or video.asks_for(result, sender, layer))
+        and (terms.count_requests(result, sender) == 0 or terms.asks_for(result, sender, layer))
     }
   }
 
@@ -574,16 +575,16 @@ export fn Conference.tick(edit self, now: Milliseconds) -> List<Instruction> {
   }
 
   claim every id: ParticipantId, layer: LayerId, to_pause: Bool {
-    video.tells(result, id, layer, to_pause)
+    terms.tells(result, id, layer, to_pause)
       == ((old @senders).get(id) is some(sender)
         and (sender.changes_to(@senders[id], layer, to_pause)
-          or (not to_pause and sender.requested.has(layer) and video.asks_for(result, id, layer))))
+          or (not to_pause and sender.requested.has(layer) and terms.asks_for(result, id, layer))))
   }
 
   // **Lost Resumes.** A request stays unanswered until its sender may be asked again.
   claim every id: ParticipantId, layer: LayerId {
     @is_unanswered(id, layer)
-      == (video.asks_for(result, id, layer)
+      == (terms.asks_for(result, id, layer)
         or ((old self).is_unanswered(id, layer) and not (old self).may_ask(id, now)))
   }
 
@@ -632,7 +633,7 @@ export fn Conference.tick(edit self, now: Milliseconds) -> List<Instruction> {
   prove every viewer: ParticipantId, sender: ParticipantId {
     if updated.is_stranded(viewer, sender) {
       (old @senders).get(sender) is some(before)
-        and (video.count_requests(instructions, sender) > 0)
+        and (terms.count_requests(instructions, sender) > 0)
           == not before.was_asked_within(@keyframe_interval, now)
     }
   }
@@ -669,7 +670,7 @@ export fn Conference.tick(edit self, now: Milliseconds) -> List<Instruction> {
     }
   }
 
-  proof video.stops_go_in_front(stops, instructions)
+  proof terms.stops_go_in_front(stops, instructions)
   stops + instructions
 }
 
@@ -723,7 +724,7 @@ fn switch_viewers(
   }
 
   claim every id: ParticipantId, other: ParticipantId {
-    video.has_switch(result, id, other)
+    terms.has_switch(result, id, other)
       == (viewers.get(id) is some(viewer)
         and viewer.forwarded.get(other) != (old viewers)[id].forwarded.get(other))
   }
@@ -743,7 +744,7 @@ fn switch_viewers(
     }
 
     invariant every each: ParticipantId, other: ParticipantId {
-      video.has_switch(switches, each, other)
+      terms.has_switch(switches, each, other)
         == (viewers.get(each) is some(done)
           and done.forwarded.get(other) != (old viewers)[each].forwarded.get(other))
     }
@@ -764,9 +765,9 @@ fn update_budgets(edit viewers: Viewers, senders: Senders, now: Milliseconds) ->
     viewer.is_up_to_date(senders) and viewer.follows_update((old viewers)[id], senders, now)
   }
 
-  claim video.are_all_stops(result)
+  claim terms.are_all_stops(result)
   claim every id: ParticipantId, other: ParticipantId {
-    video.has_stop(result, id, other)
+    terms.has_stop(result, id, other)
       == (viewers.get(id) is some(viewer) and viewer.has_dropped(other, (old viewers)[id]))
   }
 
@@ -781,7 +782,7 @@ fn update_budgets(edit viewers: Viewers, senders: Senders, now: Milliseconds) ->
     }
 
     invariant every id: ParticipantId, other: ParticipantId {
-      video.has_stop(stops, id, other)
+      terms.has_stop(stops, id, other)
         == (viewers.get(id) is some(each) and each.has_dropped(other, (old viewers)[id]))
     }
 
@@ -862,7 +863,7 @@ fn tick_senders(
   claim every id: ParticipantId {
     is_asked =
       (old senders).get(id) is some(before) and before.is_request_due(demand, now, interval)
-    video.count_requests(result, id) == if is_asked { 1 } else { 0 }
+    terms.count_requests(result, id) == if is_asked { 1 } else { 0 }
   }
 
   claim every id, before in old senders {
@@ -870,7 +871,7 @@ fn tick_senders(
   }
 
   claim every id: ParticipantId, layer: LayerId {
-    video.asks_for(result, id, layer)
+    terms.asks_for(result, id, layer)
       == ((old senders).get(id) is some(before)
         and before.should_ask_for(layer, demand, now, interval))
   }
@@ -883,7 +884,7 @@ fn tick_senders(
   }
 
   claim every id: ParticipantId, layer: LayerId, to_pause: Bool {
-    video.tells(result, id, layer, to_pause)
+    terms.tells(result, id, layer, to_pause)
       == ((old senders).get(id) is some(before)
         and (before.changes_to(senders[id], layer, to_pause)
           or (not to_pause and before.should_ask_again_for(layer, demand, now, interval))))
@@ -902,7 +903,7 @@ fn tick_senders(
       is_asked = not _rest.has(id)
         and (old senders).get(id) is some(before)
         and before.is_request_due(demand, now, interval)
-      video.count_requests(instructions, id) == if is_asked { 1 } else { 0 }
+      terms.count_requests(instructions, id) == if is_asked { 1 } else { 0 }
     }
 
     invariant every id, before in old senders {
@@ -910,7 +911,7 @@ fn tick_senders(
     }
 
     invariant every id: ParticipantId, layer: LayerId {
-      video.asks_for(instructions, id, layer)
+      terms.asks_for(instructions, id, layer)
         == (not _rest.has(id)
           and (old senders).get(id) is some(before)
           and before.should_ask_for(layer, demand, now, interval))
@@ -925,7 +926,7 @@ fn tick_senders(
     }
 
     invariant every id: ParticipantId, layer: LayerId, to_pause: Bool {
-      video.tells(instructions, id, layer, to_pause)
+      terms.tells(instructions, id, layer, to_pause)
         == ((old senders).get(id) is some(before)
           and (before.changes_to(senders[id], layer, to_pause)
             or (not to_pause
@@ -966,9 +967,9 @@ fn choose_for_viewers_of(
       and viewer.counts_on_from((old viewers)[id], senders)
   }
 
-  claim video.are_all_stops(result)
+  claim terms.are_all_stops(result)
   claim every id: ParticipantId, other: ParticipantId {
-    video.has_stop(result, id, other)
+    terms.has_stop(result, id, other)
       == (viewers.get(id) is some(viewer) and viewer.has_dropped(other, (old viewers)[id]))
   }
 
@@ -986,7 +987,7 @@ fn choose_for_viewers_of(
     }
 
     invariant every id: ParticipantId, other: ParticipantId {
-      video.has_stop(stops, id, other)
+      terms.has_stop(stops, id, other)
         == (viewers.get(id) is some(each) and each.has_dropped(other, (old viewers)[id]))
     }
 

@@ -3,6 +3,7 @@
 import ./bandwidth { Bandwidth }
 import ./chooser { Conference }
 import ./targets
+import ./terms
 import ./video { Bitrate, Layer, LayerId, Milliseconds, ParticipantId, Places, Tile }
 
 // **No stuck picture.** Whatever was paused before, a tick and then a keyframe of the target that
@@ -51,7 +52,7 @@ pub fn second_answer_ends_stranding(
   claim result
 
   first = call.tick(first_at)
-  spec var has_waited = call.is_stranded(viewer, sender) and video.count_requests(first, sender) > 0
+  spec var has_waited = call.is_stranded(viewer, sender) and terms.count_requests(first, sender) > 0
   for step in between {
     invariant not has_waited
       or (call.is_stranded(viewer, sender) and call.requests(viewer, sender) >= 1)
@@ -63,7 +64,7 @@ pub fn second_answer_ends_stranding(
   second = call.tick(second_at)
   spec has_waited = has_waited and call.is_stranded(viewer, sender)
   spec is_second =
-    has_waited and video.count_requests(second, sender) > 0 and call.is_cheapest(sender, layer)
+    has_waited and terms.count_requests(second, sender) > 0 and call.is_cheapest(sender, layer)
   spec var is_owed = is_second
   for step in after {
     invariant not is_owed
@@ -77,7 +78,7 @@ pub fn second_answer_ends_stranding(
 
   _ = call.report_keyframe(sender, layer) catch _ {}
   proof_only(
-    (not is_second or video.asks_for(second, sender, layer))
+    (not is_second or terms.asks_for(second, sender, layer))
       and (not is_owed or not call.is_stranded(viewer, sender))
   )
 }
@@ -98,7 +99,7 @@ pub fn target_is_resumed_until_its_keyframe(
   claim result
 
   first = call.tick(first_at)
-  spec var has_waited = video.asks_for(first, sender, layer)
+  spec var has_waited = terms.asks_for(first, sender, layer)
   for step in between {
     invariant not has_waited or call.is_unanswered(sender, layer)
 
@@ -110,8 +111,8 @@ pub fn target_is_resumed_until_its_keyframe(
   later = call.tick(later_at)
   proof_only(
     not (has_waited and call.waits_for(viewer, sender, layer) and may_ask)
-      or (video.tells(later, sender, layer, to_pause: false)
-        and video.asks_for(later, sender, layer))
+      or (terms.tells(later, sender, layer, to_pause: false)
+        and terms.asks_for(later, sender, layer))
   )
 }
 
@@ -276,9 +277,9 @@ pub proof fn no_place_is_wasted(call: Conference, viewer: ParticipantId, sender:
   }
 
   layers = call.layers(sender)
-  prove video.are_in_order(layers)
+  prove terms.are_in_order(layers)
   prove every height: video.Height {
-    layers.is_empty() or video.can_use(height, layers[0], layers)
+    layers.is_empty() or terms.can_use(height, layers[0], layers)
   }
 }
 

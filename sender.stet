@@ -1,6 +1,7 @@
 // What's known about one participant's camera and microphone.
 
 import ./demand { Demand }
+import ./terms
 import ./video {
   Bitrate, Height, Instruction, KeyframeRequest, Layer, LayerId, Milliseconds, ParticipantId,
   Problem, SenderLayer,
@@ -22,7 +23,7 @@ pub type Sender {
   // When `is_speaking` last changed, as a count of such changes in the call, or 0 if it never has.
   speech_changed_at: Size = 0,
 }
-  claim video.are_in_order(@layers) and video.are_distinct(@layers)
+  claim terms.are_in_order(@layers) and terms.are_distinct(@layers)
   // The work for each of a camera's viewers grows with its layers.
   claim @layers.size <= 64
   claim every id, _ in @paused { @lists(id) }
@@ -60,7 +61,7 @@ pub fn Sender.costs_more(self, id: LayerId, bitrate: Bitrate) -> Bool {
 fn Sender.is_paused(self, id: LayerId) -> Bool { @paused.get(id) == true }
 
 pub fn Sender.set_layers(edit self, layers: [Layer]) fails Problem {
-  claim succeeds == video.are_acceptable(layers)
+  claim succeeds == terms.are_acceptable(layers)
   claim if succeeds { @layers == layers } else { identical(self, old self) }
 
   if layers.size > max_layers { fail :too_many_layers }
@@ -73,7 +74,7 @@ pub fn Sender.set_layers(edit self, layers: [Layer]) fails Problem {
 }
 
 fn is_rising(layers: [Layer]) -> Bool {
-  claim result == video.are_in_order(layers)
+  claim result == terms.are_in_order(layers)
 
   var below = Layer { id: 0, height: 0, bitrate: 0 }
   for layer in layers {
@@ -87,7 +88,7 @@ fn is_rising(layers: [Layer]) -> Bool {
 // Returns the layers that are worth sending to a tile. Once a layer fills the tile, a taller one
 // would only be scaled down.
 pub fn Sender.layers_for(self, tile_height: Height) -> [Layer] {
-  claim video.are_usable(result, tile_height, @layers)
+  claim terms.are_usable(result, tile_height, @layers)
 
   filling = @layers.first_where(layer => layer.height >= tile_height) else return @layers
   @layers[..@layers.find_where(layer => layer.height > filling.height) else @layers.size]
@@ -136,7 +137,7 @@ pub spec fn Sender.keeps_interval(
   interval: Milliseconds,
   now: Milliseconds,
 ) -> Bool {
-  if video.count_requests(instructions, @id) == 0 {
+  if terms.count_requests(instructions, @id) == 0 {
     after.last_request_at == @last_request_at
   } else {
     after.last_request_at == now and not @was_asked_within(interval, now)
@@ -201,14 +202,14 @@ pub fn Sender.tick(
   spec is_due = (old self).is_request_due(demand, now, interval)
 
   claim every id: ParticipantId {
-    video.count_requests(result, id) == if id == @id and is_due { 1 } else { 0 }
+    terms.count_requests(result, id) == if id == @id and is_due { 1 } else { 0 }
   }
 
   claim @last_request_at == if is_due { now } else { old @last_request_at }
 
   // **No stuck picture.** The request names the layers that are awaited, and no others.
   claim every id: ParticipantId, layer: LayerId {
-    video.asks_for(result, id, layer)
+    terms.asks_for(result, id, layer)
       == (id == @id and (old self).should_ask_for(layer, demand, now, interval))
   }
 
@@ -221,7 +222,7 @@ pub fn Sender.tick(
   }
 
   claim every id: ParticipantId, layer: LayerId, to_pause: Bool {
-    video.tells(result, id, layer, to_pause)
+    terms.tells(result, id, layer, to_pause)
       == (id == @id
         and ((old self).changes_to(self, layer, to_pause)
           or (not to_pause and (old self).should_ask_again_for(layer, demand, now, interval))))
@@ -253,7 +254,7 @@ fn Sender.update_pauses(edit self, demand: Demand, unanswered: [LayerId]) -> Lis
 
   claim every id: ParticipantId, layer: LayerId, to_pause: Bool {
     is_asked_again = @lists(layer) and unanswered.has(layer) and @requested.has(layer)
-    video.tells(result, id, layer, to_pause)
+    terms.tells(result, id, layer, to_pause)
       == (id == @id
         and ((old self).changes_to(self, layer, to_pause) or (not to_pause and is_asked_again)))
   }
@@ -266,7 +267,7 @@ fn Sender.update_pauses(edit self, demand: Demand, unanswered: [LayerId]) -> Lis
     invariant every id: ParticipantId, other: LayerId, to_pause: Bool {
       is_done = any done in @layers[..at] { done.id == other }
       is_repeat = is_done and unanswered.has(other) and @requested.has(other)
-      video.tells(instructions, id, other, to_pause)
+      terms.tells(instructions, id, other, to_pause)
         == (id == @id
           and ((old self).changes_to(self, other, to_pause) or (not to_pause and is_repeat)))
     }

@@ -2,6 +2,7 @@
 
 import ./allocation { Share }
 import ./sender { Sender }
+import ./terms
 import ./video { Bitrate, Height, Layer, ParticipantId, Places, Tile }
 
 pub type Senders = Map<ParticipantId, Sender>
@@ -21,7 +22,7 @@ pub spec fn are_on_offer(targets: Targets, tiles: Tiles, senders: Senders) -> Bo
     layers = layers_of(senders, id)
     tiles.get(id) is some(tile)
       and layers.has(target)
-      and video.can_use(tile.height, target, layers)
+      and terms.can_use(tile.height, target, layers)
   }
 }
 
@@ -38,7 +39,7 @@ pub spec fn serve_pinned_first(
     spare = budget
       - if tile.is_pinned { pinned_bitrate(targets, tiles) } else { total_bitrate(targets) }
     filled = if tile.is_pinned { pinned_count(targets, tiles) } else { targets.size }
-    (not targets.has(id) and video.is_full(filled, limit))
+    (not targets.has(id) and terms.is_full(filled, limit))
       or cannot_rise(tile.height, targets.get(id)?.bitrate else 0, spare, layers_of(senders, id))
   }
 }
@@ -58,13 +59,13 @@ spec fn pinned_count(targets: Targets, tiles: Tiles) -> Int {
 // use.
 spec fn cannot_rise(tile_height: Height, bitrate: Int, spare: Int, layers: [Layer]) -> Bool {
   every layer in layers {
-    not (video.can_use(tile_height, layer, layers) and bitrate < layer.bitrate <= bitrate + spare)
+    not (terms.can_use(tile_height, layer, layers) and bitrate < layer.bitrate <= bitrate + spare)
   }
 }
 
 pub fn choose_targets(budget: Bitrate, limit: Places?, tiles: Tiles, senders: Senders) -> Targets {
   claim total_bitrate(result) <= budget
-  claim video.is_within(result.size, limit)
+  claim terms.is_within(result.size, limit)
   claim are_on_offer(result, tiles, senders)
   claim serve_pinned_first(result, budget, limit, tiles, senders)
 
@@ -150,7 +151,7 @@ fn targets_of(shares: [Share], tiles: ProofOnly<Tiles>) -> Targets {
 spec fn is_for_a_tile(share: Share, tiles: Tiles, senders: Senders) -> Bool {
   tiles.get(share.sender) is some(tile)
     and share.is_pinned == tile.is_pinned
-    and video.are_usable(share.layers, tile.height, layers_of(senders, share.sender))
+    and terms.are_usable(share.layers, tile.height, layers_of(senders, share.sender))
 }
 
 // Whether the targets are just the layers that the shares have reached, and cost and fill as much.
@@ -169,7 +170,7 @@ spec fn are_targets_of(targets: Targets, shares: [Share], tiles: Tiles) -> Bool 
 
 // A share that can't afford its next layer can't afford a later one either.
 proof fn stuck_share_cannot_rise(share: Share, tile_height: Height, spare: Int, layers: [Layer]) {
-  require video.are_in_order(layers), video.are_usable(share.layers, tile_height, layers)
+  require terms.are_in_order(layers), terms.are_usable(share.layers, tile_height, layers)
   claim if share.is_stuck(spare) { cannot_rise(tile_height, share.cost(), spare, layers) }
 }
 

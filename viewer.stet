@@ -3,6 +3,7 @@
 import ./bandwidth { Bandwidth }
 import ./demand { Demand }
 import ./targets { Senders, Targets, Tiles, choose_targets }
+import ./terms
 import ./video { Bitrate, Instruction, LayerId, Milliseconds, ParticipantId, Places, Stop, Tile }
 
 // A viewer is *stranded* on a sender while they have a target from them, and get no video, or a
@@ -62,7 +63,7 @@ pub spec fn Viewer.plays_on_from(self, before: Viewer, senders: Senders) -> Bool
 // on, and only the stranded have a count, with the senders' layers as they are now.
 pub spec fn Viewer.is_up_to_date(self, senders: Senders) -> Bool {
   targets.are_on_offer(@targets, @tiles, senders)
-    and video.is_within(@targets.size, @video_limit)
+    and terms.is_within(@targets.size, @video_limit)
     and targets.serve_pinned_first(@targets, @bandwidth.budget, @video_limit, @tiles, senders)
     and (every sender, layer in @forwarded { @can_play(sender, layer, senders) })
     and every sender, _ in @stranded_for { @is_stranded_on(sender, senders) }
@@ -141,7 +142,7 @@ pub spec fn Viewer.has_dropped(self, sender: ParticipantId, before: Viewer) -> B
 // Whether the instructions stop just the video that this viewer has dropped since `before`.
 spec fn Viewer.is_told_by(self, instructions: [Instruction], before: Viewer) -> Bool {
   every viewer: ParticipantId, sender: ParticipantId {
-    video.has_stop(instructions, viewer, sender) == (viewer == @id and @has_dropped(sender, before))
+    terms.has_stop(instructions, viewer, sender) == (viewer == @id and @has_dropped(sender, before))
   }
 }
 
@@ -183,7 +184,7 @@ pub spec fn Viewer.follows_estimate(self, before: Viewer, estimate: Bitrate) -> 
 
 pub fn Viewer.set_estimate(edit self, estimate: Bitrate, senders: Senders) -> List<Instruction> {
   claim @follows_estimate(old self, estimate)
-  claim @is_up_to_date(senders) and video.are_all_stops(result)
+  claim @is_up_to_date(senders) and terms.are_all_stops(result)
   claim @plays_on_from(old self, senders) and @is_told_by(result, old self)
   claim @counts_on_from(old self, senders)
 
@@ -216,7 +217,7 @@ pub spec fn Viewer.follows_update(
 // Begins a tick. If that ends a trial, it chooses the targets from the new budget.
 pub fn Viewer.update_budget(edit self, senders: Senders, now: Milliseconds) -> List<Instruction> {
   proved require @is_up_to_date(senders)
-  claim @is_up_to_date(senders) and video.are_all_stops(result)
+  claim @is_up_to_date(senders) and terms.are_all_stops(result)
   claim @follows_update(old self, senders, now) and @is_told_by(result, old self)
 
   if not @bandwidth.tick(now, has_targets: not @targets.is_empty()) { return [] }
@@ -229,7 +230,7 @@ pub fn Viewer.update_budget(edit self, senders: Senders, now: Milliseconds) -> L
 
 // A sender who is in several tiles is only forwarded once, so those tiles are merged.
 pub fn Viewer.set_tiles(edit self, tiles: [Tile], senders: Senders) -> List<Instruction> {
-  claim @is_up_to_date(senders) and video.are_all_stops(result)
+  claim @is_up_to_date(senders) and terms.are_all_stops(result)
   claim @plays_on_from(old self, senders) and @is_told_by(result, old self)
   claim @counts_on_from(old self, senders)
   claim is_merge_of(@tiles, tiles, @id)
@@ -259,7 +260,7 @@ pub fn Viewer.set_tiles(edit self, tiles: [Tile], senders: Senders) -> List<Inst
 }
 
 pub fn Viewer.set_video_limit(edit self, limit: Places?, senders: Senders) -> List<Instruction> {
-  claim @is_up_to_date(senders) and video.are_all_stops(result)
+  claim @is_up_to_date(senders) and terms.are_all_stops(result)
   claim @plays_on_from(old self, senders) and @is_told_by(result, old self)
   claim @counts_on_from(old self, senders)
   claim @video_limit == limit
@@ -271,7 +272,7 @@ pub fn Viewer.set_video_limit(edit self, limit: Places?, senders: Senders) -> Li
 // Chooses the targets afresh, and stops the video that can't go on. Call it whenever a sender in
 // one of the tiles changes.
 pub fn Viewer.choose(edit self, senders: Senders) -> List<Instruction> {
-  claim @is_up_to_date(senders) and video.are_all_stops(result)
+  claim @is_up_to_date(senders) and terms.are_all_stops(result)
   claim @plays_on_from(old self, senders) and @is_told_by(result, old self)
   claim @counts_on_from(old self, senders)
   claim @is_rechosen_from(old self)
