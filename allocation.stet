@@ -30,6 +30,11 @@ pub spec fn Share.is_shut_out(self, filled: Int, limit: Places?) -> Bool {
   @level == 0 and terms.is_full(filled, limit)
 }
 
+// Whether a share can't rise with what's left of the bandwidth and, if there's a limit, the places.
+spec fn Share.is_settled(self, spare: Int, free_places: Places?) -> Bool {
+  @is_stuck(spare) or (@level == 0 and free_places == 0)
+}
+
 // Whether two shares differ in nothing but their level and priority.
 pub spec fn Share.is_for_same_tile(self, other: Share) -> Bool {
   @sender == other.sender and @is_pinned == other.is_pinned and @layers == other.layers
@@ -88,9 +93,9 @@ pub fn divide(budget: Bitrate, edit shares: [Share], limit: Places?) {
   }
 
   shares.sort_with((a, b) => a.priority > b.priority)
-  var places = limit
-  left = raise_group(edit shares, true, budget, edit places)
-  _ = raise_group(edit shares, false, left, edit places)
+  var free_places = limit
+  left = raise_group(edit shares, true, budget, edit free_places)
+  _ = raise_group(edit shares, false, left, edit free_places)
 }
 
 // Whether only the levels of one group's shares differ.
@@ -103,15 +108,20 @@ spec fn is_same_outside_group(before: [Share], after: [Share], is_pinned: Bool) 
 
 // Raises the pinned shares, or else the others, and returns what's left of `available`. Each round
 // offers every share one step, so nobody gets a second layer at the cost of another's first.
-fn raise_group(edit shares: [Share], is_pinned: Bool, available: Int, edit places: Places?) -> Int {
+fn raise_group(
+  edit shares: [Share],
+  is_pinned: Bool,
+  available: Int,
+  edit free_places: Places?,
+) -> Int {
   proved require 0 <= available and total_cost(shares) + available <= Bitrate.max_value()
   claim result >= 0
   claim total_cost(shares) + result == total_cost(old shares) + available
   claim pinned_cost(shares)
     == pinned_cost(old shares) + if is_pinned { available - result } else { 0 }
-  claim (places is none) == (old places is none)
-  claim if old places is some(before) {
-    total_places(shares) + (places else 0) == total_places(old shares) + before
+  claim (free_places is none) == (old free_places is none)
+  claim if old free_places is some(before) {
+    total_places(shares) + (free_places else 0) == total_places(old shares) + before
   }
 
   claim pinned_places(shares)
@@ -119,7 +129,7 @@ fn raise_group(edit shares: [Share], is_pinned: Bool, available: Int, edit place
       + if is_pinned { total_places(shares) - total_places(old shares) } else { 0 }
   claim is_same_outside_group(old shares, shares, is_pinned)
   claim every share in shares {
-    if share.is_pinned == is_pinned { share.is_stuck(result) or share.is_shut_out(0, places) }
+    if share.is_pinned == is_pinned { share.is_settled(result, free_places) }
   }
 
   var left = available
@@ -133,12 +143,14 @@ fn raise_group(edit shares: [Share], is_pinned: Bool, available: Int, edit place
       invariant total_cost(shares) + left == total_cost(old shares) + available
       invariant levels_left(shares) <= levels_before - if has_raised { 1 } else { 0 }
 
-      // A round that raises nobody has found every share in the group stuck.
+      // A round that raises nobody has found every share in the group settled.
       invariant has_raised or every done in shares[..at] {
-        if done.is_pinned == is_pinned { done.is_stuck(left) or done.is_shut_out(0, places) }
+        if done.is_pinned == is_pinned { done.is_settled(left, free_places) }
       }
 
-      if share.is_pinned == is_pinned and share.raise(edit left, edit places) { has_raised = true }
+      if share.is_pinned == is_pinned and share.raise(edit left, edit free_places) {
+        has_raised = true
+      }
     }
 
     if not has_raised { return left }
@@ -147,14 +159,14 @@ fn raise_group(edit shares: [Share], is_pinned: Bool, available: Int, edit place
 
 // Moves up a level and takes the difference from `left`, if there's a level and `left` covers it.
 // If places are limited, the first level takes one of those too.
-fn Share.raise(edit self, edit left: Int, edit places: Places?) -> Bool {
+fn Share.raise(edit self, edit left: Int, edit free_places: Places?) -> Bool {
   proved require 0 <= left <= Bitrate.max_value()
 
   next = @layers.get(@level) else return false
   step = Int(next.bitrate) - (@chosen()?.bitrate else 0)
   if step > left { return false }
 
-  if @level == 0 and edit places is some(free) {
+  if @level == 0 and edit free_places is some(free) {
     if free == 0 { return false }
     free -= 1
   }

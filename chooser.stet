@@ -275,6 +275,8 @@ export fn Conference.leave(edit self, id: ParticipantId) -> List<Instruction> fa
 
   prove every _, viewer in @viewers { viewer.tiles.has(id) or viewer.is_up_to_date(@senders) }
 
+  // The server has to stop the video that goes to the leaver too, and closing their tiles gives the
+  // Stops for that.
   own = leaver.set_tiles([], @senders)
   prove every viewer: ParticipantId, sender: ParticipantId {
     terms.has_stop(own, viewer, sender)

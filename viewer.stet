@@ -189,6 +189,8 @@ pub fn Viewer.set_estimate(edit self, estimate: Bitrate, senders: Senders) -> Li
   claim @counts_on_from(old self, senders)
 
   is_setback = estimate < @targets.values().sum(layer => i128(layer.bitrate))
+
+  // A Viewer has to be within its budget when `choose` is called, and the old targets may not be.
   @targets.clear()
   @bandwidth.report(estimate, is_setback)
   @choose(senders)
