@@ -50,7 +50,8 @@ pub type Conference {
   }
   claim every _, viewer in @viewers { viewer.bandwidth.hold == @hold }
   claim every method { @hold == old @hold }
-  // **Budget** and **Pinned first** hold of the layers that were last reported, and not older ones.
+  // **Budget**, **Pinned first**, **No wasted budget**, **Video limit** and **No wasted place**
+  // hold of the layers that were last reported, and not older ones.
   claim every _, viewer in @viewers { viewer.is_up_to_date(@senders) }
   claim every method except [report_layers] {
     every id, sender in @senders { sender.layers == layers_of(old @senders, id) }

@@ -272,10 +272,6 @@ pub proof fn no_place_is_wasted(call: Conference, viewer: ParticipantId, sender:
     every layer in call.layers(sender) { layer.bitrate > left }
   }
 
-  if call.viewer(viewer) is some(found) {
-    targets.pins_are_part_of_the_whole(found.targets, found.tiles)
-  }
-
   layers = call.layers(sender)
   prove terms.are_in_order(layers)
   prove every height: video.Height {

@@ -26,8 +26,8 @@ pub spec fn are_on_offer(targets: Targets, tiles: Tiles, senders: Senders) -> Bo
   }
 }
 
-// Whether no pinned tile could have a better layer, even with all the bandwidth and places that the
-// unpinned tiles were given, and no other tile could with what's left of them.
+// **Pinned first.** Whether no pinned tile could have a better layer, even with all the bandwidth
+// and places that the unpinned tiles were given.
 pub spec fn serve_pinned_first(
   targets: Targets,
   budget: Bitrate,
@@ -35,11 +35,26 @@ pub spec fn serve_pinned_first(
   tiles: Tiles,
   senders: Senders,
 ) -> Bool {
+  spare = budget - pinned_bitrate(targets, tiles)
   every id, tile in tiles {
-    spare = budget
-      - if tile.is_pinned { pinned_bitrate(targets, tiles) } else { total_bitrate(targets) }
-    filled = if tile.is_pinned { pinned_count(targets, tiles) } else { targets.size }
-    (not targets.has(id) and terms.is_full(filled, limit))
+    not tile.is_pinned
+      or (not targets.has(id) and terms.is_full(pinned_count(targets, tiles), limit))
+      or cannot_rise(tile.height, targets.get(id)?.bitrate else 0, spare, layers_of(senders, id))
+  }
+}
+
+// **No wasted budget** and **No wasted place.** Whether no tile could have a better layer with
+// what's left of the bandwidth and places.
+pub spec fn waste_nothing(
+  targets: Targets,
+  budget: Bitrate,
+  limit: Places?,
+  tiles: Tiles,
+  senders: Senders,
+) -> Bool {
+  spare = budget - total_bitrate(targets)
+  every id, tile in tiles {
+    (not targets.has(id) and terms.is_full(targets.size, limit))
       or cannot_rise(tile.height, targets.get(id)?.bitrate else 0, spare, layers_of(senders, id))
   }
 }
@@ -68,6 +83,7 @@ pub fn choose_targets(budget: Bitrate, limit: Places?, tiles: Tiles, senders: Se
   claim terms.is_within(result.size, limit)
   claim are_on_offer(result, tiles, senders)
   claim serve_pinned_first(result, budget, limit, tiles, senders)
+  claim waste_nothing(result, budget, limit, tiles, senders)
 
   var shares = shares_for(tiles, senders)
   allocation.divide(budget, edit shares, limit)
@@ -76,30 +92,8 @@ pub fn choose_targets(budget: Bitrate, limit: Places?, tiles: Tiles, senders: Se
     not senders.has(id) or any share in shares { share.sender == id }
   }
 
-  prove every share in shares {
-    spare = budget
-      - if share.is_pinned { allocation.pinned_cost(shares) } else { allocation.total_cost(shares) }
-    not share.is_stuck(spare)
-      or cannot_rise(
-        tiles[share.sender].height,
-        share.cost(),
-        spare,
-        layers_of(senders, share.sender),
-      )
-  } by {
-    stuck_share_cannot_rise(
-      share,
-      tiles[share.sender].height,
-      budget
-        - if share.is_pinned {
-          allocation.pinned_cost(shares)
-        } else {
-          allocation.total_cost(shares)
-        },
-      layers_of(senders, share.sender),
-    )
-  }
-
+  proof stuck_shares_cannot_rise(shares, budget - allocation.pinned_cost(shares), tiles, senders)
+  proof stuck_shares_cannot_rise(shares, budget - allocation.total_cost(shares), tiles, senders)
   targets_of(shares, proof_only(tiles))
 }
 
@@ -169,12 +163,11 @@ spec fn are_targets_of(targets: Targets, shares: [Share], tiles: Tiles) -> Bool 
 }
 
 // A share that can't afford its next layer can't afford a later one either.
-proof fn stuck_share_cannot_rise(share: Share, tile_height: Height, spare: Int, layers: [Layer]) {
-  require terms.are_in_order(layers), terms.are_usable(share.layers, tile_height, layers)
-  claim if share.is_stuck(spare) { cannot_rise(tile_height, share.cost(), spare, layers) }
-}
-
-pub proof fn pins_are_part_of_the_whole(targets: Targets, tiles: Tiles) {
-  claim pinned_count(targets, tiles) <= targets.size
-  claim pinned_bitrate(targets, tiles) <= total_bitrate(targets)
+proof fn stuck_shares_cannot_rise(shares: [Share], spare: Int, tiles: Tiles, senders: Senders) {
+  require every share in shares { is_for_a_tile(share, tiles, senders) }
+  claim every share in shares {
+    height = tiles[share.sender].height
+    layers = layers_of(senders, share.sender)
+    not share.is_stuck(spare) or cannot_rise(height, share.cost(), spare, layers)
+  }
 }

@@ -65,6 +65,7 @@ pub spec fn Viewer.is_up_to_date(self, senders: Senders) -> Bool {
   targets.are_on_offer(@targets, @tiles, senders)
     and terms.is_within(@targets.size, @video_limit)
     and targets.serve_pinned_first(@targets, @bandwidth.budget, @video_limit, @tiles, senders)
+    and targets.waste_nothing(@targets, @bandwidth.budget, @video_limit, @tiles, senders)
     and (every sender, layer in @forwarded { @can_play(sender, layer, senders) })
     and every sender, _ in @stranded_for { @is_stranded_on(sender, senders) }
 }
