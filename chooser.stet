@@ -6,7 +6,7 @@ must only panic explicitly
 
 import ./bandwidth { Bandwidth }
 import ./demand { Demand }
-import ./sender { Sender }
+import ./sender { Interval, Sender }
 import ./targets { Senders, layers_of }
 import ./terms
 import ./video {
@@ -18,7 +18,7 @@ type Viewers = Map<ParticipantId, Viewer>
 
 // One call. Each participant is both a sender and a viewer.
 pub type Conference {
-  keyframe_interval: Milliseconds,
+  keyframe_interval: Interval,
   hold: Milliseconds,
   senders: Senders = Map(),
   viewers: Viewers = Map(),
@@ -188,7 +188,7 @@ pub spec fn Conference.is_unanswered(self, sender: ParticipantId, layer: LayerId
 }
 
 pub spec fn Conference.may_ask(self, sender: ParticipantId, now: Milliseconds) -> Bool {
-  @senders.get(sender) is some(found) and not found.was_asked_within(@keyframe_interval, now)
+  @senders.get(sender) is some(found) and not found.was_asked_within(now, @keyframe_interval)
 }
 
 // Whether this layer is the viewer's target, and they aren't getting it or have lost its picture.
@@ -228,7 +228,7 @@ spec fn Conference.is_awaited(self, sender: ParticipantId, layer: LayerId) -> Bo
 // one is still awaited. It's in milliseconds, and should exceed a round trip. 500 suits most calls.
 export fn Conference.new(keyframe_interval: Milliseconds) -> Conference {
   claim terminates
-  claim result.keyframe_interval == keyframe_interval and result.viewers.is_empty()
+  claim result.keyframe_interval == Interval(keyframe_interval) and result.viewers.is_empty()
   claim result.hold == 0
 
   Conference.with_hold(keyframe_interval, 0)
@@ -239,10 +239,10 @@ export fn Conference.new(keyframe_interval: Milliseconds) -> Conference {
 // suits most calls. A hold of 0 is the same as none.
 export fn Conference.with_hold(keyframe_interval: Milliseconds, hold: Milliseconds) -> Conference {
   claim terminates
-  claim result.keyframe_interval == keyframe_interval and result.viewers.is_empty()
+  claim result.keyframe_interval == Interval(keyframe_interval) and result.viewers.is_empty()
   claim result.hold == hold
 
-  Conference { keyframe_interval, hold }
+  Conference { keyframe_interval: Interval(keyframe_interval), hold }
 }
 
 // Adds a participant, who starts with no camera, no tiles, no bandwidth and no video limit.
@@ -523,7 +523,7 @@ export fn Conference.tick(edit self, now: Milliseconds) -> List<Instruction> {
   // time.
   claim every sender: ParticipantId { terms.count_requests(result, sender) <= 1 }
   claim every id, sender in old @senders {
-    sender.keeps_interval(@senders[id], result, @keyframe_interval, now)
+    sender.keeps_interval(@senders[id], result, now, @keyframe_interval)
   }
 
   // **No stuck picture.** A layer is asked for exactly when it's awaited and the interval has
@@ -533,7 +533,7 @@ export fn Conference.tick(edit self, now: Milliseconds) -> List<Instruction> {
       == ((old @senders).get(id) is some(sender)
         and sender.lists(layer)
         and @is_awaited(id, layer)
-        and not sender.was_asked_within(@keyframe_interval, now))
+        and not sender.was_asked_within(now, @keyframe_interval))
   }
 
   // So nobody waits for a picture unless its sender is asked now, or was within the interval.
@@ -541,7 +541,7 @@ export fn Conference.tick(edit self, now: Milliseconds) -> List<Instruction> {
     if @target(viewer, sender) is some(target)
         and (@forwarded(viewer, sender) != target.id or @has_lost(viewer, sender)) {
       terms.asks_for(result, sender, target.id)
-        or (old @senders)[sender].was_asked_within(@keyframe_interval, now)
+        or (old @senders)[sender].was_asked_within(now, @keyframe_interval)
     }
   }
 
@@ -573,7 +573,7 @@ export fn Conference.tick(edit self, now: Milliseconds) -> List<Instruction> {
   claim every id, sender in old @senders {
     every layer in sender.layers {
       @senders[id].paused.get(layer.id)
-        == not (@is_needed(id, layer.id) or sender.owes_keyframe(layer.id, @keyframe_interval, now))
+        == not (@is_needed(id, layer.id) or sender.owes_keyframe(layer.id, now, @keyframe_interval))
     }
   }
 
@@ -637,7 +637,7 @@ export fn Conference.tick(edit self, now: Milliseconds) -> List<Instruction> {
     if updated.is_stranded(viewer, sender) {
       (old @senders).get(sender) is some(before)
         and (terms.count_requests(instructions, sender) > 0)
-          == not before.was_asked_within(@keyframe_interval, now)
+          == not before.was_asked_within(now, @keyframe_interval)
     }
   }
 
@@ -800,7 +800,7 @@ fn tick_viewers(
   edit viewers: Viewers,
   senders: Senders,
   now: Milliseconds,
-  interval: Milliseconds,
+  interval: Interval,
 ) -> Demand {
   proved require every _, viewer in viewers { viewer.is_up_to_date(senders) }
   claim every id: ParticipantId { viewers.has(id) == (old viewers).has(id) }
@@ -854,7 +854,7 @@ fn tick_senders(
   edit senders: Senders,
   demand: Demand,
   now: Milliseconds,
-  interval: Milliseconds,
+  interval: Interval,
 ) -> List<Instruction> {
   proved require every id, sender in senders { sender.id == id }
   proved require every pair in demand.awaited { demand.needed.has(pair) }
@@ -870,7 +870,7 @@ fn tick_senders(
   }
 
   claim every id, before in old senders {
-    before.keeps_interval(senders[id], result, interval, now)
+    before.keeps_interval(senders[id], result, now, interval)
   }
 
   claim every id: ParticipantId, layer: LayerId {
@@ -882,7 +882,7 @@ fn tick_senders(
   claim every id, before in old senders {
     every layer in before.layers {
       senders[id].paused.get(layer.id)
-        == not (demand.needed.has((id, layer.id)) or before.owes_keyframe(layer.id, interval, now))
+        == not (demand.needed.has((id, layer.id)) or before.owes_keyframe(layer.id, now, interval))
     }
   }
 
@@ -910,7 +910,7 @@ fn tick_senders(
     }
 
     invariant every id, before in old senders {
-      before.keeps_interval(senders[id], instructions, interval, now)
+      before.keeps_interval(senders[id], instructions, now, interval)
     }
 
     invariant every id: ParticipantId, layer: LayerId {
@@ -924,7 +924,7 @@ fn tick_senders(
       _rest.has(id) or every layer in before.layers {
         senders[id].paused.get(layer.id)
           == not (demand.needed.has((id, layer.id))
-            or before.owes_keyframe(layer.id, interval, now))
+            or before.owes_keyframe(layer.id, now, interval))
       }
     }
 

@@ -9,6 +9,10 @@ import ./video {
 
 const max_layers = 64
 
+// The least time between two keyframe requests to one sender. It has a type of its own so that it
+// can't be swapped with the time, which is passed beside it.
+pub type Interval = distinct Milliseconds
+
 pub type Sender {
   pub readonly id: ParticipantId,
   // Cheapest first. It's empty while the camera is off.
@@ -102,25 +106,25 @@ pub fn Sender.receive_keyframe(edit self, layer: LayerId) -> Bool {
 }
 
 // Whether the last request is less than `interval` away from `now`, in either direction.
-pub spec fn Sender.was_asked_within(self, interval: Milliseconds, now: Milliseconds) -> Bool {
-  @last_request_at is some(last) and last - interval < now < last + interval
+pub spec fn Sender.was_asked_within(self, now: Milliseconds, interval: Interval) -> Bool {
+  @last_request_at is some(last) and last - u64(interval) < now < last + u64(interval)
 }
 
 // The distance is measured both ways, so that a clock that's set back can't block requests.
-pub fn Sender.is_too_soon(self, interval: Milliseconds, now: Milliseconds) -> Bool {
-  claim result == @was_asked_within(interval, now)
+pub fn Sender.is_too_soon(self, now: Milliseconds, interval: Interval) -> Bool {
+  claim result == @was_asked_within(now, interval)
 
-  @last_request_at is some(last) and max(now, last) - min(now, last) < interval
+  @last_request_at is some(last) and max(now, last) - min(now, last) < u64(interval)
 }
 
 // Whether a keyframe was requested on this layer less than `interval` from `now`, and hasn't come.
 pub spec fn Sender.owes_keyframe(
   self,
   layer: LayerId,
-  interval: Milliseconds,
   now: Milliseconds,
+  interval: Interval,
 ) -> Bool {
-  @requested.has(layer) and @was_asked_within(interval, now)
+  @requested.has(layer) and @was_asked_within(now, interval)
 }
 
 // Whether this layer is paused in `after` and wasn't before, or if `to_pause` is false, resumed.
@@ -134,13 +138,13 @@ pub spec fn Sender.keeps_interval(
   self,
   after: Sender,
   instructions: [Instruction],
-  interval: Milliseconds,
   now: Milliseconds,
+  interval: Interval,
 ) -> Bool {
   if terms.count_requests(instructions, @id) == 0 {
     after.last_request_at == @last_request_at
   } else {
-    after.last_request_at == now and not @was_asked_within(interval, now)
+    after.last_request_at == now and not @was_asked_within(now, interval)
   }
 }
 
@@ -148,9 +152,9 @@ pub spec fn Sender.is_request_due(
   self,
   demand: Demand,
   now: Milliseconds,
-  interval: Milliseconds,
+  interval: Interval,
 ) -> Bool {
-  if @was_asked_within(interval, now) { return false }
+  if @was_asked_within(now, interval) { return false }
   any layer in @layers { demand.awaited.has((@id, layer.id)) }
 }
 
@@ -159,9 +163,9 @@ pub spec fn Sender.should_ask_for(
   layer: LayerId,
   demand: Demand,
   now: Milliseconds,
-  interval: Milliseconds,
+  interval: Interval,
 ) -> Bool {
-  @lists(layer) and demand.awaited.has((@id, layer)) and not @was_asked_within(interval, now)
+  @lists(layer) and demand.awaited.has((@id, layer)) and not @was_asked_within(now, interval)
 }
 
 pub spec fn Sender.should_ask_again_for(
@@ -169,7 +173,7 @@ pub spec fn Sender.should_ask_again_for(
   layer: LayerId,
   demand: Demand,
   now: Milliseconds,
-  interval: Milliseconds,
+  interval: Interval,
 ) -> Bool {
   @requested.has(layer) and @should_ask_for(layer, demand, now, interval)
 }
@@ -181,11 +185,11 @@ pub spec fn Sender.leaves_unanswered(
   after: Sender,
   demand: Demand,
   now: Milliseconds,
-  interval: Milliseconds,
+  interval: Interval,
 ) -> Bool {
   every layer: LayerId {
     after.requested.has(layer)
-      == (@should_ask_for(layer, demand, now, interval) or @owes_keyframe(layer, interval, now))
+      == (@should_ask_for(layer, demand, now, interval) or @owes_keyframe(layer, now, interval))
   }
 }
 
@@ -194,7 +198,7 @@ pub fn Sender.tick(
   edit self,
   demand: Demand,
   now: Milliseconds,
-  interval: Milliseconds,
+  interval: Interval,
 ) -> List<Instruction> {
   proved require every pair in demand.awaited { demand.needed.has(pair) }
 
@@ -218,7 +222,7 @@ pub fn Sender.tick(
   claim every layer in @layers {
     @paused.get(layer.id)
       == not (demand.needed.has((@id, layer.id))
-        or (old self).owes_keyframe(layer.id, interval, now))
+        or (old self).owes_keyframe(layer.id, now, interval))
   }
 
   claim every id: ParticipantId, layer: LayerId, to_pause: Bool {
@@ -231,7 +235,7 @@ pub fn Sender.tick(
   claim (old self).leaves_unanswered(self, demand, now, interval)
   claim demand.allows(result)
 
-  if @is_too_soon(interval, now) { return @update_pauses(demand, unanswered: []) }
+  if @is_too_soon(now, interval) { return @update_pauses(demand, unanswered: []) }
 
   awaited = @layers.map(layer => layer.id).filter(id => demand.awaited.has((@id, id)))
   unanswered = replace(edit @requested, awaited)

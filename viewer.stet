@@ -2,6 +2,7 @@
 
 import ./bandwidth { Bandwidth }
 import ./demand { Demand }
+import ./sender { Interval }
 import ./targets { Senders, Targets, Tiles, choose_targets }
 import ./terms
 import ./video { Bitrate, Instruction, LayerId, Milliseconds, ParticipantId, Places, Stop, Tile }
@@ -411,9 +412,9 @@ pub spec fn Viewer.requests_after_tick(
   sender: ParticipantId,
   senders: Senders,
   now: Milliseconds,
-  interval: Milliseconds,
+  interval: Interval,
 ) -> Int {
-  is_asked = senders.get(sender) is some(found) and not found.was_asked_within(interval, now)
+  is_asked = senders.get(sender) is some(found) and not found.was_asked_within(now, interval)
   if is_asked and @is_stranded_on(sender, senders) {
     min(@requests(sender) + 1, 2)
   } else {
@@ -427,7 +428,7 @@ pub spec fn Viewer.follows_tick(
   before: Viewer,
   senders: Senders,
   now: Milliseconds,
-  interval: Milliseconds,
+  interval: Interval,
 ) -> Bool {
   identical(self, Viewer { ..before, stranded_for: @stranded_for })
     and every sender: ParticipantId {
@@ -442,7 +443,7 @@ pub fn Viewer.tick(
   edit demand: Demand,
   senders: Senders,
   now: Milliseconds,
-  interval: Milliseconds,
+  interval: Interval,
 ) {
   proved require targets.are_on_offer(@targets, @tiles, senders)
   claim @follows_tick(old self, senders, now, interval)
@@ -484,7 +485,7 @@ pub fn Viewer.tick(
 
     // The target is awaited, so its sender will be asked unless it's too soon.
     demand.awaited.add((sender, target.id))
-    is_asked = senders.get(sender) is some(found) and not found.is_too_soon(interval, now)
+    is_asked = senders.get(sender) is some(found) and not found.is_too_soon(now, interval)
     if is_asked and @is_stranded(sender, senders) {
       @stranded_for[sender] = if @stranded_for.has(sender) { :several } else { :one }
     }
