@@ -184,7 +184,7 @@ pub spec fn Conference.is_paused(self, sender: ParticipantId, layer: LayerId) ->
 // Whether this layer's keyframe was requested and hasn't come, and no tick has since found that the
 // interval has passed.
 pub spec fn Conference.is_unanswered(self, sender: ParticipantId, layer: LayerId) -> Bool {
-  @senders.get(sender) is some(found) and found.requested.has(layer)
+  @senders.get(sender) is some(found) and found.unanswered.has(layer)
 }
 
 pub spec fn Conference.may_ask(self, sender: ParticipantId, now: Milliseconds) -> Bool {
@@ -581,7 +581,7 @@ export fn Conference.tick(edit self, now: Milliseconds) -> List<Instruction> {
     terms.tells(result, id, layer, to_pause)
       == ((old @senders).get(id) is some(sender)
         and (sender.changes_to(@senders[id], layer, to_pause)
-          or (not to_pause and sender.requested.has(layer) and terms.asks_for(result, id, layer))))
+          or (not to_pause and sender.unanswered.has(layer) and terms.asks_for(result, id, layer))))
   }
 
   // **Lost Resumes.** A request stays unanswered until its sender may be asked again.

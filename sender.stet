@@ -17,12 +17,12 @@ pub type Sender {
   pub readonly id: ParticipantId,
   // Cheapest first. It's empty while the camera is off.
   pub readonly layers: List<Layer> = [],
-  // Whether each layer was last told to pause, or else to resume. A new layer is left out, so that
-  // it's told one or the other, since the camera may remember a pause from before.
+  // Whether each layer was last told to pause, or else to resume. One that's left out is told at
+  // the next tick. A new layer is left out, since the camera may remember a pause from before.
   pub readonly paused: Map<LayerId, Bool> = Map(),
   pub readonly last_request_at: Milliseconds? = none,
   // The layers in that request whose keyframes haven't come, until it's time for another.
-  pub readonly requested: List<LayerId> = [],
+  pub readonly unanswered: List<LayerId> = [],
   pub readonly is_speaking: Bool = false,
   // When `is_speaking` last changed, as a count of such changes in the call, or 0 if it never has.
   speech_changed_at: Size = 0,
@@ -101,7 +101,7 @@ pub fn Sender.layers_for(self, tile_height: Height) -> [Layer] {
 // Returns whether viewers can start from this keyframe. If the layer is paused, the keyframe was
 // made before the pause took effect, so the frames after it may never come.
 pub fn Sender.receive_keyframe(edit self, layer: LayerId) -> Bool {
-  @requested.retain(id => id != layer)
+  @unanswered.retain(id => id != layer)
   not @is_paused(layer)
 }
 
@@ -124,7 +124,7 @@ pub spec fn Sender.owes_keyframe(
   now: Milliseconds,
   interval: Interval,
 ) -> Bool {
-  @requested.has(layer) and @was_asked_within(now, interval)
+  @unanswered.has(layer) and @was_asked_within(now, interval)
 }
 
 // Whether this layer is paused in `after` and wasn't before, or if `to_pause` is false, resumed.
@@ -168,6 +168,7 @@ pub spec fn Sender.should_ask_for(
   @lists(layer) and demand.awaited.has((@id, layer)) and not @was_asked_within(now, interval)
 }
 
+// Whether a tick repeats an unanswered request for this layer, and so resumes it again too.
 pub spec fn Sender.should_ask_again_for(
   self,
   layer: LayerId,
@@ -175,7 +176,7 @@ pub spec fn Sender.should_ask_again_for(
   now: Milliseconds,
   interval: Interval,
 ) -> Bool {
-  @requested.has(layer) and @should_ask_for(layer, demand, now, interval)
+  @unanswered.has(layer) and @should_ask_for(layer, demand, now, interval)
 }
 
 // Whether `after` has a request out for just the layers that a tick asks for, or that are still
@@ -188,7 +189,7 @@ pub spec fn Sender.leaves_unanswered(
   interval: Interval,
 ) -> Bool {
   every layer: LayerId {
-    after.requested.has(layer)
+    after.unanswered.has(layer)
       == (@should_ask_for(layer, demand, now, interval) or @owes_keyframe(layer, now, interval))
   }
 }
@@ -235,32 +236,49 @@ pub fn Sender.tick(
   claim (old self).leaves_unanswered(self, demand, now, interval)
   claim demand.allows(result)
 
-  if @is_too_soon(now, interval) { return @update_pauses(demand, unanswered: []) }
+  if @is_too_soon(now, interval) { return @update_pauses(demand) }
 
-  awaited = @layers.map(layer => layer.id).filter(id => demand.awaited.has((@id, id)))
-  unanswered = replace(edit @requested, awaited)
-  var instructions = @update_pauses(demand, unanswered)
-  if not @requested.is_empty() {
+  @start_request(demand)
+  var instructions = @update_pauses(demand)
+  if not @unanswered.is_empty() {
     @last_request_at = now
-    instructions.push(:request_keyframe(KeyframeRequest { sender: @id, layers: @requested }))
+    instructions.push(:request_keyframe(KeyframeRequest { sender: @id, layers: @unanswered }))
   }
 
   instructions
 }
 
-// Pauses the layers that nobody needs and resumes the rest, unless they've been told already. An
-// `unanswered` layer that's being requested again is resumed even so, in case its Resume was lost.
-fn Sender.update_pauses(edit self, demand: Demand, unanswered: [LayerId]) -> List<Instruction> {
+// Replaces the last request with one for the layers that are awaited now. A layer that's asked for
+// again may have missed its Resume, so what it was told is forgotten.
+fn Sender.start_request(edit self, demand: Demand) {
+  var awaited = @layers.map(layer => layer.id)
+  awaited.retain(id => demand.awaited.has((@id, id)))
+  for at, id in @unanswered {
+    invariant every layer: LayerId {
+      @paused.get(layer)
+        == if @unanswered[..at].has(layer) and awaited.has(layer) {
+          none
+        } else {
+          (old @paused).get(layer)
+        }
+    }
+
+    if awaited.has(id) { @paused.swap_remove(id) }
+  }
+
+  @unanswered = awaited
+}
+
+// Pauses the layers that nobody needs and resumes the rest, unless they've been told already.
+fn Sender.update_pauses(edit self, demand: Demand) -> List<Instruction> {
   claim every instruction in result { instruction is :pause(_) | :resume(_) }
   claim every layer in @layers {
-    @paused.get(layer.id) == not (demand.needed.has((@id, layer.id)) or @requested.has(layer.id))
+    @paused.get(layer.id) == not (demand.needed.has((@id, layer.id)) or @unanswered.has(layer.id))
   }
 
   claim every id: ParticipantId, layer: LayerId, to_pause: Bool {
-    is_asked_again = @lists(layer) and unanswered.has(layer) and @requested.has(layer)
     terms.tells(result, id, layer, to_pause)
-      == (id == @id
-        and ((old self).changes_to(self, layer, to_pause) or (not to_pause and is_asked_again)))
+      == (id == @id and (old self).changes_to(self, layer, to_pause))
   }
 
   claim demand.allows(result)
@@ -269,19 +287,15 @@ fn Sender.update_pauses(edit self, demand: Demand, unanswered: [LayerId]) -> Lis
   for at, layer in @layers {
     invariant every later in @layers[at..] { @paused.get(later.id) == (old @paused).get(later.id) }
     invariant every id: ParticipantId, other: LayerId, to_pause: Bool {
-      is_done = any done in @layers[..at] { done.id == other }
-      is_repeat = is_done and unanswered.has(other) and @requested.has(other)
       terms.tells(instructions, id, other, to_pause)
-        == (id == @id
-          and ((old self).changes_to(self, other, to_pause) or (not to_pause and is_repeat)))
+        == (id == @id and (old self).changes_to(self, other, to_pause))
     }
 
     // A pause waits for a keyframe that's on its way. Otherwise a quick resume would let a viewer
     // start from that keyframe, just before the gap that the pause makes.
-    should_pause = not demand.needed.has((@id, layer.id)) and not @requested.has(layer.id)
+    should_pause = not demand.needed.has((@id, layer.id)) and not @unanswered.has(layer.id)
     was_told = @paused.put(layer.id, should_pause) == should_pause
-    is_asked_again = unanswered.has(layer.id) and @requested.has(layer.id)
-    if was_told and not is_asked_again { continue }
+    if was_told { continue }
 
     which = SenderLayer { sender: @id, layer: layer.id }
     instructions.push(if should_pause { :pause(which) } else { :resume(which) })
