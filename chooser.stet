@@ -4,17 +4,18 @@
 // export claims that it terminates.
 must only panic explicitly
 
+import ./all_senders { tick_senders }
+import ./all_viewers {
+  Viewers, choose_for_viewers_of, switch_viewers, tick_viewers, update_budgets,
+}
 import ./bandwidth { Bandwidth }
-import ./demand { Demand }
 import ./sender { Interval, Sender }
 import ./targets { Senders, layers_of }
 import ./terms
 import ./video {
-  Bitrate, Instruction, Layer, LayerId, Milliseconds, ParticipantId, Places, Problem, Switch, Tile,
+  Bitrate, Instruction, Layer, LayerId, Milliseconds, ParticipantId, Places, Problem, Tile,
 }
 import ./viewer { Viewer, is_merge_of }
-
-type Viewers = Map<ParticipantId, Viewer>
 
 // One call. Each participant is both a sender and a viewer.
 pub type Conference {
@@ -700,302 +701,4 @@ export fn Conference.forwarded(self, viewer: ParticipantId, sender: ParticipantI
   claim result == if @has(viewer) { @viewers[viewer].forwarded.get(sender) } else { none }
 
   (try @viewers.get(viewer)).forwarded.get(sender)
-}
-
-// Gives a keyframe to each viewer who would take it, and returns the switches.
-fn switch_viewers(
-  sender: ParticipantId,
-  layer: LayerId,
-  edit viewers: Viewers,
-  senders: Senders,
-) -> List<Instruction> {
-  proved require every _, viewer in viewers { viewer.is_up_to_date(senders) }
-  claim every id: ParticipantId { viewers.has(id) == (old viewers).has(id) }
-  claim every id, viewer in viewers {
-    viewer.is_up_to_date(senders)
-      and viewer.follows_keyframe((old viewers)[id], sender, layer, senders)
-      and viewer.counts_on_from((old viewers)[id], senders)
-  }
-
-  claim every instruction in result {
-    instruction is :switch_to(to)
-      and to.sender == sender
-      and to.layer == layer
-      and (old viewers).get(to.viewer) is some(viewer)
-      and viewer.takes(sender, layer, senders)
-      and viewer.can_afford(sender, layer, senders)
-  }
-
-  claim every id: ParticipantId, other: ParticipantId {
-    terms.has_switch(result, id, other)
-      == (viewers.get(id) is some(viewer)
-        and viewer.forwarded.get(other) != (old viewers)[id].forwarded.get(other))
-  }
-
-  var switches = List<Instruction>()
-  for id, edit viewer in viewers {
-    // The prover can do without this, but takes far longer.
-    invariant every other, each in viewers {
-      before = (old viewers)[other]
-      if _rest.has(other) {
-        identical(each, before)
-      } else {
-        each.is_up_to_date(senders)
-          and each.follows_keyframe(before, sender, layer, senders)
-          and each.counts_on_from(before, senders)
-      }
-    }
-
-    invariant every each: ParticipantId, other: ParticipantId {
-      terms.has_switch(switches, each, other)
-        == (viewers.get(each) is some(done)
-          and done.forwarded.get(other) != (old viewers)[each].forwarded.get(other))
-    }
-
-    if viewer.receive_keyframe(sender, layer, senders) {
-      switches.push(:switch_to(Switch { viewer: id, sender, layer }))
-    }
-  }
-
-  switches
-}
-
-// Ends the trials that have lasted, and returns the Stops that the new targets call for.
-fn update_budgets(edit viewers: Viewers, senders: Senders, now: Milliseconds) -> List<Instruction> {
-  proved require every id, viewer in viewers { viewer.id == id and viewer.is_up_to_date(senders) }
-  claim every id: ParticipantId { viewers.has(id) == (old viewers).has(id) }
-  claim every id, viewer in viewers {
-    viewer.is_up_to_date(senders) and viewer.follows_update((old viewers)[id], senders, now)
-  }
-
-  claim terms.are_all_stops(result)
-  claim every id: ParticipantId, other: ParticipantId {
-    terms.has_stop(result, id, other)
-      == (viewers.get(id) is some(viewer) and viewer.has_dropped(other, (old viewers)[id]))
-  }
-
-  var stops = List<Instruction>()
-  for _, edit viewer in viewers {
-    invariant every id, each in viewers {
-      if _rest.has(id) {
-        identical(each, (old viewers)[id])
-      } else {
-        each.is_up_to_date(senders) and each.follows_update((old viewers)[id], senders, now)
-      }
-    }
-
-    invariant every id: ParticipantId, other: ParticipantId {
-      terms.has_stop(stops, id, other)
-        == (viewers.get(id) is some(each) and each.has_dropped(other, (old viewers)[id]))
-    }
-
-    stops.append(viewer.update_budget(senders, now))
-  }
-
-  stops
-}
-
-// Counts this tick's requests for the stranded, and returns what all the viewers then want.
-fn tick_viewers(
-  edit viewers: Viewers,
-  senders: Senders,
-  now: Milliseconds,
-  interval: Interval,
-) -> Demand {
-  proved require every _, viewer in viewers { viewer.is_up_to_date(senders) }
-  claim every id: ParticipantId { viewers.has(id) == (old viewers).has(id) }
-  claim every id, viewer in viewers {
-    viewer.is_up_to_date(senders) and viewer.follows_tick((old viewers)[id], senders, now, interval)
-  }
-
-  claim every sender: ParticipantId, layer: LayerId {
-    result.needed.has((sender, layer))
-      == any _, viewer in viewers { viewer.needs(sender, layer, senders) }
-  }
-
-  claim every sender: ParticipantId, layer: LayerId {
-    result.awaited.has((sender, layer))
-      == any _, viewer in viewers { viewer.awaits(sender, layer, senders) }
-  }
-
-  claim every pair in result.awaited { result.needed.has(pair) }
-  claim every _, viewer in old viewers { viewer.is_heard_in(result, senders) }
-
-  var demand = Demand {}
-  for _, edit viewer in viewers {
-    invariant every id, each in viewers {
-      if _rest.has(id) {
-        identical(each, (old viewers)[id])
-      } else {
-        each.is_up_to_date(senders) and each.follows_tick((old viewers)[id], senders, now, interval)
-      }
-    }
-
-    invariant every sender: ParticipantId, layer: LayerId {
-      demand.needed.has((sender, layer))
-        == any id, each in viewers { not _rest.has(id) and each.needs(sender, layer, senders) }
-    }
-
-    invariant every sender: ParticipantId, layer: LayerId {
-      demand.awaited.has((sender, layer))
-        == any id, each in viewers { not _rest.has(id) and each.awaits(sender, layer, senders) }
-    }
-
-    invariant every id, each in old viewers { _rest.has(id) or each.is_heard_in(demand, senders) }
-
-    viewer.tick(edit demand, senders, now, interval)
-  }
-
-  demand
-}
-
-// Returns the pauses, resumes and requests that the demand calls for.
-fn tick_senders(
-  edit senders: Senders,
-  demand: Demand,
-  now: Milliseconds,
-  interval: Interval,
-) -> List<Instruction> {
-  proved require every id, sender in senders { sender.id == id }
-  proved require every pair in demand.awaited { demand.needed.has(pair) }
-  claim every id: ParticipantId { senders.has(id) == (old senders).has(id) }
-  claim every id, sender in senders {
-    sender.id == id and sender.layers == (old senders)[id].layers
-  }
-
-  claim every id: ParticipantId {
-    is_asked =
-      (old senders).get(id) is some(before) and before.is_request_due(demand, now, interval)
-    terms.count_requests(result, id) == if is_asked { 1 } else { 0 }
-  }
-
-  claim every id, before in old senders {
-    before.keeps_interval(senders[id], result, now, interval)
-  }
-
-  claim every id: ParticipantId, layer: LayerId {
-    terms.asks_for(result, id, layer)
-      == ((old senders).get(id) is some(before)
-        and before.should_ask_for(layer, demand, now, interval))
-  }
-
-  claim every id, before in old senders {
-    every layer in before.layers {
-      senders[id].paused.get(layer.id)
-        == not (demand.needed.has((id, layer.id)) or before.owes_keyframe(layer.id, now, interval))
-    }
-  }
-
-  claim every id: ParticipantId, layer: LayerId, to_pause: Bool {
-    terms.tells(result, id, layer, to_pause)
-      == ((old senders).get(id) is some(before)
-        and (before.changes_to(senders[id], layer, to_pause)
-          or (not to_pause and before.should_ask_again_for(layer, demand, now, interval))))
-  }
-
-  claim every id, before in old senders {
-    before.leaves_unanswered(senders[id], demand, now, interval)
-  }
-
-  claim demand.allows(result)
-  claim every instruction in result { instruction is not :switch_to(_) | :stop(_) }
-
-  var instructions = List<Instruction>()
-  for _, edit sender in senders {
-    invariant every id: ParticipantId {
-      is_asked = not _rest.has(id)
-        and (old senders).get(id) is some(before)
-        and before.is_request_due(demand, now, interval)
-      terms.count_requests(instructions, id) == if is_asked { 1 } else { 0 }
-    }
-
-    invariant every id, before in old senders {
-      before.keeps_interval(senders[id], instructions, now, interval)
-    }
-
-    invariant every id: ParticipantId, layer: LayerId {
-      terms.asks_for(instructions, id, layer)
-        == (not _rest.has(id)
-          and (old senders).get(id) is some(before)
-          and before.should_ask_for(layer, demand, now, interval))
-    }
-
-    invariant every id, before in old senders {
-      _rest.has(id) or every layer in before.layers {
-        senders[id].paused.get(layer.id)
-          == not (demand.needed.has((id, layer.id))
-            or before.owes_keyframe(layer.id, now, interval))
-      }
-    }
-
-    invariant every id: ParticipantId, layer: LayerId, to_pause: Bool {
-      terms.tells(instructions, id, layer, to_pause)
-        == ((old senders).get(id) is some(before)
-          and (before.changes_to(senders[id], layer, to_pause)
-            or (not to_pause
-              and not _rest.has(id)
-              and before.should_ask_again_for(layer, demand, now, interval))))
-    }
-
-    invariant every id, before in old senders {
-      _rest.has(id) or before.leaves_unanswered(senders[id], demand, now, interval)
-    }
-
-    invariant demand.allows(instructions)
-    invariant every instruction in instructions { instruction is not :switch_to(_) | :stop(_) }
-
-    instructions.append(sender.tick(demand, now, interval))
-  }
-
-  instructions
-}
-
-// Brings the viewers up to date after a change to one sender. It isn't a method, since a
-// Conference's claims don't hold until it's done.
-fn choose_for_viewers_of(
-  sender: ParticipantId,
-  edit viewers: Viewers,
-  senders: Senders,
-) -> List<Instruction> {
-  proved require every id, viewer in viewers { viewer.id == id }
-  proved require every _, viewer in viewers {
-    viewer.tiles.has(sender) or viewer.is_up_to_date(senders)
-  }
-
-  claim every id: ParticipantId { viewers.has(id) == (old viewers).has(id) }
-  claim every id, viewer in viewers {
-    viewer.is_up_to_date(senders)
-      and viewer.is_rechosen_from((old viewers)[id])
-      and viewer.plays_on_from((old viewers)[id], senders)
-      and viewer.counts_on_from((old viewers)[id], senders)
-  }
-
-  claim terms.are_all_stops(result)
-  claim every id: ParticipantId, other: ParticipantId {
-    terms.has_stop(result, id, other)
-      == (viewers.get(id) is some(viewer) and viewer.has_dropped(other, (old viewers)[id]))
-  }
-
-  var stops = List<Instruction>()
-  for _, edit viewer in viewers {
-    invariant every id, each in viewers {
-      if _rest.has(id) {
-        identical(each, (old viewers)[id])
-      } else {
-        each.is_up_to_date(senders)
-          and each.is_rechosen_from((old viewers)[id])
-          and each.plays_on_from((old viewers)[id], senders)
-          and each.counts_on_from((old viewers)[id], senders)
-      }
-    }
-
-    invariant every id: ParticipantId, other: ParticipantId {
-      terms.has_stop(stops, id, other)
-        == (viewers.get(id) is some(each) and each.has_dropped(other, (old viewers)[id]))
-    }
-
-    if viewer.has_tile(sender) { stops.append(viewer.choose(senders)) }
-  }
-
-  stops
 }
