@@ -4,11 +4,14 @@
 // export claims that it terminates.
 must only panic explicitly
 
+part proofs/tick
+
 import ./all_senders { tick_senders }
 import ./all_viewers {
   Viewers, choose_for_viewers_of, switch_viewers, tick_viewers, update_budgets,
 }
 import ./bandwidth { Bandwidth }
+import ./demand { Demand }
 import ./sender { Interval, Sender }
 import ./targets { Senders, layers_of }
 import ./terms
@@ -596,85 +599,11 @@ export fn Conference.tick(edit self, now: Milliseconds) -> List<Instruction> {
   spec updated = self
   demand = tick_viewers(edit @viewers, @senders, now, @keyframe_interval)
   instructions = tick_senders(edit @senders, demand, now, @keyframe_interval)
-  prove every id: ParticipantId { layers_of(@senders, id) == layers_of(old @senders, id) }
-  prove every _, viewer in @viewers {
-    every id, target in viewer.targets {
-      (old @senders).get(id) is some(sender) and sender.lists(target.id)
-    }
-  }
-
-  prove every id: ParticipantId, layer: LayerId {
-    demand.needed.has((id, layer)) == @is_needed(id, layer)
-  }
-
-  prove every viewer: ParticipantId, sender: ParticipantId, layer: LayerId {
-    if @requests(viewer, sender) == 2 and @is_cheapest(sender, layer) {
-      demand.needed.has((sender, layer))
-        and (old @senders).get(sender) is some(before)
-        and before.lists(layer)
-    }
-  }
-
-  prove every sender: ParticipantId, layer: LayerId {
-    if demand.needed.has((sender, layer)) and @is_cheapest(sender, layer) {
-      not @is_paused(sender, layer)
-    }
-  }
-
-  prove every _, viewer in updated.viewers {
-    every id, target in viewer.targets {
-      (old @senders).get(id) is some(sender) and sender.lists(target.id)
-    }
-  }
-
-  prove every viewer: ParticipantId, sender: ParticipantId {
-    if updated.is_stranded(viewer, sender) {
-      (old @senders).get(sender) is some(before)
-        and any layer in before.layers { demand.awaited.has((sender, layer.id)) }
-    }
-  }
-
-  prove every viewer: ParticipantId, sender: ParticipantId {
-    if updated.is_stranded(viewer, sender) {
-      (old @senders).get(sender) is some(before)
-        and (terms.count_requests(instructions, sender) > 0)
-          == not before.was_asked_within(now, @keyframe_interval)
-    }
-  }
-
-  prove every viewer: ParticipantId, sender: ParticipantId {
-    @requests(viewer, sender)
-      == if updated.viewers.get(viewer) is some(before) {
-        before.requests_after_tick(sender, old @senders, now, @keyframe_interval)
-      } else {
-        0
-      }
-  }
-
-  prove every viewer: ParticipantId, sender: ParticipantId {
-    @is_stranded(viewer, sender) == updated.is_stranded(viewer, sender)
-  }
-
-  prove every id, viewer in @viewers {
-    before = (old @viewers)[id]
-    viewer.bandwidth.estimate == before.bandwidth.estimate and identical(viewer.tiles, before.tiles)
-  }
-
-  prove every id, viewer in @viewers { viewer.plays_on_from((old @viewers)[id], old @senders) }
-  prove every id, viewer in @viewers { viewer.plays_on_from((old @viewers)[id], @senders) }
-  prove every id, viewer in @viewers { viewer.only_stops_since((old @viewers)[id]) }
-  prove every viewer: ParticipantId, sender: ParticipantId {
-    @forwarded(viewer, sender) is none
-      or @forwarded(viewer, sender) == (old self).forwarded(viewer, sender)
-  }
-
-  prove every viewer: ParticipantId, sender: ParticipantId {
-    if (old self).has_lost(viewer, sender) {
-      @has_lost(viewer, sender) or @forwarded(viewer, sender) is none
-    }
-  }
-
-  proof terms.stops_go_in_front(stops, instructions)
+  proof targets_are_listed(updated)
+  proof video_only_stops(old self, updated, self, now)
+  proof requests_are_counted(old self, updated, self, demand, instructions, now)
+  proof fallbacks_are_not_paused(old self, self, demand)
+  proof stops_go_in_front(stops, instructions)
   stops + instructions
 }
 

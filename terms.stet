@@ -90,24 +90,3 @@ pub spec fn tells(
     }
   }
 }
-
-// Putting Stops in front of the instructions for senders changes what neither of them says.
-pub proof fn stops_go_in_front(stops: [Instruction], rest: [Instruction]) {
-  require are_all_stops(stops), every instruction in rest { instruction is not :stop(_) }
-  claim are_stops_first(stops + rest)
-  claim every viewer: ParticipantId, sender: ParticipantId {
-    has_stop(stops + rest, viewer, sender) == has_stop(stops, viewer, sender)
-  }
-
-  claim every sender: ParticipantId {
-    count_requests(stops + rest, sender) == count_requests(rest, sender)
-  }
-
-  claim every sender: ParticipantId, layer: LayerId {
-    asks_for(stops + rest, sender, layer) == asks_for(rest, sender, layer)
-  }
-
-  claim every sender: ParticipantId, layer: LayerId, to_pause: Bool {
-    tells(stops + rest, sender, layer, to_pause) == tells(rest, sender, layer, to_pause)
-  }
-}
