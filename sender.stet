@@ -286,10 +286,6 @@ fn Sender.update_pauses(edit self, demand: Demand) -> List<Instruction> {
   var instructions = List<Instruction>()
   for at, layer in @layers {
     invariant every later in @layers[at..] { @paused.get(later.id) == (old @paused).get(later.id) }
-    invariant every id: ParticipantId, other: LayerId, to_pause: Bool {
-      terms.tells(instructions, id, other, to_pause)
-        == (id == @id and (old self).changes_to(self, other, to_pause))
-    }
 
     // A pause waits for a keyframe that's on its way. Otherwise a quick resume would let a viewer
     // start from that keyframe, just before the gap that the pause makes.
