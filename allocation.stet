@@ -60,9 +60,11 @@ spec fn levels_left(shares: [Share]) -> Int { shares.sum(share => share.layers.s
 pub fn divide(budget: Bitrate, edit shares: [Share], limit: Places?) {
   proved require every share in shares { share.level == 0 }
 
-  // **Budget.** It's never exceeded, and what's left of it couldn't raise any share that has a
-  // place, or could have one.
+  // **Budget.**
   claim total_cost(shares) <= budget
+
+  // **No wasted budget** and **No wasted place.** What's left couldn't raise any share that has a
+  // place, or could have one.
   claim every share in shares {
     share.is_stuck(budget - total_cost(shares)) or share.is_shut_out(total_places(shares), limit)
   }

@@ -121,7 +121,7 @@ pub type Conference {
       }
     }
   }
-  // **Lost Resumes.** Only a tick or a keyframe changes which requests are unanswered.
+  // **No stuck picture.** Only a tick or a keyframe changes which requests are unanswered.
   claim every method except [tick, report_keyframe] {
     every sender: ParticipantId, layer: LayerId {
       @is_unanswered(sender, layer) == (@has(sender) and (old self).is_unanswered(sender, layer))
@@ -289,6 +289,8 @@ export fn Conference.leave(edit self, id: ParticipantId) -> List<Instruction> fa
   }
 
   others = choose_for_viewers_of(id, edit @viewers, @senders)
+
+  // Between them, the two lists stop just the video that has ended.
   prove every viewer: ParticipantId, sender: ParticipantId {
     terms.has_stop(own + others, viewer, sender)
       == (terms.has_stop(own, viewer, sender) or terms.has_stop(others, viewer, sender))
@@ -477,7 +479,7 @@ export fn Conference.report_keyframe(
     }
   }
 
-  // **Lost Resumes.** It answers the request for its own layer, and no other.
+  // **No stuck picture.** It answers the request for its own layer, and no other.
   claim if succeeds {
     every id: ParticipantId, other: LayerId {
       @is_unanswered(id, other)
@@ -588,7 +590,7 @@ export fn Conference.tick(edit self, now: Milliseconds) -> List<Instruction> {
           or (not to_pause and sender.unanswered.has(layer) and terms.asks_for(result, id, layer))))
   }
 
-  // **Lost Resumes.** A request stays unanswered until its sender may be asked again.
+  // **No stuck picture.** A request stays unanswered until its sender may be asked again.
   claim every id: ParticipantId, layer: LayerId {
     @is_unanswered(id, layer)
       == (terms.asks_for(result, id, layer)

@@ -83,9 +83,9 @@ pub fn second_answer_ends_stranding(
   )
 }
 
-// **Lost Resumes.** Once a viewer's target has been asked for, and for as long as they wait and its
-// keyframe doesn't come, every tick that may ask its sender resumes that layer and asks for it. Any
-// steps may come between, so it doesn't matter which of the earlier Resumes the camera got.
+// **No stuck picture.** Once a viewer's target has been asked for, and for as long as they wait and
+// its keyframe doesn't come, every tick that may ask its sender resumes that layer and asks for it.
+// Any steps may come between, so it doesn't matter which of the earlier Resumes the camera got.
 pub fn target_is_resumed_until_its_keyframe(
   take call: Conference,
   viewer: ParticipantId,
