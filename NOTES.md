@@ -32,7 +32,6 @@ README.md defines the terms that these use.
 
 ## Other rules
 ### Participants and tiles
-- A participant has one camera. A screen share joins as a participant of its own.
 - A participant starts with a budget of 0, so they get no video until there's an estimate.
 - Someone who leaves and joins again has had no setback, and can be asked for a keyframe at once.
 - A tile of height 0 is hidden. A viewer may have any number of tiles.
@@ -44,7 +43,6 @@ README.md defines the terms that these use.
 ### Budgets and places
 - A budget has no headroom, so the server takes off what audio and retransmissions need before it
   reports an estimate.
-- The C++ class counts an estimate below 0 as 0, and one above 2^32 - 1 bits per second as that.
 - The plain C calls take unsigned times, estimates and limits, so their caller has to keep out
   numbers that would wrap.
 - Reports carry no time, so a setback or a trial's start is dated by the next tick. If a later

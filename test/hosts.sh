@@ -18,3 +18,10 @@ run hosts/cpp/tests/wobble_test.cpp
 run hosts/cpp/tests/scale_test.cpp
 run hosts/cpp/demo/demo.cpp > dist/demo.txt
 diff hosts/cpp/demo/demo.txt dist/demo.txt
+
+# Prints README.md's block in this language.
+readme_block() { sed -n "/^\`\`\`$1\$/,/^\`\`\`\$/p" README.md | sed '1d;$d'; }
+
+run hosts/cpp/demo/example.cpp > dist/example.txt
+readme_block cpp | diff - hosts/cpp/demo/example.cpp
+readme_block text | diff - dist/example.txt
